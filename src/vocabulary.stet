@@ -1,0 +1,34 @@
+// The names that training found in one field, split into the common ones and the rare ones.
+
+// A name needs this many training records to get a column of its own.
+pub type MinCount = Int where it >= 1
+
+// These are shared, since every decoded rare value lists them, and there can be very many.
+pub type Candidates = Frozen<Set<Text>>
+
+// The common names are in the order of their columns. Since `==` ignores a Set's order, that order
+// has to be fixed, or two equal layouts could encode differently.
+pub type Vocabulary { pub readonly common: Set<Text>, pub readonly rare: Candidates }
+  where common.keys().is_sorted(), "must list its common names in order",
+    common.all(name => not rare.value.has(name)), "can't have a name that's common and rare"
+
+pub Vocabulary is Equal
+
+// A common name comes with its position among the common names.
+pub type Standing = common(Size) | rare | unseen
+
+// `counts` says how many training records had each name.
+pub fn Vocabulary.learn(counts: Map<Text, Int>, min_count: MinCount) -> Vocabulary {
+  names = counts.keys().sorted()
+  Vocabulary {
+    common: Set.of(names.filter(name => counts[name] >= min_count)),
+    rare: Frozen.of(Set.of(names.filter(name => counts[name] < min_count))),
+  }
+}
+
+pub fn Vocabulary.standing(self, name: Str) -> Standing {
+  if @common.position(name) is some(position) { return :common(position) }
+  if @rare.value.has(name) { :rare } else { :unseen }
+}
+
+pub fn Vocabulary.has_pool(self) -> Bool { not @rare.value.is_empty() }
