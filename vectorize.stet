@@ -1,3 +1,50 @@
 // Learns a frozen layout that turns mixed records into numeric vectors of one length, and back.
 
 pub module
+
+import ./src/codecs { Group }
+import ./src/columns
+import ./src/errors
+import ./src/fields
+import ./src/learning
+import ./src/records
+import ./src/vocabulary
+
+// Describing the fields.
+pub type Field = fields.Field
+pub type Kind = fields.Kind
+pub type MinCount = vocabulary.MinCount
+
+// What's encoded.
+pub type Record = records.Record
+pub type Value = records.Value
+
+// What a vector's positions mean.
+pub type Column = columns.Column
+pub type Meaning = columns.Meaning
+pub type Candidates = vocabulary.Candidates
+
+// What's refused.
+pub type Error = errors.Error
+pub type Reason = errors.Reason
+
+// A plain value, which can be copied and compared. No method changes it.
+pub type Layout { group: Group }
+
+pub Layout is Equal
+
+// Chooses the columns for these fields. The order of the training records makes no difference.
+pub fn Layout.learn(described: [Field], training: [Record]) -> Layout fails Error {
+  Layout { group: learning.learn(described, training) }
+}
+
+// The length of every vector.
+pub fn Layout.width(self) -> Int { @group.width() }
+
+// Says what each position of a vector means.
+pub fn Layout.columns(self) -> List<Column> { @group.columns([]) }
+
+// Gives each position a name of its own, such as "color=red" or "color:missing".
+pub fn Layout.names(self) -> List<Text> { @columns().map(column => column.name()) }
+
+pub fn Layout.encode(self, record: Record) -> List<F64> fails Error { @group.encode(record) }

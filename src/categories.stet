@@ -1,0 +1,24 @@
+// A category's columns: one for each common name, one for the pool of rare names if there are any,
+// and one for unseen names.
+import ./columns { Meaning }
+import ./indicators { one_hot }
+import ./vocabulary { Vocabulary }
+
+pub fn width(names: Vocabulary) -> Size {
+  names.common.size + if names.has_pool() { 2 } else { 1 }
+}
+
+pub fn meanings(names: Vocabulary) -> List<Meaning> {
+  var all = names.common.map(name => Meaning.category(name))
+  if names.has_pool() { all.push(:rare(names.rare)) }
+  all.push(:unseen)
+  all
+}
+
+pub fn encode(names: Vocabulary, name: Str) -> List<F64> {
+  one_hot(width(names), match names.standing(name) {
+    :common(position) => position
+    :rare => names.common.size
+    :unseen => width(names) - 1
+  })
+}

@@ -1,0 +1,83 @@
+// What was learned about each field, and how the fields' columns are put side by side.
+import ./categories
+import ./columns { Column }
+import ./errors { Error }
+import ./indicators { one_hot }
+import ./records { Record, Value }
+import ./vocabulary { Vocabulary }
+
+// The fields of a record, in the order of their columns.
+pub data Group { slots: List<Slot> }
+
+// An optional field has one more column after its codec's, which is 1 when the field is missing.
+pub data Slot { name: Text, is_optional: Bool, codec: Codec }
+
+pub type Codec = category(Vocabulary)
+
+pub fn Group.width(self) -> Int { @slots.sum(slot => slot.width()) }
+
+fn Slot.width(self) -> Int {
+  @codec.width() + if @is_optional { 1 } else { 0 }
+}
+
+fn Codec.width(self) -> Int {
+  match self {
+    :category(names) => categories.width(names)
+  }
+}
+
+pub fn Group.columns(self, path: [Text]) -> List<Column> {
+  @slots.flat_map(slot => slot.columns(path + [slot.name]))
+}
+
+fn Slot.columns(self, path: [Text]) -> List<Column> {
+  var all = @codec.columns(path)
+  if @is_optional { all.push(Column { path, meaning: :missing }) }
+  all
+}
+
+fn Codec.columns(self, path: [Text]) -> List<Column> {
+  meanings = match self {
+    :category(names) => categories.meanings(names)
+  }
+
+  meanings.map(meaning => Column { path, meaning })
+}
+
+pub fn Group.encode(self, record: Record) -> List<F64> {
+  @refuse_unknown_fields(record)
+  var cells = List<F64>()
+  cells.reserve(@width())
+  for slot in @slots {
+    cells.append(slot.encode(record.values.get(slot.name)) catch e { fail e.under(slot.name) })
+  }
+
+  cells
+}
+
+// Otherwise an optional field whose name is misspelled would pass for a missing one.
+pub fn Group.refuse_unknown_fields(self, record: Record) {
+  if @slots.count(slot => record.values.has(slot.name)) == record.values.size { return }
+  for name, _ in record.values {
+    if not @slots.any(slot => slot.name == name) {
+      fail Error { reason: :unknown_field, path: [name] }
+    }
+  }
+}
+
+fn Slot.encode(self, value: read Value?) -> List<F64> {
+  present = value else {
+    if not @is_optional { fail Error { reason: :missing } }
+    return one_hot(@width(), @width() - 1)
+  }
+
+  var cells = @codec.encode(present)
+  if @is_optional { cells.push(0.0) }
+  cells
+}
+
+fn Codec.encode(self, value: Value) -> List<F64> {
+  match self {
+    :category(names) => categories.encode(names, value.as_category())
+  }
+}

@@ -1,0 +1,32 @@
+// What each position of a vector means, and what it's called.
+import json
+import ./vocabulary { Candidates }
+
+// `path` leads to the field that the column belongs to.
+pub data Column { path: List<Text>, meaning: Meaning }
+
+// A column is 1 if what its meaning says is so, and otherwise 0.
+pub type Meaning =
+  | missing
+  | category(Text)
+  | rare(Candidates)  // The category is one of these.
+  | unseen
+
+// No two columns of a layout have the same name.
+pub fn Column.name(self) -> Text {
+  path_name(@path) + match @meaning {
+    :missing => ":missing"
+    :category(name) => "={quoted(name)}"
+    :rare(_) => ":rare"
+    :unseen => ":unseen"
+  }
+}
+
+pub fn path_name(path: [Text]) -> Text { path.map(name => quoted(name)).join(".") }
+
+// Anything but a plain word is quoted, so that data can't pass for a name's own punctuation.
+fn quoted(name: Str) -> Text {
+  is_word = not name.is_empty()
+    and name.bytes.all(byte => byte.is_letter() or byte.is_digit() or byte is '_' | '-')
+  if is_word { name } else { json.quote(name) }
+}

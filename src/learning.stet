@@ -1,0 +1,61 @@
+// Chooses a codec for each field, from the values that the training records have for it.
+import ./codecs { Codec, Group, Slot }
+import ./errors { Error }
+import ./fields { Field, Kind }
+import ./records { Record, Value }
+import ./vocabulary { Vocabulary }
+
+// `index` says which training record this came from, for the sake of errors.
+data Row { index: Int, record: read Record }
+data Sample { index: Int, value: read Value }
+
+pub fn learn(fields: [Field], records: [Record]) -> Group {
+  var rows = List<Row>()
+  for index, record in records { rows.push(Row { index, record }) }
+  learn_group(fields, rows)
+}
+
+fn learn_group(fields: [Field], rows: [Row]) -> Group {
+  refuse_duplicates(fields.map(field => field.name))
+  group = Group {
+    slots: fields.map(field => learn_slot(field, rows) catch e { fail e.under(field.name) }),
+  }
+
+  for row in rows {
+    group.refuse_unknown_fields(row.record) catch e { fail e.in_record(row.index) }
+  }
+
+  group
+}
+
+fn refuse_duplicates(names: [Text]) {
+  var seen = Set<Text>()
+  for name in names {
+    if not seen.add(name) { fail Error { reason: :duplicate_name, path: [name] } }
+  }
+}
+
+fn learn_slot(field: Field, rows: [Row]) -> Slot {
+  var samples = List<Sample>()
+  for row in rows {
+    if row.record.values.get(field.name) is some(value) {
+      samples.push(Sample { index: row.index, value })
+    } else if not field.is_optional {
+      fail Error { reason: :missing, record: row.index }
+    }
+  }
+
+  Slot { name: field.name, is_optional: field.is_optional, codec: learn_codec(field.kind, samples) }
+}
+
+fn learn_codec(kind: Kind, samples: [Sample]) -> Codec {
+  match kind {
+    :category(min_count) => :category(Vocabulary.learn(count_categories(samples), min_count))
+  }
+}
+
+fn count_categories(samples: [Sample]) -> Map<Text, Int> {
+  var counts = Map<Text, Int>()
+  for sample in samples { counts.increment(sample.value.as_category()) }
+  counts
+}

@@ -1,0 +1,62 @@
+import vectorize { Error, Field, Layout, Record }
+
+fn fields() -> List<Field> { [Field.category("tree"), Field.category("soil").optional()] }
+
+fn oak() -> Record { Record.new().category("tree", "oak") }
+
+test "columns follow the order of the description, and not of the record" {
+  record = Record.new().category("soil", "clay").category("tree", "oak")
+  layout = Layout.learn(fields(), [record])
+  expect layout.names() == ["tree=oak", "tree:unseen", "soil=clay", "soil:unseen", "soil:missing"]
+  expect layout.encode(record) == [1.0, 0.0, 1.0, 0.0, 0.0]
+}
+
+test "setting a field to none takes it out of the record" {
+  expect oak().category("soil", "clay").category("soil", none) == oak()
+}
+
+test "with no training records, every category is unseen" {
+  expect Layout.learn(fields(), []).encode(oak()) == [1.0, 0.0, 1.0]
+}
+
+test "a field can't be described twice" {
+  expect Layout.learn(fields() + [Field.category("tree")], []) fails Error {
+    reason: :duplicate_name,
+    path: ["tree"],
+    record: none,
+  }
+}
+
+test "a required field can't be missing" {
+  expect Layout.learn(fields(), [oak(), Record.new()]) fails Error {
+    reason: :missing,
+    path: ["tree"],
+    record: 1,
+  }
+
+  expect Layout.learn(fields(), [oak()]).encode(Record.new()) fails Error {
+    reason: :missing,
+    path: ["tree"],
+    record: none,
+  }
+}
+
+test "a misspelled field doesn't pass for a missing one" {
+  misspelled = oak().category("siol", "clay")
+  expect Layout.learn(fields(), [oak(), misspelled]) fails Error {
+    reason: :unknown_field,
+    path: ["siol"],
+    record: 1,
+  }
+
+  expect Layout.learn(fields(), [oak()]).encode(misspelled) fails Error {
+    reason: :unknown_field,
+    path: ["siol"],
+    record: none,
+  }
+}
+
+test "an error says where and why" {
+  error = Error { reason: :missing, path: ["tree"], record: 1 }
+  expect "{error}" == "training record 1: tree is missing, and isn't optional"
+}
