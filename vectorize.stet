@@ -4,6 +4,7 @@ pub module
 
 import ./src/codecs { Group }
 import ./src/columns
+import ./src/decoded
 import ./src/errors
 import ./src/fields
 import ./src/learning
@@ -23,6 +24,10 @@ pub type Value = records.Value
 pub type Column = columns.Column
 pub type Meaning = columns.Meaning
 pub type Candidates = vocabulary.Candidates
+
+// What decoding gives back.
+pub type DecodedRecord = decoded.DecodedRecord
+pub type Decoded = decoded.Decoded
 
 // What's refused.
 pub type Error = errors.Error
@@ -48,3 +53,10 @@ pub fn Layout.columns(self) -> List<Column> { @group.columns([]) }
 pub fn Layout.names(self) -> List<Text> { @columns().map(column => column.name()) }
 
 pub fn Layout.encode(self, record: Record) -> List<F64> fails Error { @group.encode(record) }
+
+// Gives each field's exact value where the vector settles it, and otherwise what it could have
+// been.
+pub fn Layout.decode(self, vector: [F64]) -> DecodedRecord fails Error {
+  if vector.size != @width() { fail Error { reason: :wrong_length(@width(), vector.size) } }
+  @group.decode(vector)
+}

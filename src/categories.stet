@@ -1,7 +1,8 @@
 // A category's columns: one for each common name, one for the pool of rare names if there are any,
 // and one for unseen names.
 import ./columns { Meaning }
-import ./indicators { one_hot }
+import ./decoded { Decoded }
+import ./indicators { hot_position, one_hot }
 import ./vocabulary { Vocabulary }
 
 pub fn width(names: Vocabulary) -> Size {
@@ -21,4 +22,15 @@ pub fn encode(names: Vocabulary, name: Str) -> List<F64> {
     :rare => names.common.size
     :unseen => width(names) - 1
   })
+}
+
+pub fn decode(names: Vocabulary, cells: [F64]) -> Decoded {
+  require cells.size == width(names)
+
+  position = hot_position(cells)
+  if position < names.common.size { return :exact(:category(names.common.key_at(position))) }
+  if position == cells.size - 1 { return :unseen }
+
+  pool = names.rare.value
+  if pool.size == 1 { :exact(:category(pool.key_at(0))) } else { :one_of(names.rare) }
 }

@@ -1,8 +1,9 @@
 // What was learned about each field, and how the fields' columns are put side by side.
 import ./categories
 import ./columns { Column }
+import ./decoded { Decoded, DecodedRecord }
 import ./errors { Error }
-import ./indicators { one_hot }
+import ./indicators { is_on, one_hot, require_zeros }
 import ./records { Record, Value }
 import ./vocabulary { Vocabulary }
 
@@ -79,5 +80,38 @@ fn Slot.encode(self, value: read Value?) -> List<F64> {
 fn Codec.encode(self, value: Value) -> List<F64> {
   match self {
     :category(names) => categories.encode(names, value.as_category())
+  }
+}
+
+pub fn Group.decode(self, cells: [F64]) -> DecodedRecord {
+  require cells.size == @width()
+
+  var values = Map<Text, Decoded>(), start = 0
+  for slot in @slots {
+    end = start + slot.width()
+    values[slot.name] = slot.decode(cells[start..end]) catch e { fail e.under(slot.name) }
+    start = end
+  }
+
+  DecodedRecord { values }
+}
+
+fn Slot.decode(self, cells: [F64]) -> Decoded {
+  require cells.size == @width()
+
+  value_cells = cells[..@codec.width()]
+  if @is_optional and is_on(cells[cells.size - 1]) {
+    require_zeros(value_cells)
+    return :missing
+  }
+
+  @codec.decode(value_cells)
+}
+
+fn Codec.decode(self, cells: [F64]) -> Decoded {
+  require cells.size == @width()
+
+  match self {
+    :category(names) => categories.decode(names, cells)
   }
 }

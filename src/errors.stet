@@ -4,7 +4,12 @@ import ./columns
 // `path` leads to the field that's at fault. `record` is the index of a training record.
 pub data Error { reason: Reason, path: List<Text> = [], record: Int? = none }
 
-pub type Reason = duplicate_name | unknown_field | missing
+pub type Reason =
+  | duplicate_name
+  | unknown_field
+  | missing
+  | wrong_length(expected: Int, found: Int)
+  | malformed  // No value encodes as a field's columns do in this vector.
 
 pub fn Error.under(self, name: Str) -> Error { Error { ..self, path: [copy name] + @path } }
 
@@ -13,7 +18,8 @@ pub fn Error.in_record(self, index: Int) -> Error { Error { ..self, record: inde
 pub Error is Shown {
   fn text(self) -> Text {
     record = if @record is some(index) { "training record {index}: " } else { "" }
-    "{record}{columns.path_name(@path)} {@reason.complaint()}"
+    subject = if @path.is_empty() { "the vector" } else { columns.path_name(@path) }
+    "{record}{subject} {@reason.complaint()}"
   }
 }
 
@@ -22,5 +28,7 @@ fn Reason.complaint(self) -> Text {
     :duplicate_name => "is described twice"
     :unknown_field => "isn't one of the described fields"
     :missing => "is missing, and isn't optional"
+    :wrong_length(expected, found) => "has a length of {found}, and the layout's is {expected}"
+    :malformed => "has columns that no value encodes as"
   }
 }

@@ -1,4 +1,4 @@
-import vectorize { Error, Field, Layout, Record }
+import vectorize { Decoded, Error, Field, Layout, Record }
 
 fn tree(name: Str?) -> Record { Record.new().category("tree", name) }
 
@@ -41,4 +41,39 @@ test "an unseen category stays unseen, however often it's encoded" {
 test "a category can't pass for another column by its name" {
   expect learn(Field.category("tree"), ["", "unseen", ":unseen", `a"b`]).names()
     == [`tree=""`, `tree=":unseen"`, `tree="a\"b"`, "tree=unseen", "tree:unseen"]
+}
+
+fn round_trip(layout: Layout, name: Str?) -> Decoded {
+  layout.decode(layout.encode(tree(name))).values["tree"]
+}
+
+test "a category decodes as itself, as the pool's names, or as unseen" {
+  expect round_trip(wood(), "oak") == :exact(:category("oak"))
+  expect round_trip(wood(), "yew") == :one_of(Frozen.of(Set.of(["elm", "yew"])))
+  expect round_trip(wood(), "fir") == :unseen
+  expect round_trip(wood(), none) == :missing
+}
+
+test "a pool of one name loses nothing" {
+  layout = learn(Field.category("tree", min_count: 2), ["oak", "oak", "elm"])
+  expect round_trip(layout, "elm") == :exact(:category("elm"))
+}
+
+test "the whole record comes back only if nothing was lost" {
+  kept = tree(each(some("oak"), none))
+  expect wood().decode(wood().encode(kept)).exact() == kept
+  expect wood().decode(wood().encode(tree(each("elm", "fir")))).exact() is none
+}
+
+test "a vector that no category encodes as is refused" {
+  vector = each(
+    [0.0, 0.0, 0.0, 0.0, 0.0],
+    [1.0, 1.0, 0.0, 0.0, 0.0],
+    [0.5, 0.5, 0.0, 0.0, 0.0],
+    [F64.nan(), 1.0, 0.0, 0.0, 0.0],
+    [1.0, 0.0, 0.0, 0.0, 1.0],
+    [1.0, 0.0, 0.0, 0.0, 0.5],
+  )
+
+  expect wood().decode(vector) fails Error { reason: :malformed, path: ["tree"], .. }
 }

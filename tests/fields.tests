@@ -60,3 +60,12 @@ test "an error says where and why" {
   error = Error { reason: :missing, path: ["tree"], record: 1 }
   expect "{error}" == "training record 1: tree is missing, and isn't optional"
 }
+
+test "a vector of another length is refused" {
+  size = each(0, 2, 4)
+  expect Layout.learn(fields(), []).decode(List.filled(size, 0.0)) fails Error {
+    reason: :wrong_length(3, size),
+    path: [],
+    ..,
+  }
+}
