@@ -1,9 +1,9 @@
 // What was learned about each field, and how the fields' columns are put side by side.
 import ./categories
-import ./columns { Column }
+import ./columns { Column, Meaning }
 import ./decoded { Decoded, DecodedRecord }
 import ./errors { Error }
-import ./indicators { is_on, one_hot, require_zeros }
+import ./indicators { indicator, is_on, one_hot, require_zeros }
 import ./records { Record, Value }
 import ./vocabulary { Vocabulary }
 
@@ -13,7 +13,7 @@ pub data Group { slots: List<Slot> }
 // An optional field has one more column after its codec's, which is 1 when the field is missing.
 pub data Slot { name: Text, is_optional: Bool, codec: Codec }
 
-pub type Codec = category(Vocabulary)
+pub type Codec = flag | category(Vocabulary)
 
 pub fn Group.width(self) -> Int { @slots.sum(slot => slot.width()) }
 
@@ -23,6 +23,7 @@ fn Slot.width(self) -> Int {
 
 fn Codec.width(self) -> Int {
   match self {
+    :flag => 1
     :category(names) => categories.width(names)
   }
 }
@@ -38,7 +39,8 @@ fn Slot.columns(self, path: [Text]) -> List<Column> {
 }
 
 fn Codec.columns(self, path: [Text]) -> List<Column> {
-  meanings = match self {
+  meanings: List<Meaning> = match self {
+    :flag => [:flag]
     :category(names) => categories.meanings(names)
   }
 
@@ -79,6 +81,7 @@ fn Slot.encode(self, value: read Value?) -> List<F64> {
 
 fn Codec.encode(self, value: Value) -> List<F64> {
   match self {
+    :flag => [indicator(value.as_flag())]
     :category(names) => categories.encode(names, value.as_category())
   }
 }
@@ -112,6 +115,7 @@ fn Codec.decode(self, cells: [F64]) -> Decoded {
   require cells.size == @width()
 
   match self {
+    :flag => :exact(:flag(is_on(cells[0])))
     :category(names) => categories.decode(names, cells)
   }
 }

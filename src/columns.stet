@@ -8,6 +8,7 @@ pub data Column { path: List<Text>, meaning: Meaning }
 // A column is 1 if what its meaning says is so, and otherwise 0.
 pub type Meaning =
   | missing
+  | flag
   | category(Text)
   | rare(Candidates)  // The category is one of these.
   | unseen
@@ -16,6 +17,7 @@ pub type Meaning =
 pub fn Column.name(self) -> Text {
   path_name(@path) + match @meaning {
     :missing => ":missing"
+    :flag => ""
     :category(name) => "={quoted(name)}"
     :rare(_) => ":rare"
     :unseen => ":unseen"

@@ -8,12 +8,13 @@ pub type Reason =
   | duplicate_name
   | unknown_field
   | missing
+  | wrong_kind
   | wrong_length(expected: Int, found: Int)
   | malformed  // No value encodes as a field's columns do in this vector.
 
-pub fn Error.under(self, name: Str) -> Error { Error { ..self, path: [copy name] + @path } }
+internal fn Error.under(self, name: Str) -> Error { Error { ..self, path: [copy name] + @path } }
 
-pub fn Error.in_record(self, index: Int) -> Error { Error { ..self, record: index } }
+internal fn Error.in_record(self, index: Int) -> Error { Error { ..self, record: index } }
 
 pub Error is Shown {
   fn text(self) -> Text {
@@ -28,6 +29,7 @@ fn Reason.complaint(self) -> Text {
     :duplicate_name => "is described twice"
     :unknown_field => "isn't one of the described fields"
     :missing => "is missing, and isn't optional"
+    :wrong_kind => "has another kind of value than was described"
     :wrong_length(expected, found) => "has a length of {found}, and the layout's is {expected}"
     :malformed => "has columns that no value encodes as"
   }

@@ -3,7 +3,10 @@ import ./vocabulary { MinCount }
 
 pub data Field { name: Text, kind: Kind, is_optional: Bool = false }
 
-pub type Kind = category(MinCount)
+pub type Kind = flag | category(MinCount)
+
+// True or false.
+pub fn Field.flag(name: Str) -> Field { Field { name, kind: :flag } }
 
 // One name out of many. Names that fewer than `min_count` training records have share a column.
 pub fn Field.category(name: Str, min_count: MinCount = 1) -> Field {

@@ -1,6 +1,10 @@
 // Runs of columns that are each 0 or 1.
 import ./errors { Error }
 
+pub fn indicator(is_so: Bool) -> F64 {
+  if is_so { 1.0 } else { 0.0 }
+}
+
 pub fn zeros(width: Size) -> List<F64> { List.filled(width, 0.0) }
 
 pub fn one_hot(width: Size, position: Size) -> List<F64> {

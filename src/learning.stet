@@ -50,12 +50,23 @@ fn learn_slot(field: Field, rows: [Row]) -> Slot {
 
 fn learn_codec(kind: Kind, samples: [Sample]) -> Codec {
   match kind {
+    :flag => {
+      each_value(samples, value => { _ = value.as_flag() })
+      :flag
+    }
     :category(min_count) => :category(Vocabulary.learn(count_categories(samples), min_count))
   }
 }
 
 fn count_categories(samples: [Sample]) -> Map<Text, Int> {
   var counts = Map<Text, Int>()
-  for sample in samples { counts.increment(sample.value.as_category()) }
+  each_value(samples, value => counts.increment(value.as_category()))
   counts
+}
+
+// If `visit` refuses a value, the error says which training record that was in.
+fn each_value(samples: [Sample], visit: fn(Value) fails Error) {
+  for sample in samples {
+    visit(sample.value) catch e { fail e.in_record(sample.index) }
+  }
 }

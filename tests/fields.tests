@@ -69,3 +69,18 @@ test "a vector of another length is refused" {
     ..,
   }
 }
+
+test "a value of the wrong kind is refused" {
+  wrong = Record.new().flag("tree", true)
+  expect Layout.learn(fields(), [oak(), oak(), wrong]) fails Error {
+    reason: :wrong_kind,
+    path: ["tree"],
+    record: 2,
+  }
+
+  expect Layout.learn(fields(), [oak()]).encode(wrong) fails Error {
+    reason: :wrong_kind,
+    path: ["tree"],
+    record: none,
+  }
+}
