@@ -1,0 +1,39 @@
+// The ranges that stand in for a number when its exact value was lost.
+
+pub data Interval { low: Bound, high: Bound }
+
+// A closed bound is part of the interval, and an open one isn't.
+pub type Bound = unbounded | open(F64) | closed(F64)
+
+pub fn Interval.has(self, number: F64) -> Bool {
+  clears_low = match @low {
+    :unbounded => true
+    :open(low) => low < number
+    :closed(low) => low <= number
+  }
+
+  clears_low and match @high {
+    :unbounded => true
+    :open(high) => number < high
+    :closed(high) => number <= high
+  }
+}
+
+// As in "[2,5)" or "(9,inf)".
+pub Interval is Shown {
+  fn text(self) -> Text {
+    start = match @low {
+      :unbounded => "(-inf"
+      :open(low) => "({low}"
+      :closed(low) => "[{low}"
+    }
+
+    end = match @high {
+      :unbounded => "inf)"
+      :open(high) => "{high})"
+      :closed(high) => "{high}]"
+    }
+
+    "{start},{end}"
+  }
+}

@@ -1,0 +1,103 @@
+// Shifts and stretches a number into one column, and finds the numbers that a cell could be from.
+import math
+import ./errors { Error }
+import ./intervals { Interval }
+
+pub type Scaling =
+  | standard  // The training numbers get a mean of 0 and a standard deviation of 1.
+  | min_max   // The training numbers run from 0 to 1.
+  | unscaled
+
+// A number's cell is (number - center) / spread.
+pub data Scale { center: F64, spread: F64 }
+  where center.is_finite() and spread.is_finite() and spread > 0.0,
+    "must be finite, with a spread above 0"
+
+// The numbers are finite.
+internal fn Scale.learn(scaling: Scaling, numbers: [F64]) -> Scale {
+  if scaling == :unscaled or numbers.is_empty() { return Scale { center: 0.0, spread: 1.0 } }
+
+  var low = numbers[0], high = numbers[0]
+  for number in numbers {
+    low = min(low, number)
+    high = max(high, number)
+  }
+
+  (center, spread) = if scaling == :min_max or low == high {
+    (low, high - low)
+  } else {
+    mean_and_deviation(numbers, max(low.abs(), high.abs()))
+  }
+
+  // Otherwise the layout couldn't encode its own training records.
+  if not [spread, high - center, center - low].all(distance => distance.is_finite()) {
+    fail Error { reason: :too_large }
+  }
+
+  Scale { center, spread: if spread > 0.0 { spread } else { 1.0 } }
+}
+
+// The numbers are brought near 1 by a power of two, so that their squares can't overflow or vanish.
+// The sums are exact, so their order makes no difference.
+fn mean_and_deviation(numbers: [F64], largest: F64) -> (F64, F64) {
+  (_, exponent) = largest.frexp()
+  near_one = numbers.map(number => number.ldexp(-exponent))
+  count = F64(numbers.size)
+  mean = math.exact_sum(near_one) / count
+  offsets = near_one.map(number => number - mean)
+  deviation = (math.exact_dot(offsets, offsets) / count).sqrt()
+  (mean.ldexp(exponent), deviation.ldexp(exponent))
+}
+
+internal fn Scale.encode(self, number: F64) -> F64 {
+  cell = @apply(number)
+  if not cell.is_finite() { fail Error { reason: :too_large } }
+  cell
+}
+
+// A larger number never gets a smaller cell, which `sources` depends on.
+fn Scale.apply(self, number: F64) -> F64 {
+  cell = (number - @center) / @spread
+  zero_cell = (0.0 - @center) / @spread
+
+  // Rounding gives the numbers close to zero the same cell as zero, so those move to the next
+  // float.
+  if number != 0.0 and cell == zero_cell {
+    return cell.nextafter(if number > 0.0 { F64.infinity() } else { -F64.infinity() })
+  }
+
+  cell
+}
+
+// Returns the numbers that encode as this cell. Rounding can give a cell to several neighbors, so
+// undoing the formula would only give one that's close. If no number has the cell, as when a model
+// worked it out, this is the gap between the two that come nearest.
+internal fn Scale.sources(self, cell: F64) -> Interval {
+  if not cell.is_finite() { fail Error { reason: :malformed } }
+  low = first_float(number => @apply(number) >= cell)
+  high = first_float(number => @apply(number) > cell).nextafter(-F64.infinity())
+  if not low.is_finite() or not high.is_finite() { fail Error { reason: :malformed } }
+
+  if low <= high {
+    Interval { low: :closed(unsigned_zero(low)), high: :closed(unsigned_zero(high)) }
+  } else {
+    Interval { low: :open(unsigned_zero(high)), high: :open(unsigned_zero(low)) }
+  }
+}
+
+// Bisects the floats for the first that passes a test, which -inf has to fail and inf has to pass.
+fn first_float(passes: fn(F64) -> Bool) -> F64 {
+  var failing = (-F64.infinity()).ordered_bits(), passing = F64.infinity().ordered_bits()
+  while failing + 1 < passing {
+    decreases passing - failing
+
+    middle = failing + (passing - failing) / 2
+    if passes(F64.from_ordered_bits(middle)) { passing = middle } else { failing = middle }
+  }
+
+  F64.from_ordered_bits(passing)
+}
+
+pub fn unsigned_zero(number: F64) -> F64 {
+  if number == 0.0 { 0.0 } else { number }
+}

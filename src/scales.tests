@@ -1,0 +1,57 @@
+fn closed(low: F64, high: F64) -> Interval { Interval { low: :closed(low), high: :closed(high) } }
+
+test "each scaling finds its center and spread" {
+  numbers = [2.0, 4.0, 4.0, 4.0, 5.0, 5.0, 7.0, 9.0]
+  expect Scale.learn(:standard, numbers) == Scale { center: 5.0, spread: 2.0 }
+  expect Scale.learn(:min_max, numbers) == Scale { center: 2.0, spread: 7.0 }
+  expect Scale.learn(:unscaled, numbers) == Scale { center: 0.0, spread: 1.0 }
+}
+
+test "numbers that don't vary are only shifted, and no numbers change nothing" {
+  scaling = each(Scaling.standard, :min_max)
+  expect Scale.learn(scaling, [0.1, 0.1, 0.1]) == Scale { center: 0.1, spread: 1.0 }
+  expect Scale.learn(scaling, []) == Scale { center: 0.0, spread: 1.0 }
+}
+
+test "a deviation is right even where its squares would overflow or vanish" {
+  size = each(1e-200, 1e200, F64.max_value())
+  expect Scale.learn(:standard, [-size, size]) == Scale { center: 0.0, spread: size }
+}
+
+test "a spread or a cell that no float can hold is refused" {
+  expect Scale.learn(:min_max, [-1e308, 1e308]) fails Error { reason: :too_large, .. }
+  expect Scale { center: 0.0, spread: 1e-10 }.encode(1e300) fails Error { reason: :too_large, .. }
+}
+
+test "a number that rounds to zero's cell gets the next one" {
+  scale = Scale { center: 40.0, spread: 10.0 }
+  expect scale.encode(-1e-20) < scale.encode(0.0) < scale.encode(1e-20)
+  expect scale.sources(-4.0) == closed(0.0, 0.0)
+}
+
+test "a cell that no number has falls between two neighbors" {
+  expect Scale { center: 1.0, spread: 1.0 }.sources(1e-20)
+    == Interval { low: :open(1.0), high: :open(1.0 + F64.epsilon()) }
+}
+
+test "a cell beyond every number is refused" {
+  cell = each(F64.nan(), F64.infinity(), 1e300, -1e300)
+  expect Scale { center: 0.0, spread: 1e100 }.sources(cell) fails Error { reason: :malformed, .. }
+}
+
+test "a cell's sources are just the numbers that have it" (scale: Scale, number: F64) {
+  cell = scale.encode(number) catch _ { return }
+  sources = scale.sources(cell)
+  expect sources.has(number)
+  expect sources is Interval { low: :closed(_), high: :closed(_) }
+  if sources is Interval { low: :closed(low), high: :closed(high) } {
+    expect scale.apply(low.nextafter(-F64.infinity())) < cell and scale.apply(low) == cell
+    expect scale.apply(high.nextafter(F64.infinity())) > cell and scale.apply(high) == cell
+  }
+}
+
+test "every training number can be encoded" (scaling: Scaling, drawn: List<F64>) {
+  numbers = drawn.filter(number => number.is_finite() and number.abs() < 1e307)
+  scale = Scale.learn(scaling, numbers)
+  for number in numbers { expect scale.encode(number) succeeds }
+}
