@@ -7,14 +7,19 @@ import ./src/columns
 import ./src/decoded
 import ./src/errors
 import ./src/fields
+import ./src/intervals
 import ./src/learning
+import ./src/numbers
 import ./src/records
+import ./src/scales
 import ./src/vocabulary
 
 // Describing the fields.
 pub type Field = fields.Field
 pub type Kind = fields.Kind
 pub type MinCount = vocabulary.MinCount
+pub type Scaling = scales.Scaling
+pub type Places = numbers.Places
 
 // What's encoded.
 pub type Record = records.Record
@@ -23,11 +28,14 @@ pub type Value = records.Value
 // What a vector's positions mean.
 pub type Column = columns.Column
 pub type Meaning = columns.Meaning
+pub type Scale = scales.Scale
 pub type Candidates = vocabulary.Candidates
 
 // What decoding gives back.
 pub type DecodedRecord = decoded.DecodedRecord
 pub type Decoded = decoded.Decoded
+pub type Interval = intervals.Interval
+pub type Bound = intervals.Bound
 
 // What's refused.
 pub type Error = errors.Error

@@ -4,6 +4,7 @@ import ./columns { Column, Meaning }
 import ./decoded { Decoded, DecodedRecord }
 import ./errors { Error }
 import ./indicators { indicator, is_on, one_hot, require_zeros }
+import ./numbers { Number }
 import ./records { Record, Value }
 import ./vocabulary { Vocabulary }
 
@@ -13,7 +14,7 @@ pub data Group { slots: List<Slot> }
 // An optional field has one more column after its codec's, which is 1 when the field is missing.
 pub data Slot { name: Text, is_optional: Bool, codec: Codec }
 
-pub type Codec = flag | category(Vocabulary)
+pub type Codec = flag | number(Number) | category(Vocabulary)
 
 pub fn Group.width(self) -> Int { @slots.sum(slot => slot.width()) }
 
@@ -23,7 +24,7 @@ fn Slot.width(self) -> Int {
 
 fn Codec.width(self) -> Int {
   match self {
-    :flag => 1
+    :flag | :number(_) => 1
     :category(names) => categories.width(names)
   }
 }
@@ -41,6 +42,7 @@ fn Slot.columns(self, path: [Text]) -> List<Column> {
 fn Codec.columns(self, path: [Text]) -> List<Column> {
   meanings: List<Meaning> = match self {
     :flag => [:flag]
+    :number(number) => [:scaled(number.scale)]
     :category(names) => categories.meanings(names)
   }
 
@@ -82,6 +84,7 @@ fn Slot.encode(self, value: read Value?) -> List<F64> {
 fn Codec.encode(self, value: Value) -> List<F64> {
   match self {
     :flag => [indicator(value.as_flag())]
+    :number(number) => [number.encode(value)]
     :category(names) => categories.encode(names, value.as_category())
   }
 }
@@ -116,6 +119,7 @@ fn Codec.decode(self, cells: [F64]) -> Decoded {
 
   match self {
     :flag => :exact(:flag(is_on(cells[0])))
+    :number(number) => number.decode(cells[0])
     :category(names) => categories.decode(names, cells)
   }
 }

@@ -1,14 +1,16 @@
 // What each position of a vector means, and what it's called.
 import json
+import ./scales { Scale }
 import ./vocabulary { Candidates }
 
 // `path` leads to the field that the column belongs to.
 pub data Column { path: List<Text>, meaning: Meaning }
 
-// A column is 1 if what its meaning says is so, and otherwise 0.
+// A column is 1 if what its meaning says is so, and otherwise 0, except where noted.
 pub type Meaning =
   | missing
   | flag
+  | scaled(Scale)  // The column holds the number itself, scaled.
   | category(Text)
   | rare(Candidates)  // The category is one of these.
   | unseen
@@ -17,7 +19,7 @@ pub type Meaning =
 pub fn Column.name(self) -> Text {
   path_name(@path) + match @meaning {
     :missing => ":missing"
-    :flag => ""
+    :flag | :scaled(_) => ""
     :category(name) => "={quoted(name)}"
     :rare(_) => ":rare"
     :unseen => ":unseen"

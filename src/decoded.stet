@@ -1,4 +1,5 @@
 // What a vector says about the record that it came from.
+import ./intervals { Interval }
 import ./records { Record, Value }
 import ./vocabulary { Candidates }
 
@@ -8,6 +9,7 @@ pub data DecodedRecord { values: Map<Text, Decoded> }
 pub type Decoded =
   | exact(Value)
   | missing
+  | within(Interval)
   | one_of(Candidates)  // A rare category, from a pool of two or more.
   | unseen              // A name that training never saw.
 
@@ -18,7 +20,7 @@ pub fn DecodedRecord.exact(self) -> Record? {
     match decoded {
       :exact(value) => record.values[name] = value
       :missing => {}
-      :one_of(_) | :unseen => return none
+      :within(_) | :one_of(_) | :unseen => return none
     }
   }
 

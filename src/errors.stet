@@ -9,6 +9,8 @@ pub type Reason =
   | unknown_field
   | missing
   | wrong_kind
+  | not_finite
+  | too_many_places
   | too_large  // Scaling the number would overflow a float.
   | wrong_length(expected: Int, found: Int)
   | malformed  // No value encodes as a field's columns do in this vector.
@@ -31,6 +33,8 @@ fn Reason.complaint(self) -> Text {
     :unknown_field => "isn't one of the described fields"
     :missing => "is missing, and isn't optional"
     :wrong_kind => "has another kind of value than was described"
+    :not_finite => "isn't a finite number"
+    :too_many_places => "has more decimal places than were described"
     :too_large => "is too large to scale"
     :wrong_length(expected, found) => "has a length of {found}, and the layout's is {expected}"
     :malformed => "has columns that no value encodes as"

@@ -1,12 +1,20 @@
 // How a user describes the fields of their records.
+import ./numbers { Places }
+import ./scales { Scaling }
 import ./vocabulary { MinCount }
 
 pub data Field { name: Text, kind: Kind, is_optional: Bool = false }
 
-pub type Kind = flag | category(MinCount)
+pub type Kind = flag | number(Scaling, Places?) | category(MinCount)
 
 // True or false.
 pub fn Field.flag(name: Str) -> Field { Field { name, kind: :flag } }
+
+// A number in one column. Scaling rounds, so it often decodes as a very narrow range. Give its
+// decimal `places`, such as 0 for a count or 2 for a price, to get it back exactly.
+pub fn Field.number(name: Str, scaling: Scaling = :standard, places: Places? = none) -> Field {
+  Field { name, kind: :number(scaling, places) }
+}
 
 // One name out of many. Names that fewer than `min_count` training records have share a column.
 pub fn Field.category(name: Str, min_count: MinCount = 1) -> Field {

@@ -2,7 +2,9 @@
 import ./codecs { Codec, Group, Slot }
 import ./errors { Error }
 import ./fields { Field, Kind }
+import ./numbers { Number, Places }
 import ./records { Record, Value }
+import ./scales { Scale }
 import ./vocabulary { Vocabulary }
 
 // `index` says which training record this came from, for the sake of errors.
@@ -54,8 +56,17 @@ fn learn_codec(kind: Kind, samples: [Sample]) -> Codec {
       each_value(samples, value => { _ = value.as_flag() })
       :flag
     }
+    :number(scaling, places) => {
+      :number(Number { scale: Scale.learn(scaling, numbers_in(samples, places)), places })
+    }
     :category(min_count) => :category(Vocabulary.learn(count_categories(samples), min_count))
   }
+}
+
+fn numbers_in(samples: [Sample], places: Places?) -> List<F64> {
+  var found = List<F64>()
+  each_value(samples, value => found.push(numbers.checked(value, places)))
+  found
 }
 
 fn count_categories(samples: [Sample]) -> Map<Text, Int> {

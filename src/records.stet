@@ -1,7 +1,8 @@
 // The records that a layout learns from and encodes.
 import ./errors { Error }
+import ./scales { unsigned_zero }
 
-pub type Value = flag(Bool) | category(Text)
+pub type Value = flag(Bool) | number(F64) | category(Text)
 
 // A field is missing if it has no entry.
 pub data Record { values: Map<Text, Value> }
@@ -11,6 +12,10 @@ pub fn Record.new() -> Record { Record { values: Map() } }
 // This and the methods like it return the record with one field set. None makes the field missing.
 pub fn Record.flag(take self, field: Str, is_on: Bool?) -> Record {
   @having(field, is_on.map(truth => Value.flag(truth)))
+}
+
+pub fn Record.number(take self, field: Str, number: F64?) -> Record {
+  @having(field, number.map(amount => Value.number(amount)))
 }
 
 pub fn Record.category(take self, field: Str, name: Str?) -> Record {
@@ -30,6 +35,13 @@ fn Record.having(take self, field: Str, take value: Value?) -> Record {
 internal fn Value.as_flag(self) -> Bool {
   :flag(is_on) = self else fail Error { reason: :wrong_kind }
   is_on
+}
+
+// A NaN isn't taken to mean "missing", since it's as often the trace of a mistake.
+internal fn Value.as_number(self) -> F64 {
+  :number(number) = self else fail Error { reason: :wrong_kind }
+  if not number.is_finite() { fail Error { reason: :not_finite } }
+  unsigned_zero(number)
 }
 
 internal fn Value.as_category(self) -> Str {

@@ -1,0 +1,88 @@
+import vectorize { Decoded, Error, Field, Layout, Record, Scale }
+
+fn size(number: F64?) -> Record { Record.new().number("size", number) }
+
+// These have a mean of 5 and a standard deviation of 2.
+fn learn(field: Field) -> Layout {
+  Layout.learn([field], [2.0, 4.0, 4.0, 4.0, 5.0, 5.0, 7.0, 9.0].map(number => size(number)))
+}
+
+fn round_trip(layout: Layout, number: F64) -> Decoded {
+  layout.decode(layout.encode(size(number))).values["size"]
+}
+
+test "a number's column says how it's scaled" {
+  layout = learn(Field.number("size"))
+  expect layout.names() == ["size"]
+  expect layout.columns()[0].meaning == :scaled(Scale { center: 5.0, spread: 2.0 })
+  expect layout.encode(size(9.0)) == [2.0]
+}
+
+test "a number outside the training range isn't clipped" {
+  layout = learn(Field.number("size", :min_max))
+  expect [-5.0, 2.0, 9.0, 16.0].map(number => layout.encode(size(number)))
+    == [[-1.0], [0.0], [1.0], [2.0]]
+}
+
+test "a missing number is neither zero nor the mean" {
+  layout = learn(Field.number("size").optional())
+  expect layout.encode(size(none)) == [0.0, 1.0]
+  expect layout.encode(size(5.0)) == [0.0, 0.0]
+  expect layout.encode(size(0.0)) == [-2.5, 0.0]
+}
+
+test "missing numbers don't pull the mean toward zero" {
+  layout = Layout.learn([Field.number("size").optional()], [size(4.0), size(none), size(6.0)])
+  expect layout.columns()[0].meaning == :scaled(Scale { center: 5.0, spread: 1.0 })
+}
+
+test "zero decodes exactly, whatever its sign" {
+  expect round_trip(learn(Field.number("size")), each(0.0, -0.0)) == :exact(:number(0.0))
+}
+
+test "an unscaled number decodes exactly" (number: F64) {
+  if not number.is_finite() { return }
+  expect round_trip(learn(Field.number("size", :unscaled)), number) == :exact(:number(number))
+}
+
+test "a number that scaling rounds decodes as a narrow range" {
+  decoded = round_trip(learn(Field.number("size")), 0.1)
+  expect decoded is :within(range)
+    and range.has(0.1)
+    and not range.has(0.1 - 1e-15)
+    and not range.has(0.1 + 1e-15)
+}
+
+test "a number with described places decodes exactly" (cents: i32) {
+  price = F64(cents) / 100.0
+  layout = learn(Field.number("size", each(:standard, :min_max), places: 2))
+  expect round_trip(layout, price) == :exact(:number(price))
+}
+
+test "places don't make a number exact when scaling has merged it with others" {
+  layout = Layout.learn([Field.number("size", places: 0)], [size(1e20), size(3e20)])
+  expect round_trip(layout, 7.0) is :within(range) and range.has(7.0) and range.has(8.0)
+}
+
+test "a cell that a model worked out isn't rounded to the places" {
+  decoded = learn(Field.number("size", places: 0)).decode([0.25]).values["size"]
+  expect decoded is :within(range) and range.has(5.5) and not range.has(each(5.0, 6.0))
+}
+
+test "a number with too many places is refused" {
+  field = Field.number("size", places: 1)
+  expect learn(field).encode(size(0.25)) fails Error {
+    reason: :too_many_places,
+    path: ["size"],
+    ..,
+  }
+
+  expect Layout.learn([field], [size(0.25)]) fails Error { reason: :too_many_places, record: 0, .. }
+}
+
+test "a NaN or an infinity is refused, and isn't taken for missing" {
+  field = Field.number("size").optional()
+  bad = size(each(F64.nan(), F64.infinity(), -F64.infinity()))
+  expect learn(field).encode(bad) fails Error { reason: :not_finite, path: ["size"], .. }
+  expect Layout.learn([field], [size(1.0), bad]) fails Error { reason: :not_finite, record: 1, .. }
+}
