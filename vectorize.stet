@@ -2,6 +2,7 @@
 
 pub module
 
+import ./src/bins
 import ./src/codecs { Group }
 import ./src/columns
 import ./src/decoded
@@ -20,6 +21,7 @@ pub type Kind = fields.Kind
 pub type MinCount = vocabulary.MinCount
 pub type Scaling = scales.Scaling
 pub type Places = numbers.Places
+pub type BinCount = bins.BinCount
 
 // What's encoded.
 pub type Record = records.Record

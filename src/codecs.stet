@@ -1,4 +1,5 @@
 // What was learned about each field, and how the fields' columns are put side by side.
+import ./bins { Bins }
 import ./categories
 import ./columns { Column, Meaning }
 import ./decoded { Decoded, DecodedRecord }
@@ -14,7 +15,7 @@ pub data Group { slots: List<Slot> }
 // An optional field has one more column after its codec's, which is 1 when the field is missing.
 pub data Slot { name: Text, is_optional: Bool, codec: Codec }
 
-pub type Codec = flag | number(Number) | category(Vocabulary)
+pub type Codec = flag | number(Number) | binned(Bins) | category(Vocabulary)
 
 pub fn Group.width(self) -> Int { @slots.sum(slot => slot.width()) }
 
@@ -25,6 +26,7 @@ fn Slot.width(self) -> Int {
 fn Codec.width(self) -> Int {
   match self {
     :flag | :number(_) => 1
+    :binned(bins) => bins.width()
     :category(names) => categories.width(names)
   }
 }
@@ -43,6 +45,7 @@ fn Codec.columns(self, path: [Text]) -> List<Column> {
   meanings: List<Meaning> = match self {
     :flag => [:flag]
     :number(number) => [:scaled(number.scale)]
+    :binned(bins) => bins.meanings()
     :category(names) => categories.meanings(names)
   }
 
@@ -85,6 +88,7 @@ fn Codec.encode(self, value: Value) -> List<F64> {
   match self {
     :flag => [indicator(value.as_flag())]
     :number(number) => [number.encode(value)]
+    :binned(bins) => bins.encode(value.as_number())
     :category(names) => categories.encode(names, value.as_category())
   }
 }
@@ -120,6 +124,7 @@ fn Codec.decode(self, cells: [F64]) -> Decoded {
   match self {
     :flag => :exact(:flag(is_on(cells[0])))
     :number(number) => number.decode(cells[0])
+    :binned(bins) => bins.decode(cells)
     :category(names) => categories.decode(names, cells)
   }
 }

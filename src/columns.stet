@@ -1,5 +1,6 @@
 // What each position of a vector means, and what it's called.
 import json
+import ./intervals { Interval }
 import ./scales { Scale }
 import ./vocabulary { Candidates }
 
@@ -11,6 +12,8 @@ pub type Meaning =
   | missing
   | flag
   | scaled(Scale)  // The column holds the number itself, scaled.
+  | zero
+  | bin(Interval)  // The number is in this interval, and isn't zero.
   | category(Text)
   | rare(Candidates)  // The category is one of these.
   | unseen
@@ -20,6 +23,8 @@ pub fn Column.name(self) -> Text {
   path_name(@path) + match @meaning {
     :missing => ":missing"
     :flag | :scaled(_) => ""
+    :zero => "=0"
+    :bin(interval) => if interval.has(0.0) { " in {interval} except 0" } else { " in {interval}" }
     :category(name) => "={quoted(name)}"
     :rare(_) => ":rare"
     :unseen => ":unseen"

@@ -1,11 +1,12 @@
 // How a user describes the fields of their records.
+import ./bins { BinCount }
 import ./numbers { Places }
 import ./scales { Scaling }
 import ./vocabulary { MinCount }
 
 pub data Field { name: Text, kind: Kind, is_optional: Bool = false }
 
-pub type Kind = flag | number(Scaling, Places?) | category(MinCount)
+pub type Kind = flag | number(Scaling, Places?) | binned(BinCount) | category(MinCount)
 
 // True or false.
 pub fn Field.flag(name: Str) -> Field { Field { name, kind: :flag } }
@@ -15,6 +16,10 @@ pub fn Field.flag(name: Str) -> Field { Field { name, kind: :flag } }
 pub fn Field.number(name: Str, scaling: Scaling = :standard, places: Places? = none) -> Field {
   Field { name, kind: :number(scaling, places) }
 }
+
+// A number as one of at most `bins` ranges, which hold about equal shares of the training numbers.
+// Zero has its own column, and so do the numbers below all the bins and those above them.
+pub fn Field.binned(name: Str, bins: BinCount) -> Field { Field { name, kind: :binned(bins) } }
 
 // One name out of many. Names that fewer than `min_count` training records have share a column.
 pub fn Field.category(name: Str, min_count: MinCount = 1) -> Field {

@@ -1,4 +1,5 @@
 // Chooses a codec for each field, from the values that the training records have for it.
+import ./bins { Bins }
 import ./codecs { Codec, Group, Slot }
 import ./errors { Error }
 import ./fields { Field, Kind }
@@ -59,6 +60,7 @@ fn learn_codec(kind: Kind, samples: [Sample]) -> Codec {
     :number(scaling, places) => {
       :number(Number { scale: Scale.learn(scaling, numbers_in(samples, places)), places })
     }
+    :binned(count) => :binned(Bins.learn(count, numbers_in(samples, none)))
     :category(min_count) => :category(Vocabulary.learn(count_categories(samples), min_count))
   }
 }

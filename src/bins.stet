@@ -1,0 +1,100 @@
+// A binned number's columns: one for zero, and one for each interval that its edges mark off.
+import ./columns { Meaning }
+import ./decoded { Decoded }
+import ./indicators { hot_position, one_hot }
+import ./intervals { Bound, Interval }
+
+pub type BinCount = Int where it >= 1
+
+// The edges are where each bin starts, and then the largest training number, which the last bin
+// includes. The intervals before the first edge and after the last are for unseen numbers.
+pub type Bins { edges: List<F64> }
+  where edges.all(edge => edge.is_finite()), "must have finite edges",
+    every i in 1..edges.size {
+      edges[i - 1] < edges[i] or (i == edges.size - 1 and edges[i - 1] == edges[i])
+    }, "must have rising edges"
+
+pub Bins is Equal
+
+// Makes at most `count` bins, with shares of the finite `numbers` that are as even as ties allow.
+pub fn Bins.learn(count: BinCount, numbers: [F64]) -> Bins {
+  var sorted = numbers.filter(number => number != 0.0)
+  sorted.sort_by(number => number)
+  largest = sorted.last() else return Bins { edges: [] }
+
+  var distinct = copy sorted
+  distinct.dedup()
+  starts = if distinct.size <= count { distinct } else { even_starts(sorted, count) }
+  Bins { edges: starts + [largest] }
+}
+
+// Each bin takes its share of what's left, so that one long run of ties doesn't use up many bins.
+fn even_starts(sorted: [F64], count: BinCount) -> List<F64> {
+  var starts = List<F64>(), rest = sorted
+  for bins_left in reverse 1..=count {
+    starts.push(rest.first() else break)
+    rest = rest[nearest_cut(rest, rest.size.ceil_div(bins_left))..]
+  }
+
+  starts
+}
+
+// Equal numbers can't be parted, so a bin whose share ends among them takes all of them or none.
+fn nearest_cut(sorted: [F64], share: Int) -> Size {
+  last = sorted[share - 1]
+  without = sorted.partition_point(number => number < last)
+  with_all = sorted.partition_point(number => number <= last)
+  if without > 0 and share - without < with_all - share { without } else { with_all }
+}
+
+pub fn Bins.width(self) -> Size { @edges.size + 2 }
+
+pub fn Bins.meanings(self) -> List<Meaning> {
+  [Meaning.zero] + List.filled_by(@edges.size + 1, index => Meaning.bin(@interval(index)))
+}
+
+pub fn Bins.encode(self, number: F64) -> List<F64> {
+  one_hot(@width(), if number == 0.0 { 0 } else { 1 + @interval_index(number) })
+}
+
+pub fn Bins.decode(self, cells: [F64]) -> Decoded {
+  require cells.size == @width()
+
+  position = hot_position(cells)
+  if position == 0 { return :exact(:number(0.0)) }
+
+  interval = @interval(position - 1)
+  if interval is Interval { low: :closed(low), high: :closed(high) } and low == high {
+    return :exact(:number(low))
+  }
+
+  :within(interval)
+}
+
+fn Bins.interval_index(self, number: F64) -> Size {
+  if @edges.last() == number { return @edges.size - 1 }
+  @edges.partition_point(edge => edge <= number)
+}
+
+fn Bins.interval(self, index: Size) -> Interval {
+  require index <= @edges.size
+
+  last = @edges.size - 1
+  low: Bound = if index == 0 {
+    :unbounded
+  } else if index > last {
+    :open(@edges[last])
+  } else {
+    :closed(@edges[index - 1])
+  }
+
+  high: Bound = if index > last {
+    :unbounded
+  } else if index == last {
+    :closed(@edges[last])
+  } else {
+    :open(@edges[index])
+  }
+
+  Interval { low, high }
+}

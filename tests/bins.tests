@@ -1,0 +1,89 @@
+import vectorize { BinCount, Decoded, Field, Interval, Layout, Record }
+
+fn age(number: F64?) -> Record { Record.new().number("age", number) }
+
+fn learn(bins: BinCount, numbers: [F64]) -> Layout {
+  Layout.learn([Field.binned("age", bins)], numbers.map(number => age(number)))
+}
+
+fn one_to(last: Size) -> List<F64> { List.filled_by(last, index => F64(index + 1)) }
+
+fn hot_name(layout: Layout, number: F64) -> Text {
+  vector = layout.encode(age(number))
+  expect vector.count(cell => cell != 0.0) == 1
+  layout.names()[vector.find(1.0) else panic("no column is on")]
+}
+
+// Leaves out the columns for zero and for unseen numbers.
+fn bin_names(layout: Layout) -> List<Text> { layout.names()[2..layout.width() - 1] }
+
+fn round_trip(layout: Layout, number: F64) -> Decoded {
+  layout.decode(layout.encode(age(number))).values["age"]
+}
+
+test "bins hold equal shares, with columns for zero and for each side" {
+  expect learn(3, one_to(9)).names() == [
+    "age=0",
+    "age in (-inf,1) except 0",
+    "age in [1,4)",
+    "age in [4,7)",
+    "age in [7,9]",
+    "age in (9,inf)",
+  ]
+}
+
+test "an edge belongs to the bin that it starts, and the largest number to the last bin" {
+  expect [0.5, 1.0, 3.9, 4.0, 9.0, 9.1].map(number => hot_name(learn(3, one_to(9)), number)) == [
+    "age in (-inf,1) except 0",
+    "age in [1,4)",
+    "age in [1,4)",
+    "age in [4,7)",
+    "age in [7,9]",
+    "age in (9,inf)",
+  ]
+}
+
+test "zero shares no bin, wherever it falls" {
+  layout = learn(2, each(one_to(4), [-2.0, -1.0], [-1.0, 0.0, 1.0], [0.0], []))
+  expect hot_name(layout, each(0.0, -0.0)) == "age=0"
+  expect hot_name(layout, each(-1e-300, 1e-300)) != "age=0"
+  expect round_trip(layout, 0.0) == :exact(:number(0.0))
+}
+
+test "zeros don't use up the bins" {
+  expect learn(2, List.filled(50, 0.0) + one_to(4)) == learn(2, one_to(4))
+}
+
+test "a long run of ties at either end leaves bins for the rest" {
+  expect bin_names(learn(3, List.filled(90, 0.5) + one_to(10)))
+    == ["age in [0.5,1)", "age in [1,6)", "age in [6,10]"]
+  expect bin_names(learn(3, one_to(10) + List.filled(90, 11.0)))
+    == ["age in [1,11)", "age in [11,11]"]
+}
+
+test "with bins to spare, each training number gets one" {
+  expect bin_names(learn(each(3, Int.max_value()), [1.0, 2.0] + List.filled(20, 3.0)))
+    == ["age in [1,2)", "age in [2,3)", "age in [3,3]"]
+}
+
+test "with no training numbers, there are no bins" {
+  expect learn(3, []).names() == ["age=0", "age in (-inf,inf) except 0"]
+}
+
+test "a binned number decodes as its interval, or exactly if that has one number" {
+  layout = learn(3, one_to(9))
+  expect round_trip(layout, 5.0) == :within(Interval { low: :closed(4.0), high: :open(7.0) })
+  expect round_trip(layout, 50.0) == :within(Interval { low: :open(9.0), high: :unbounded })
+  expect round_trip(learn(3, [7.0]), 7.0) == :exact(:number(7.0))
+}
+
+test "there are no more bins than were asked for, and each holds a training number" (
+  bins: BinCount,
+  drawn: List<i8>,
+) {
+  numbers = drawn.map(number => F64(number / 16)).filter(number => number != 0.0)
+  if numbers.is_empty() { return }
+  layout = learn(bins, numbers)
+  expect bin_names(layout).size <= bins
+  expect Set.of(numbers.map(number => hot_name(layout, number))) == Set.of(bin_names(layout))
+}
