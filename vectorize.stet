@@ -36,6 +36,7 @@ pub type Candidates = vocabulary.Candidates
 // What decoding gives back.
 pub type DecodedRecord = decoded.DecodedRecord
 pub type Decoded = decoded.Decoded
+pub type PartialSet = decoded.PartialSet
 pub type Interval = intervals.Interval
 pub type Bound = intervals.Bound
 

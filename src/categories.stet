@@ -16,12 +16,16 @@ pub fn meanings(names: Vocabulary) -> List<Meaning> {
   all
 }
 
-pub fn encode(names: Vocabulary, name: Str) -> List<F64> {
-  one_hot(width(names), match names.standing(name) {
+pub fn position_of(names: Vocabulary, name: Str) -> Size {
+  match names.standing(name) {
     :common(position) => position
     :rare => names.common.size
     :unseen => width(names) - 1
-  })
+  }
+}
+
+pub fn encode(names: Vocabulary, name: Str) -> List<F64> {
+  one_hot(width(names), position_of(names, name))
 }
 
 pub fn decode(names: Vocabulary, cells: [F64]) -> Decoded {

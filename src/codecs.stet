@@ -7,6 +7,7 @@ import ./errors { Error }
 import ./indicators { indicator, is_on, one_hot, require_zeros }
 import ./numbers { Number }
 import ./records { Record, Value }
+import ./sets
 import ./vocabulary { Vocabulary }
 
 // The fields of a record, in the order of their columns.
@@ -15,7 +16,7 @@ pub data Group { slots: List<Slot> }
 // An optional field has one more column after its codec's, which is 1 when the field is missing.
 pub data Slot { name: Text, is_optional: Bool, codec: Codec }
 
-pub type Codec = flag | number(Number) | binned(Bins) | category(Vocabulary)
+pub type Codec = flag | number(Number) | binned(Bins) | category(Vocabulary) | set(Vocabulary)
 
 pub fn Group.width(self) -> Int { @slots.sum(slot => slot.width()) }
 
@@ -27,7 +28,7 @@ fn Codec.width(self) -> Int {
   match self {
     :flag | :number(_) => 1
     :binned(bins) => bins.width()
-    :category(names) => categories.width(names)
+    :category(names) | :set(names) => categories.width(names)
   }
 }
 
@@ -47,6 +48,7 @@ fn Codec.columns(self, path: [Text]) -> List<Column> {
     :number(number) => [:scaled(number.scale)]
     :binned(bins) => bins.meanings()
     :category(names) => categories.meanings(names)
+    :set(names) => sets.meanings(names)
   }
 
   meanings.map(meaning => Column { path, meaning })
@@ -90,6 +92,7 @@ fn Codec.encode(self, value: Value) -> List<F64> {
     :number(number) => [number.encode(value)]
     :binned(bins) => bins.encode(value.as_number())
     :category(names) => categories.encode(names, value.as_category())
+    :set(names) => sets.encode(names, value.as_set())
   }
 }
 
@@ -126,5 +129,6 @@ fn Codec.decode(self, cells: [F64]) -> Decoded {
     :number(number) => number.decode(cells[0])
     :binned(bins) => bins.decode(cells)
     :category(names) => categories.decode(names, cells)
+    :set(names) => sets.decode(names, cells)
   }
 }

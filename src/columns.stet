@@ -17,6 +17,9 @@ pub type Meaning =
   | category(Text)
   | rare(Candidates)  // The category is one of these.
   | unseen
+  | member(Text)
+  | rare_count(Candidates)  // The column counts the set's members that are among these.
+  | unseen_count            // The column counts the set's members that training never saw.
 
 // No two columns of a layout have the same name.
 pub fn Column.name(self) -> Text {
@@ -28,6 +31,9 @@ pub fn Column.name(self) -> Text {
     :category(name) => "={quoted(name)}"
     :rare(_) => ":rare"
     :unseen => ":unseen"
+    :member(name) => " has {quoted(name)}"
+    :rare_count(_) => ":rare_count"
+    :unseen_count => ":unseen_count"
   }
 }
 

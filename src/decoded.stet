@@ -12,6 +12,11 @@ pub type Decoded =
   | within(Interval)
   | one_of(Candidates)  // A rare category, from a pool of two or more.
   | unseen              // A name that training never saw.
+  | partial_set(PartialSet)
+
+// A set that has the `known` members, `rare_count` of the `candidates`, and `unseen_count` members
+// that training never saw.
+pub data PartialSet { known: Set<Text>, rare_count: Int, candidates: Candidates, unseen_count: Int }
 
 // Returns the record that was encoded, or none if anything about it was lost.
 pub fn DecodedRecord.exact(self) -> Record? {
@@ -20,7 +25,7 @@ pub fn DecodedRecord.exact(self) -> Record? {
     match decoded {
       :exact(value) => record.values[name] = value
       :missing => {}
-      :within(_) | :one_of(_) | :unseen => return none
+      :within(_) | :one_of(_) | :unseen | :partial_set(_) => return none
     }
   }
 

@@ -6,7 +6,12 @@ import ./vocabulary { MinCount }
 
 pub data Field { name: Text, kind: Kind, is_optional: Bool = false }
 
-pub type Kind = flag | number(Scaling, Places?) | binned(BinCount) | category(MinCount)
+pub type Kind =
+  | flag
+  | number(Scaling, Places?)
+  | binned(BinCount)
+  | category(MinCount)
+  | set(MinCount)
 
 // True or false.
 pub fn Field.flag(name: Str) -> Field { Field { name, kind: :flag } }
@@ -24,6 +29,12 @@ pub fn Field.binned(name: Str, bins: BinCount) -> Field { Field { name, kind: :b
 // One name out of many. Names that fewer than `min_count` training records have share a column.
 pub fn Field.category(name: Str, min_count: MinCount = 1) -> Field {
   Field { name, kind: :category(min_count) }
+}
+
+// Any number of names. Those that fewer than `min_count` training records have are counted
+// together.
+pub fn Field.set(name: Str, min_count: MinCount = 1) -> Field {
+  Field { name, kind: :set(min_count) }
 }
 
 // Lets a record leave this field out, and adds a column that says when it did.

@@ -62,6 +62,7 @@ fn learn_codec(kind: Kind, samples: [Sample]) -> Codec {
     }
     :binned(count) => :binned(Bins.learn(count, numbers_in(samples, none)))
     :category(min_count) => :category(Vocabulary.learn(count_categories(samples), min_count))
+    :set(min_count) => :set(Vocabulary.learn(count_members(samples), min_count))
   }
 }
 
@@ -74,6 +75,15 @@ fn numbers_in(samples: [Sample], places: Places?) -> List<F64> {
 fn count_categories(samples: [Sample]) -> Map<Text, Int> {
   var counts = Map<Text, Int>()
   each_value(samples, value => counts.increment(value.as_category()))
+  counts
+}
+
+fn count_members(samples: [Sample]) -> Map<Text, Int> {
+  var counts = Map<Text, Int>()
+  each_value(samples, value => {
+    for name in value.as_set() { counts.increment(name) }
+  })
+
   counts
 }
 

@@ -2,7 +2,7 @@
 import ./errors { Error }
 import ./scales { unsigned_zero }
 
-pub type Value = flag(Bool) | number(F64) | category(Text)
+pub type Value = flag(Bool) | number(F64) | category(Text) | set(Set<Text>)
 
 // A field is missing if it has no entry.
 pub data Record { values: Map<Text, Value> }
@@ -20,6 +20,11 @@ pub fn Record.number(take self, field: Str, number: F64?) -> Record {
 
 pub fn Record.category(take self, field: Str, name: Str?) -> Record {
   @having(field, name.map(text => Value.category(text)))
+}
+
+// The order of the members makes no difference, and nor do repeats.
+pub fn Record.set(take self, field: Str, members: [Text]?) -> Record {
+  @having(field, members.map(names => Value.set(Set.of(names))))
 }
 
 fn Record.having(take self, field: Str, take value: Value?) -> Record {
@@ -47,4 +52,9 @@ internal fn Value.as_number(self) -> F64 {
 internal fn Value.as_category(self) -> Str {
   :category(name) = self else fail Error { reason: :wrong_kind }
   name
+}
+
+internal fn Value.as_set(self) -> read Set<Text> {
+  :set(members) = self else fail Error { reason: :wrong_kind }
+  members
 }
