@@ -18,6 +18,7 @@ import ./src/vocabulary
 // Describing the fields.
 pub type Field = fields.Field
 pub type Kind = fields.Kind
+pub type Case = fields.Case
 pub type MinCount = vocabulary.MinCount
 pub type Scaling = scales.Scaling
 pub type Places = numbers.Places
@@ -55,7 +56,7 @@ pub fn Layout.learn(described: [Field], training: [Record]) -> Layout fails Erro
 }
 
 // The length of every vector.
-pub fn Layout.width(self) -> Int { @group.width() }
+pub fn Layout.width(self) -> Int { @group.width }
 
 // Says what each position of a vector means.
 pub fn Layout.columns(self) -> List<Column> { @group.columns([]) }

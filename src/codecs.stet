@@ -8,17 +8,28 @@ import ./indicators { indicator, is_on, one_hot, require_zeros }
 import ./numbers { Number }
 import ./records { Record, Value }
 import ./sets
+import ./variants { Branch }
 import ./vocabulary { Vocabulary }
 
 // The fields of a record, in the order of their columns.
-pub data Group { slots: List<Slot> }
+pub data Group { slots: List<Slot>, width: Size }
+  where width == slots.sum(slot => slot.width()), "must be as wide as its fields"
 
 // An optional field has one more column after its codec's, which is 1 when the field is missing.
 pub data Slot { name: Text, is_optional: Bool, codec: Codec }
 
-pub type Codec = flag | number(Number) | binned(Bins) | category(Vocabulary) | set(Vocabulary)
+pub type Codec =
+  | flag
+  | number(Number)
+  | binned(Bins)
+  | category(Vocabulary)
+  | set(Vocabulary)
+  | variant(List<Branch>)
 
-pub fn Group.width(self) -> Int { @slots.sum(slot => slot.width()) }
+pub fn Group.of(take slots: List<Slot>) -> Group {
+  width = slots.sum(slot => slot.width())
+  Group { slots, width }
+}
 
 fn Slot.width(self) -> Int {
   @codec.width() + if @is_optional { 1 } else { 0 }
@@ -29,6 +40,7 @@ fn Codec.width(self) -> Int {
     :flag | :number(_) => 1
     :binned(bins) => bins.width()
     :category(names) | :set(names) => categories.width(names)
+    :variant(branches) => variants.width(branches)
   }
 }
 
@@ -49,6 +61,7 @@ fn Codec.columns(self, path: [Text]) -> List<Column> {
     :binned(bins) => bins.meanings()
     :category(names) => categories.meanings(names)
     :set(names) => sets.meanings(names)
+    :variant(branches) => return variants.columns_of(branches, path)
   }
 
   meanings.map(meaning => Column { path, meaning })
@@ -57,7 +70,7 @@ fn Codec.columns(self, path: [Text]) -> List<Column> {
 pub fn Group.encode(self, record: Record) -> List<F64> {
   @refuse_unknown_fields(record)
   var cells = List<F64>()
-  cells.reserve(@width())
+  cells.reserve(@width)
   for slot in @slots {
     cells.append(slot.encode(record.values.get(slot.name)) catch e { fail e.under(slot.name) })
   }
@@ -93,11 +106,15 @@ fn Codec.encode(self, value: Value) -> List<F64> {
     :binned(bins) => bins.encode(value.as_number())
     :category(names) => categories.encode(names, value.as_category())
     :set(names) => sets.encode(names, value.as_set())
+    :variant(branches) => {
+      (case, fields) = value.as_case()
+      variants.encode(branches, case, fields)
+    }
   }
 }
 
 pub fn Group.decode(self, cells: [F64]) -> DecodedRecord {
-  require cells.size == @width()
+  require cells.size == @width
 
   var values = Map<Text, Decoded>(), start = 0
   for slot in @slots {
@@ -130,5 +147,6 @@ fn Codec.decode(self, cells: [F64]) -> Decoded {
     :binned(bins) => bins.decode(cells)
     :category(names) => categories.decode(names, cells)
     :set(names) => sets.decode(names, cells)
+    :variant(branches) => variants.decode(branches, cells)
   }
 }

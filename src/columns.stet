@@ -4,7 +4,8 @@ import ./intervals { Interval }
 import ./scales { Scale }
 import ./vocabulary { Candidates }
 
-// `path` leads to the field that the column belongs to.
+// `path` leads to the field that the column belongs to, as in [variant, case, field]. A column
+// that's inside a case is 0 in the records that don't have that case.
 pub data Column { path: List<Text>, meaning: Meaning }
 
 // A column is 1 if what its meaning says is so, and otherwise 0, except where noted.
@@ -15,6 +16,7 @@ pub type Meaning =
   | zero
   | bin(Interval)  // The number is in this interval, and isn't zero.
   | category(Text)
+  | case(Text)
   | rare(Candidates)  // The category is one of these.
   | unseen
   | member(Text)
@@ -28,7 +30,7 @@ pub fn Column.name(self) -> Text {
     :flag | :scaled(_) => ""
     :zero => "=0"
     :bin(interval) => if interval.has(0.0) { " in {interval} except 0" } else { " in {interval}" }
-    :category(name) => "={quoted(name)}"
+    :category(name) | :case(name) => "={quoted(name)}"
     :rare(_) => ":rare"
     :unseen => ":unseen"
     :member(name) => " has {quoted(name)}"

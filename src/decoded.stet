@@ -11,8 +11,9 @@ pub type Decoded =
   | missing
   | within(Interval)
   | one_of(Candidates)  // A rare category, from a pool of two or more.
-  | unseen              // A name that training never saw.
+  | unseen              // A category that training never saw, or a case that wasn't described.
   | partial_set(PartialSet)
+  | case(Text, DecodedRecord)
 
 // A set that has the `known` members, `rare_count` of the `candidates`, and `unseen_count` members
 // that training never saw.
@@ -25,6 +26,7 @@ pub fn DecodedRecord.exact(self) -> Record? {
     match decoded {
       :exact(value) => record.values[name] = value
       :missing => {}
+      :case(case, fields) => record.values[name] = :case(case, try fields.exact())
       :within(_) | :one_of(_) | :unseen | :partial_set(_) => return none
     }
   }

@@ -7,6 +7,7 @@ pub data Error { reason: Reason, path: List<Text> = [], record: Int? = none }
 pub type Reason =
   | duplicate_name
   | unknown_field
+  | unknown_case
   | missing
   | wrong_kind
   | not_finite
@@ -31,6 +32,7 @@ fn Reason.complaint(self) -> Text {
   match self {
     :duplicate_name => "is described twice"
     :unknown_field => "isn't one of the described fields"
+    :unknown_case => "isn't one of the described cases"
     :missing => "is missing, and isn't optional"
     :wrong_kind => "has another kind of value than was described"
     :not_finite => "isn't a finite number"

@@ -12,6 +12,9 @@ pub type Kind =
   | binned(BinCount)
   | category(MinCount)
   | set(MinCount)
+  | variant(List<Case>)
+
+pub data Case { name: Text, fields: List<Field> = [] }
 
 // True or false.
 pub fn Field.flag(name: Str) -> Field { Field { name, kind: :flag } }
@@ -36,6 +39,10 @@ pub fn Field.category(name: Str, min_count: MinCount = 1) -> Field {
 pub fn Field.set(name: Str, min_count: MinCount = 1) -> Field {
   Field { name, kind: :set(min_count) }
 }
+
+// One of several cases, each with its own fields, which are learned from just the records that have
+// that case. Training may only have these cases, and any other that comes later is unseen.
+pub fn Field.variant(name: Str, cases: [Case]) -> Field { Field { name, kind: :variant(cases) } }
 
 // Lets a record leave this field out, and adds a column that says when it did.
 pub fn Field.optional(take self) -> Field { Field { ..self, is_optional: true } }

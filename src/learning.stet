@@ -2,10 +2,11 @@
 import ./bins { Bins }
 import ./codecs { Codec, Group, Slot }
 import ./errors { Error }
-import ./fields { Field, Kind }
+import ./fields { Case, Field, Kind }
 import ./numbers { Number, Places }
 import ./records { Record, Value }
 import ./scales { Scale }
+import ./variants { Branch }
 import ./vocabulary { Vocabulary }
 
 // `index` says which training record this came from, for the sake of errors.
@@ -20,10 +21,8 @@ pub fn learn(fields: [Field], records: [Record]) -> Group {
 
 fn learn_group(fields: [Field], rows: [Row]) -> Group {
   refuse_duplicates(fields.map(field => field.name))
-  group = Group {
-    slots: fields.map(field => learn_slot(field, rows) catch e { fail e.under(field.name) }),
-  }
-
+  group =
+    Group.of(fields.map(field => learn_slot(field, rows) catch e { fail e.under(field.name) }))
   for row in rows {
     group.refuse_unknown_fields(row.record) catch e { fail e.in_record(row.index) }
   }
@@ -63,7 +62,26 @@ fn learn_codec(kind: Kind, samples: [Sample]) -> Codec {
     :binned(count) => :binned(Bins.learn(count, numbers_in(samples, none)))
     :category(min_count) => :category(Vocabulary.learn(count_categories(samples), min_count))
     :set(min_count) => :set(Vocabulary.learn(count_members(samples), min_count))
+    :variant(cases) => :variant(learn_branches(cases, samples))
   }
+}
+
+fn learn_branches(cases: [Case], samples: [Sample]) -> List<Branch> {
+  refuse_duplicates(cases.map(case => case.name))
+  var rows = Map.of(cases, case => (case.name, List<Row>()))
+  for sample in samples {
+    (name, record) = sample.value.as_case() catch e { fail e.in_record(sample.index) }
+
+    // Encoding would call this case unseen, which it wouldn't be.
+    edit own_rows = rows.get(name)
+      else fail Error { reason: :unknown_case, path: [name], record: sample.index }
+    own_rows.push(Row { index: sample.index, record })
+  }
+
+  cases.map(case => Branch {
+    name: case.name,
+    group: learn_group(case.fields, rows[case.name]) catch e { fail e.under(case.name) },
+  })
 }
 
 fn numbers_in(samples: [Sample], places: Places?) -> List<F64> {

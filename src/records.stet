@@ -2,7 +2,7 @@
 import ./errors { Error }
 import ./scales { unsigned_zero }
 
-pub type Value = flag(Bool) | number(F64) | category(Text) | set(Set<Text>)
+pub type Value = flag(Bool) | number(F64) | category(Text) | set(Set<Text>) | case(Text, Record)
 
 // A field is missing if it has no entry.
 pub data Record { values: Map<Text, Value> }
@@ -25,6 +25,16 @@ pub fn Record.category(take self, field: Str, name: Str?) -> Record {
 // The order of the members makes no difference, and nor do repeats.
 pub fn Record.set(take self, field: Str, members: [Text]?) -> Record {
   @having(field, members.map(names => Value.set(Set.of(names))))
+}
+
+pub fn Record.variant(
+  take self,
+  field: Str,
+  case: Str?,
+  take fields: Record = Record.new(),
+) -> Record {
+  name = case else return @having(field, none)
+  @having(field, :case(name, fields))
 }
 
 fn Record.having(take self, field: Str, take value: Value?) -> Record {
@@ -57,4 +67,9 @@ internal fn Value.as_category(self) -> Str {
 internal fn Value.as_set(self) -> read Set<Text> {
   :set(members) = self else fail Error { reason: :wrong_kind }
   members
+}
+
+internal fn Value.as_case(self) -> (Str, read Record) {
+  :case(name, fields) = self else fail Error { reason: :wrong_kind }
+  (name, fields)
 }

@@ -1,0 +1,53 @@
+// A variant's columns: one for each case, one for unseen cases, and then each case's own fields.
+// The fields of the cases that a value isn't are all zeros.
+import ./codecs { Group }
+import ./columns { Column }
+import ./decoded { Decoded }
+import ./indicators { hot_position, one_hot, require_zeros, zeros }
+import ./records { Record }
+
+pub data Branch { name: Text, group: Group }
+
+pub fn width(branches: [Branch]) -> Int {
+  branches.size + 1 + branches.sum(branch => branch.group.width)
+}
+
+pub fn columns_of(branches: [Branch], path: [Text]) -> List<Column> {
+  branches.map(branch => Column { path, meaning: :case(branch.name) })
+    + [Column { path, meaning: :unseen }]
+    + branches.flat_map(branch => branch.group.columns(path + [branch.name]))
+}
+
+pub fn encode(branches: [Branch], case: Str, fields: Record) -> List<F64> {
+  chosen = branches.find_where(branch => branch.name == case) else branches.size
+  var cells = one_hot(branches.size + 1, chosen)
+  for index, branch in branches {
+    if index == chosen {
+      cells.append(branch.group.encode(fields) catch e { fail e.under(branch.name) })
+    } else {
+      cells.append(zeros(branch.group.width))
+    }
+  }
+
+  cells
+}
+
+pub fn decode(branches: [Branch], cells: [F64]) -> Decoded {
+  require cells.size == width(branches)
+
+  chosen = hot_position(cells[..branches.size + 1])
+  var decoded = Decoded.unseen, start = branches.size + 1
+  for index, branch in branches {
+    own_cells = cells[start..start + branch.group.width]
+    if index == chosen {
+      decoded =
+        :case(branch.name, branch.group.decode(own_cells) catch e { fail e.under(branch.name) })
+    } else {
+      require_zeros(own_cells)
+    }
+
+    start += branch.group.width
+  }
+
+  decoded
+}
