@@ -2,6 +2,7 @@
 
 pub module
 
+import json { Json }
 import ./src/bins
 import ./src/codecs { Group }
 import ./src/columns
@@ -45,10 +46,11 @@ pub type Bound = intervals.Bound
 pub type Error = errors.Error
 pub type Reason = errors.Reason
 
-// A plain value, which can be copied and compared. No method changes it.
+// A plain value, which can be copied, compared and saved as JSON. No method changes it.
 pub type Layout { group: Group }
 
 pub Layout is Equal
+pub Layout is Json { is_saved = true }
 
 // Chooses the columns for these fields. The order of the training records makes no difference.
 pub fn Layout.learn(described: [Field], training: [Record]) -> Layout fails Error {

@@ -1,4 +1,5 @@
 // A binned number's columns: one for zero, and one for each interval that its edges mark off.
+import json { Json }
 import ./columns { Meaning }
 import ./decoded { Decoded }
 import ./indicators { hot_position, one_hot }
@@ -15,6 +16,7 @@ pub type Bins { edges: List<F64> }
     }, "must have rising edges"
 
 pub Bins is Equal
+pub Bins is Json
 
 // Makes at most `count` bins, with shares of the finite `numbers` that are as even as ties allow.
 pub fn Bins.learn(count: BinCount, numbers: [F64]) -> Bins {

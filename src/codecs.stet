@@ -8,12 +8,13 @@ import ./indicators { indicator, is_on, one_hot, require_zeros }
 import ./numbers { Number }
 import ./records { Record, Value }
 import ./sets
-import ./variants { Branch }
+import ./variants { Branches }
 import ./vocabulary { Vocabulary }
 
 // The fields of a record, in the order of their columns.
 pub data Group { slots: List<Slot>, width: Size }
-  where width == slots.sum(slot => slot.width()), "must be as wide as its fields"
+  where width == slots.sum(slot => slot.width()), "must be as wide as its fields",
+    Set.of(slots.map(slot => slot.name)).size == slots.size, "can't have a field twice"
 
 // An optional field has one more column after its codec's, which is 1 when the field is missing.
 pub data Slot { name: Text, is_optional: Bool, codec: Codec }
@@ -24,7 +25,7 @@ pub type Codec =
   | binned(Bins)
   | category(Vocabulary)
   | set(Vocabulary)
-  | variant(List<Branch>)
+  | variant(Branches)
 
 pub fn Group.of(take slots: List<Slot>) -> Group {
   width = slots.sum(slot => slot.width())

@@ -8,6 +8,9 @@ import ./records { Record }
 
 pub data Branch { name: Text, group: Group }
 
+pub type Branches = List<Branch>
+  where Set.of(it.map(branch => branch.name)).size == it.size, "can't have a case twice"
+
 pub fn width(branches: [Branch]) -> Int {
   branches.size + 1 + branches.sum(branch => branch.group.width)
 }

@@ -1,4 +1,5 @@
 // The names that training found in one field, split into the common ones and the rare ones.
+import json { Json }
 
 // A name needs this many training records to get a column of its own.
 pub type MinCount = Int where it >= 1
@@ -13,6 +14,7 @@ pub type Vocabulary { pub readonly common: Set<Text>, pub readonly rare: Candida
     common.all(name => not rare.value.has(name)), "can't have a name that's common and rare"
 
 pub Vocabulary is Equal
+pub Vocabulary is Json
 
 // A common name comes with its position among the common names.
 pub type Standing = common(Size) | rare | unseen

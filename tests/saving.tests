@@ -1,0 +1,64 @@
+import json
+import vectorize { Case, Field, Layout, Record }
+
+fn record(size: F64, tree: Str) -> Record {
+  Record.new()
+    .number("size", size)
+    .number("age", size)
+    .category("tree", tree)
+    .set("tags", [tree])
+    .variant("heat", "gas", Record.new().flag("on", true))
+}
+
+fn layout() -> Layout {
+  fields = [
+    Field.number("size", :min_max, places: 1).optional(),
+    Field.binned("age", 2),
+    Field.category("tree"),
+    Field.set("tags", min_count: 2),
+    Field.variant("heat", [Case { name: "gas", fields: [Field.flag("on")] }, Case { name: "sun" }]),
+  ]
+
+  Layout.learn(fields, [record(0.5, "oak"), record(2.0, "elm"), record(3.0, "oak")])
+}
+
+// Users keep these in files, so a later version has to go on reading this one.
+const saved = `{"group":{"slots":[`
+  + `{"name":"size","is_optional":true,`
+  + `"codec":{"number":{"scale":{"center":0.5,"spread":2.5},"places":1}}},`
+  + `{"name":"age","is_optional":false,"codec":{"binned":{"edges":[0.5,3,3]}}},`
+  + `{"name":"tree","is_optional":false,"codec":{"category":{"common":["elm","oak"],"rare":[]}}},`
+  + `{"name":"tags","is_optional":false,"codec":{"set":{"common":["oak"],"rare":["elm"]}}},`
+  + `{"name":"heat","is_optional":false,"codec":{"variant":[`
+  + `{"name":"gas","group":{"slots":[{"name":"on","is_optional":false,"codec":"flag"}],"width":1}},`
+  + `{"name":"sun","group":{"slots":[],"width":0}}]}}],"width":17}}`
+
+test "a saved layout loads as the same layout" {
+  expect json.encode_deep(layout()) == saved
+  loaded = json.decode<Layout>(saved)
+  expect loaded == layout()
+  expect loaded.names() == layout().names()
+  expect loaded.encode(record(1.5, "elm")) == layout().encode(record(1.5, "elm"))
+}
+
+test "a saved layout that contradicts itself is refused" {
+  (before, after, complaint) = each(
+    (`"spread":2.5`, `"spread":0`, "spread above 0"),
+    (`"center":0.5`, `"center":"NaN"`, "must be finite"),
+    (`[0.5,3,3]`, `[3,0.5,3]`, "rising edges"),
+    (`[0.5,3,3]`, `[0.5,0.5,3]`, "rising edges"),
+    (`[0.5,3,3]`, `[0.5,3,"Infinity"]`, "finite edges"),
+    (`["elm","oak"]`, `["oak","elm"]`, "common names in order"),
+    (`"rare":["elm"]`, `"rare":["oak"]`, "common and rare"),
+    (`"width":17`, `"width":18`, "as wide as its fields"),
+    (`"name":"age"`, `"name":"size"`, "a field twice"),
+    (`"name":"sun"`, `"name":"gas"`, "a case twice"),
+  )
+
+  _ = json.decode<Layout>(saved.replace(before, after)) catch e {
+    expect "{e}".contains(complaint)
+    return
+  }
+
+  expect false
+}
