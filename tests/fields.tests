@@ -1,4 +1,4 @@
-import vectorize { Error, Field, Layout, Record }
+import vectorize { Case, Error, Field, Layout, Record }
 
 fn fields() -> List<Field> { [Field.category("tree"), Field.category("soil").optional()] }
 
@@ -83,4 +83,42 @@ test "a value of the wrong kind is refused" {
     path: ["tree"],
     record: none,
   }
+}
+
+test "each kind of field refuses every other kind of value" {
+  (field, accepted) = each(
+    (Field.flag("x"), 0),
+    (Field.number("x"), 1),
+    (Field.binned("x", 2), 1),
+    (Field.category("x"), 2),
+    (Field.set("x"), 3),
+    (Field.variant("x", [Case { name: "a" }]), 4),
+  )
+
+  blank = Record.new()
+  records = [
+    blank.flag("x", true),
+    blank.number("x", 1.0),
+    blank.category("x", "a"),
+    blank.set("x", ["a"]),
+    blank.variant("x", "a"),
+  ]
+
+  layout = Layout.learn([field], [records[accepted]])
+  for index, record in records {
+    if index == accepted { continue }
+    expect layout.encode(record) fails Error { reason: :wrong_kind, path: ["x"], record: none }
+    expect Layout.learn([field], [records[accepted], record]) fails Error {
+      reason: :wrong_kind,
+      path: ["x"],
+      record: 1,
+    }
+  }
+}
+
+test "an error names a nested field as its column does, or else the whole vector" {
+  expect "{Error { reason: :not_finite, path: ["heat", "gas fire", "kw"] }}"
+    == `heat."gas fire".kw isn't a finite number`
+  expect "{Error { reason: :wrong_length(3, 2) }}"
+    == "the vector has a length of 2, and the layout's is 3"
 }
