@@ -66,11 +66,19 @@ pub fn Layout.columns(self) -> List<Column> { @group.columns([]) }
 // Gives each position a name of its own, such as "color=red" or "color:missing".
 pub fn Layout.names(self) -> List<Text> { @columns().map(column => column.name()) }
 
-pub fn Layout.encode(self, record: Record) -> List<F64> fails Error { @group.encode(record) }
+pub fn Layout.encode(self, record: Record) -> List<F64> fails Error {
+  claim if succeeds { result.size == @width() }
+
+  var vector = List.filled(@width(), 0.0)
+  @group.encode(record, edit vector)
+  vector
+}
 
 // Gives each field's exact value where the vector settles it, and otherwise what it could have
 // been.
 pub fn Layout.decode(self, vector: [F64]) -> DecodedRecord fails Error {
+  claim if vector.size != @width() { fails }
+
   if vector.size != @width() { fail Error { reason: :wrong_length(@width(), vector.size) } }
   @group.decode(vector)
 }

@@ -2,7 +2,7 @@
 import json { Json }
 import ./columns { Meaning }
 import ./decoded { Decoded }
-import ./indicators { hot_position, one_hot }
+import ./indicators { hot_position }
 import ./intervals { Bound, Interval }
 
 pub type BinCount = Int where it >= 1
@@ -55,8 +55,8 @@ pub fn Bins.meanings(self) -> List<Meaning> {
   [Meaning.zero] + List.filled_by(@edges.size + 1, index => Meaning.bin(@interval(index)))
 }
 
-pub fn Bins.encode(self, number: F64) -> List<F64> {
-  one_hot(@width(), if number == 0.0 { 0 } else { 1 + @interval_index(number) })
+pub fn Bins.position_of(self, number: F64) -> Size {
+  if number == 0.0 { 0 } else { 1 + @interval_index(number) }
 }
 
 pub fn Bins.decode(self, cells: [F64]) -> Decoded {

@@ -2,7 +2,7 @@
 // and one for unseen names.
 import ./columns { Meaning }
 import ./decoded { Decoded }
-import ./indicators { hot_position, one_hot }
+import ./indicators { hot_position }
 import ./vocabulary { Vocabulary }
 
 pub fn width(names: Vocabulary) -> Size {
@@ -22,10 +22,6 @@ pub fn position_of(names: Vocabulary, name: Str) -> Size {
     :rare => names.common.size
     :unseen => width(names) - 1
   }
-}
-
-pub fn encode(names: Vocabulary, name: Str) -> List<F64> {
-  one_hot(width(names), position_of(names, name))
 }
 
 pub fn decode(names: Vocabulary, cells: [F64]) -> Decoded {

@@ -4,7 +4,7 @@ import ./categories
 import ./columns { Column, Meaning }
 import ./decoded { Decoded, DecodedRecord }
 import ./errors { Error }
-import ./indicators { indicator, is_on, one_hot, require_zeros }
+import ./indicators { is_on, require_zeros }
 import ./numbers { Number }
 import ./records { Record, Value }
 import ./sets
@@ -68,15 +68,20 @@ fn Codec.columns(self, path: [Text]) -> List<Column> {
   meanings.map(meaning => Column { path, meaning })
 }
 
-pub fn Group.encode(self, record: Record) -> List<F64> {
-  @refuse_unknown_fields(record)
-  var cells = List<F64>()
-  cells.reserve(@width)
-  for slot in @slots {
-    cells.append(slot.encode(record.values.get(slot.name)) catch e { fail e.under(slot.name) })
-  }
+// Each `encode` is lent just its own columns, as zeros, so it can't move or touch another field's.
+pub fn Group.encode(self, record: Record, edit cells: [F64]) {
+  require cells.size == @width
 
-  cells
+  @refuse_unknown_fields(record)
+  var start = 0
+  for slot in @slots {
+    end = start + slot.width()
+    slot.encode(record.values.get(slot.name), edit cells[start..end]) catch e {
+      fail e.under(slot.name)
+    }
+
+    start = end
+  }
 }
 
 // Otherwise an optional field whose name is misspelled would pass for a missing one.
@@ -89,27 +94,30 @@ pub fn Group.refuse_unknown_fields(self, record: Record) {
   }
 }
 
-fn Slot.encode(self, value: read Value?) -> List<F64> {
-  present = value else {
-    if not @is_optional { fail Error { reason: :missing } }
-    return one_hot(@width(), @width() - 1)
-  }
+fn Slot.encode(self, value: read Value?, edit cells: [F64]) {
+  require cells.size == @width()
 
-  var cells = @codec.encode(present)
-  if @is_optional { cells.push(0.0) }
-  cells
+  if value is some(present) {
+    @codec.encode(present, edit cells[..@codec.width()])
+  } else if @is_optional {
+    cells[cells.size - 1] = 1.0
+  } else {
+    fail Error { reason: :missing }
+  }
 }
 
-fn Codec.encode(self, value: Value) -> List<F64> {
+fn Codec.encode(self, value: Value, edit cells: [F64]) {
+  require cells.size == @width()
+
   match self {
-    :flag => [indicator(value.as_flag())]
-    :number(number) => [number.encode(value)]
-    :binned(bins) => bins.encode(value.as_number())
-    :category(names) => categories.encode(names, value.as_category())
-    :set(names) => sets.encode(names, value.as_set())
+    :flag => cells[0] = if value.as_flag() { 1.0 } else { 0.0 }
+    :number(number) => cells[0] = number.encode(value)
+    :binned(bins) => cells[bins.position_of(value.as_number())] = 1.0
+    :category(names) => cells[categories.position_of(names, value.as_category())] = 1.0
+    :set(names) => sets.encode(names, value.as_set(), edit cells)
     :variant(branches) => {
       (case, fields) = value.as_case()
-      variants.encode(branches, case, fields)
+      variants.encode(branches, case, fields, edit cells)
     }
   }
 }

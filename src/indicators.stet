@@ -1,21 +1,7 @@
-// Runs of columns that are each 0 or 1.
+// Reads runs of columns that are each 0 or 1.
 import ./errors { Error }
 
-pub fn indicator(is_so: Bool) -> F64 {
-  if is_so { 1.0 } else { 0.0 }
-}
-
-pub fn zeros(width: Size) -> List<F64> { List.filled(width, 0.0) }
-
-pub fn one_hot(width: Size, position: Size) -> List<F64> {
-  require position < width
-
-  var cells = zeros(width)
-  cells[position] = 1.0
-  cells
-}
-
-// Undoes `one_hot`.
+// Returns the position of the one cell that's 1, where the rest have to be 0.
 pub fn hot_position(cells: [F64]) -> Size {
   position = cells.find_where(cell => cell == 1.0) else fail Error { reason: :malformed }
   require_zeros(cells[..position])

@@ -4,7 +4,7 @@ import ./categories
 import ./columns { Meaning }
 import ./decoded { Decoded, PartialSet }
 import ./errors { Error }
-import ./indicators { is_on, zeros }
+import ./indicators { is_on }
 import ./vocabulary { Vocabulary }
 
 pub fn meanings(names: Vocabulary) -> List<Meaning> {
@@ -14,10 +14,10 @@ pub fn meanings(names: Vocabulary) -> List<Meaning> {
   all
 }
 
-pub fn encode(names: Vocabulary, members: Set<Text>) -> List<F64> {
-  var cells = zeros(categories.width(names))
+pub fn encode(names: Vocabulary, members: Set<Text>, edit cells: [F64]) {
+  require cells.size == categories.width(names)
+
   for name in members { cells[categories.position_of(names, name)] += 1.0 }
-  cells
 }
 
 pub fn decode(names: Vocabulary, cells: [F64]) -> Decoded {

@@ -3,7 +3,7 @@
 import ./codecs { Group }
 import ./columns { Column }
 import ./decoded { Decoded }
-import ./indicators { hot_position, one_hot, require_zeros, zeros }
+import ./indicators { hot_position, require_zeros }
 import ./records { Record }
 
 pub data Branch { name: Text, group: Group }
@@ -21,18 +21,15 @@ pub fn columns_of(branches: [Branch], path: [Text]) -> List<Column> {
     + branches.flat_map(branch => branch.group.columns(path + [branch.name]))
 }
 
-pub fn encode(branches: [Branch], case: Str, fields: Record) -> List<F64> {
+pub fn encode(branches: [Branch], case: Str, fields: Record, edit cells: [F64]) {
   chosen = branches.find_where(branch => branch.name == case) else branches.size
-  var cells = one_hot(branches.size + 1, chosen)
-  for index, branch in branches {
-    if index == chosen {
-      cells.append(branch.group.encode(fields) catch e { fail e.under(branch.name) })
-    } else {
-      cells.append(zeros(branch.group.width))
+  cells[chosen] = 1.0
+  if branches.get(chosen) is some(branch) {
+    start = branches.size + 1 + branches[..chosen].sum(earlier => earlier.group.width)
+    branch.group.encode(fields, edit cells[start..start + branch.group.width]) catch e {
+      fail e.under(branch.name)
     }
   }
-
-  cells
 }
 
 pub fn decode(branches: [Branch], cells: [F64]) -> Decoded {
