@@ -2,7 +2,7 @@
 import json { Json }
 import ./columns { Meaning }
 import ./decoded { Decoded }
-import ./indicators { hot_position }
+import ./indicators { hot_position, is_one_hot }
 import ./intervals { Bound, Interval }
 
 pub type BinCount = Int where it >= 1
@@ -56,11 +56,23 @@ pub fn Bins.meanings(self) -> List<Meaning> {
 }
 
 pub fn Bins.position_of(self, number: F64) -> Size {
+  claim result < @width() and (result == 0) == (number == 0.0)
+
   if number == 0.0 { 0 } else { 1 + @interval_index(number) }
 }
 
 pub fn Bins.decode(self, cells: [F64]) -> Decoded {
   require cells.size == @width()
+
+  claim every number: F64 {
+    if number.is_finite() and is_one_hot(cells, @position_of(number)) {
+      succeeds and match result {
+        :exact(value) => value is :number(decoded) and decoded == number
+        :within(interval) => interval.has(number)
+        else => false
+      }
+    }
+  }
 
   position = hot_position(cells)
   if position == 0 { return :exact(:number(0.0)) }
@@ -74,6 +86,9 @@ pub fn Bins.decode(self, cells: [F64]) -> Decoded {
 }
 
 fn Bins.interval_index(self, number: F64) -> Size {
+  claim result <= @edges.size
+  claim if number.is_finite() { @interval(result).has(number) }
+
   if @edges.last() == number { return @edges.size - 1 }
   @edges.partition_point(edge => edge <= number)
 }

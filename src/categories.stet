@@ -2,7 +2,7 @@
 // and one for unseen names.
 import ./columns { Meaning }
 import ./decoded { Decoded }
-import ./indicators { hot_position }
+import ./indicators { hot_position, is_one_hot }
 import ./vocabulary { Vocabulary }
 
 pub fn width(names: Vocabulary) -> Size {
@@ -27,10 +27,29 @@ pub fn position_of(names: Vocabulary, name: Str) -> Size {
 pub fn decode(names: Vocabulary, cells: [F64]) -> Decoded {
   require cells.size == width(names)
 
+  claim every name: Text {
+    if is_one_hot(cells, position_of(names, name)) {
+      succeeds and match result {
+        :exact(value) => value is :category(decoded) and decoded == name
+        :one_of(candidates) => candidates.value.has(name) and not names.common.has(name)
+        :unseen => not names.common.has(name) and not names.rare.value.has(name)
+        else => false
+      }
+    }
+  }
+
   position = hot_position(cells)
   if position < names.common.size { return :exact(:category(names.common.key_at(position))) }
   if position == cells.size - 1 { return :unseen }
 
   pool = names.rare.value
   if pool.size == 1 { :exact(:category(pool.key_at(0))) } else { :one_of(names.rare) }
+}
+
+// Different names share a column only if both are rare or both are unseen.
+pub proof fn only_pools_are_shared(names: Vocabulary, first: Str, second: Str) {
+  require first != second, position_of(names, first) == position_of(names, second)
+
+  claim not names.common.has(first) and not names.common.has(second)
+  claim names.rare.value.has(first) == names.rare.value.has(second)
 }

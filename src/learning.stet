@@ -91,6 +91,13 @@ fn numbers_in(samples: [Sample], places: Places?) -> List<F64> {
 }
 
 fn count_categories(samples: [Sample]) -> Map<Text, Int> {
+  claim if succeeds {
+    every name: Text {
+      (result.get(name) else 0)
+        == samples.count(sample => sample.value is :category(own) and own == name)
+    }
+  }
+
   var counts = Map<Text, Int>()
   each_value(samples, value => counts.increment(value.as_category()))
   counts

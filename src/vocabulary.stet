@@ -21,6 +21,14 @@ pub type Standing = common(Size) | rare | unseen
 
 // `counts` says how many training records had each name.
 pub fn Vocabulary.learn(counts: Map<Text, Int>, min_count: MinCount) -> Vocabulary {
+  claim every name: Text {
+    result.rare.value.has(name) == (counts.get(name) is some(count) and count < min_count)
+  }
+
+  claim every name: Text {
+    result.common.has(name) == (counts.get(name) is some(count) and count >= min_count)
+  }
+
   names = counts.keys().sorted()
   Vocabulary {
     common: Set.of(names.filter(name => counts[name] >= min_count)),
@@ -29,6 +37,12 @@ pub fn Vocabulary.learn(counts: Map<Text, Int>, min_count: MinCount) -> Vocabula
 }
 
 pub fn Vocabulary.standing(self, name: Str) -> Standing {
+  claim match result {
+    :common(position) => position < @common.size and @common.key_at(position) == name
+    :rare => @rare.value.has(name) and not @common.has(name)
+    :unseen => not @rare.value.has(name) and not @common.has(name)
+  }
+
   if @common.position(name) is some(position) { return :common(position) }
   if @rare.value.has(name) { :rare } else { :unseen }
 }
