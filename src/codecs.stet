@@ -4,7 +4,7 @@ import ./categories
 import ./columns { Column, Meaning }
 import ./decoded { Decoded, DecodedRecord }
 import ./errors { Error }
-import ./indicators { is_on, require_zeros }
+import ./indicators { is_on, is_one_hot, require_zeros }
 import ./numbers { Number }
 import ./records { Record, Value }
 import ./sets
@@ -97,6 +97,11 @@ pub fn Group.refuse_unknown_fields(self, record: Record) {
 fn Slot.encode(self, value: read Value?, edit cells: [F64]) {
   require cells.size == @width()
 
+  claim if value is none { fails == not @is_optional }
+  claim if succeeds and @is_optional and (old cells).all(cell => cell == 0.0) {
+    cells[cells.size - 1] == if value is none { 1.0 } else { 0.0 }
+  }
+
   if value is some(present) {
     @codec.encode(present, edit cells[..@codec.width()])
   } else if @is_optional {
@@ -108,6 +113,16 @@ fn Slot.encode(self, value: read Value?, edit cells: [F64]) {
 
 fn Codec.encode(self, value: Value, edit cells: [F64]) {
   require cells.size == @width()
+
+  spec is_blank = (old cells).all(cell => cell == 0.0)
+
+  claim if is_blank and self is :category(names) and value is :category(name) {
+    succeeds and is_one_hot(cells, categories.position_of(names, name))
+  }
+
+  claim if is_blank and self is :binned(bins) and value is :number(number) and number.is_finite() {
+    succeeds and is_one_hot(cells, bins.position_of(number))
+  }
 
   match self {
     :flag => cells[0] = if value.as_flag() { 1.0 } else { 0.0 }

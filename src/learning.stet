@@ -51,6 +51,16 @@ fn learn_slot(field: Field, rows: [Row]) -> Slot {
 }
 
 fn learn_codec(kind: Kind, samples: [Sample]) -> Codec {
+  claim if succeeds and kind is :category(min_count) {
+    result is :category(names)
+      and every name: Text { is_placed(names, name, samples_of(samples, name), min_count) }
+  }
+
+  claim if succeeds and kind is :set(min_count) {
+    result is :set(names)
+      and every name: Text { is_placed(names, name, sets_with(samples, name), min_count) }
+  }
+
   match kind {
     :flag => {
       each_value(samples, value => { _ = value.as_flag() })
@@ -92,10 +102,7 @@ fn numbers_in(samples: [Sample], places: Places?) -> List<F64> {
 
 fn count_categories(samples: [Sample]) -> Map<Text, Int> {
   claim if succeeds {
-    every name: Text {
-      (result.get(name) else 0)
-        == samples.count(sample => sample.value is :category(own) and own == name)
-    }
+    every name: Text { is_tally(result.get(name), samples_of(samples, name)) }
   }
 
   var counts = Map<Text, Int>()
@@ -104,10 +111,27 @@ fn count_categories(samples: [Sample]) -> Map<Text, Int> {
 }
 
 fn count_members(samples: [Sample]) -> Map<Text, Int> {
+  claim if succeeds {
+    every name: Text { is_tally(result.get(name), sets_with(samples, name)) }
+  }
+
   var counts = Map<Text, Int>()
-  each_value(samples, value => {
-    for name in value.as_set() { counts.increment(name) }
-  })
+  for at, sample in samples {
+    invariant every name: Text { is_tally(counts.get(name), sets_with(samples[..at], name)) }
+
+    members = sample.value.as_set() catch e { fail e.in_record(sample.index) }
+    for member in members {
+      invariant every name: Text {
+        is_tally(
+          counts.get(name),
+          sets_with(samples[..at], name)
+            + if members.has(name) and not _rest.has(name) { 1 } else { 0 },
+        )
+      }
+
+      counts.increment(member)
+    }
+  }
 
   counts
 }
@@ -117,4 +141,22 @@ fn each_value(samples: [Sample], visit: fn(Value) fails Error) {
   for sample in samples {
     visit(sample.value) catch e { fail e.in_record(sample.index) }
   }
+}
+
+spec fn samples_of(samples: [Sample], category: Str) -> Int {
+  samples.count(sample => sample.value is :category(name) and name == category)
+}
+
+spec fn sets_with(samples: [Sample], member: Str) -> Int {
+  samples.count(sample => sample.value is :set(members) and members.has(member))
+}
+
+spec fn is_placed(names: Vocabulary, name: Str, count: Int, min_count: Int) -> Bool {
+  names.rare.value.has(name) == (0 < count < min_count)
+    and names.common.has(name) == (count >= min_count)
+}
+
+// A name that nothing had gets no entry, or else it would be pooled with a count of 0.
+spec fn is_tally(entry: Int?, count: Int) -> Bool {
+  if entry is some(tally) { tally == count and count > 0 } else { count == 0 }
 }

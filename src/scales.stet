@@ -50,7 +50,7 @@ fn mean_and_deviation(numbers: [F64], largest: F64) -> (F64, F64) {
 }
 
 internal fn Scale.encode(self, number: F64) -> F64 {
-  claim if succeeds { result.is_finite() }
+  claim if succeeds { result.is_finite() and result == @apply(number) }
   claim if succeeds and number != 0.0 { result != @apply(0.0) }
 
   cell = @apply(number)
