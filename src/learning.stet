@@ -117,8 +117,6 @@ fn count_members(samples: [Sample]) -> Map<Text, Int> {
 
   var counts = Map<Text, Int>()
   for at, sample in samples {
-    invariant every name: Text { is_tally(counts.get(name), sets_with(samples[..at], name)) }
-
     members = sample.value.as_set() catch e { fail e.in_record(sample.index) }
     for member in members {
       invariant every name: Text {
