@@ -1,7 +1,7 @@
 # Notes
 
 ## Open questions about the spec
-- **What is an unseen number?** We took it to be one outside the training range. A binned field has a column for each side, and a scaled field carries on along the same line, without clipping.
+- **What is an unseen number?** We took it to be one outside the training range. A binned field has a column for each side of its nonzero training numbers, and a scaled field carries on along the same line, without clipping.
 - **Does zero have to differ from a number that falls in the same bin, or rounds alike?** We took the strict reading: no other number encodes as zero does. It costs each binned field one column.
 - **Are a variant's rare cases pooled?** We said no, since the user lists the cases and each has fields of its own. Only categories and the members of sets are pooled.
 - **Should a vector that a model made up, such as a cluster's center, decode?** Its scaled numbers do. An indicator that isn't 0 or 1 is refused, since rounding it would be a guess.
@@ -14,3 +14,18 @@
 5. Decoding never lies: an exact value is the one that I encoded, and a range or a set of candidates holds it.
 6. A layout that I save and load again is the same layout.
 7. A record or a vector that doesn't fit the layout is refused, with the field and the reason.
+
+## Other rules that a user would notice
+- Columns follow the order of the described fields and cases. Within a field, names are in byte order, and are compared exactly, with no trimming or folding of case.
+- In a column's name, anything but ASCII letters, digits, `_` and `-` is quoted as in JSON.
+- A standard scale uses the population's deviation. Missing values don't count toward a scale or a bin, and zeros don't count toward a bin.
+- If a scaled field's training numbers are all equal, they are shifted to 0 and not stretched.
+- A field may have no training values. Then every name is unseen, numbers are unscaled, and all nonzero numbers share one bin.
+- Ties can leave a field with fewer bins than were asked for. A bin includes its start, and the last one includes its end too.
+- -0.0 is zero. A number that would round to zero's cell is moved by one step of an F64, so narrowing a vector to F32 can merge them again.
+- A number is refused if scaling it overflows a float, and so is training whose spread does.
+- A scaled cell that no number has decodes as the gap between the two nearest numbers.
+- A case that wasn't described is refused in training. In a later record it's unseen, and its fields are dropped unread.
+- The fields of the cases that a value isn't are all 0, even their `:missing` columns.
+- A layout holds the rare names, so a saved one shows them.
+- A layout with 64 or more levels of variants inside variants is too deep for JSON, and saving it fails.
