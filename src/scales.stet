@@ -15,10 +15,19 @@ pub data Scale { center: F64, spread: F64 }
 
 // The numbers are finite.
 internal fn Scale.learn(scaling: Scaling, numbers: [F64]) -> Scale {
+  // Shifting a training number never overflows.
+  claim if succeeds and numbers.all(number => number.is_finite()) {
+    every number in numbers { (number - result.center).is_finite() }
+  }
+
   if scaling == :unscaled or numbers.is_empty() { return Scale { center: 0.0, spread: 1.0 } }
 
   var low = numbers[0], high = numbers[0]
-  for number in numbers {
+  for at, number in numbers {
+    invariant if numbers.all(each => each.is_finite()) {
+      low.is_finite() and high.is_finite() and every done in numbers[..at] { low <= done <= high }
+    }
+
     low = min(low, number)
     high = max(high, number)
   }
@@ -30,7 +39,7 @@ internal fn Scale.learn(scaling: Scaling, numbers: [F64]) -> Scale {
   }
 
   // Otherwise the layout couldn't encode its own training records.
-  if not [spread, high - center, center - low].all(distance => distance.is_finite()) {
+  if not [spread, high - center, low - center].all(distance => distance.is_finite()) {
     fail Error { reason: :too_large }
   }
 

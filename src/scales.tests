@@ -23,6 +23,12 @@ test "a spread or a cell that no float can hold is refused" {
   expect Scale { center: 0.0, spread: 1e-10 }.encode(1e300) fails Error { reason: :too_large, .. }
 }
 
+test "training is refused if a number is too far from the mean, though the spread is finite" {
+  sign = each(1.0, -1.0)
+  numbers = [1.7e308, -1.7e308, 1e308].map(number => sign * number)
+  expect Scale.learn(:standard, numbers) fails Error { reason: :too_large, .. }
+}
+
 test "a number that rounds to zero's cell gets the next one" {
   scale = Scale { center: 40.0, spread: 10.0 }
   expect scale.encode(-1e-20) < scale.encode(0.0) < scale.encode(1e-20)
@@ -53,5 +59,18 @@ test "a cell's sources are just the numbers that have it" (scale: Scale, number:
 test "every training number can be encoded" (scaling: Scaling, drawn: List<F64>) {
   numbers = drawn.filter(number => number.is_finite() and number.abs() < 1e307)
   scale = Scale.learn(scaling, numbers)
+  for number in numbers { expect scale.encode(number) succeeds }
+}
+
+test "near a float's limits, training is refused or else all of it can be encoded" {
+  extremes = [-F64.max_value(), -1.7e308, -1e308, -1.0, 0.0, 5e-324, 1e308, 1.7e308]
+  numbers = [each(extremes), each(extremes), each(extremes)]
+  scaling = each(Scaling.all)
+  scale = Scale.learn(scaling, numbers) catch Error { reason: :too_large, .. } {
+    expect scaling != :unscaled
+    expect numbers.any(high => numbers.any(low => not (high - low).is_finite()))
+    return
+  }
+
   for number in numbers { expect scale.encode(number) succeeds }
 }
