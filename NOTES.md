@@ -21,6 +21,7 @@
 - A standard scale uses the population's deviation. Missing values don't count toward a scale or a bin, and zeros don't count toward a bin.
 - If a scaled field's training numbers are all equal, they are shifted to 0 and not stretched.
 - A field may have no training values. Then every name is unseen, numbers are unscaled, and all nonzero numbers share one bin.
+- Bins are filled from the smallest number up. Each aims for an equal share of what's left, rounded up, and ends at the nearest place that doesn't part equal numbers, or the later of two. With bins to spare, each number gets its own.
 - Ties can leave a field with fewer bins than were asked for. A bin includes its start, and the last one includes its end too.
 - -0.0 is zero. A number that would round to zero's cell is moved by one step of an F64, so narrowing a vector to F32 can merge them again.
 - A number is refused if scaling it overflows a float, and so is training whose spread does.

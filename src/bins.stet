@@ -18,7 +18,7 @@ pub type Bins { edges: List<F64> }
 pub Bins is Equal
 pub Bins is Json
 
-// Makes at most `count` bins, with shares of the finite `numbers` that are as even as ties allow.
+// Makes at most `count` bins, with about equal shares of the finite `numbers`.
 pub fn Bins.learn(count: BinCount, numbers: [F64]) -> Bins {
   var sorted = numbers.filter(number => number != 0.0)
   sorted.sort_by(number => number)

@@ -18,6 +18,11 @@ test "a deviation is right even where its squares would overflow or vanish" {
   expect Scale.learn(:standard, [-size, size]) == Scale { center: 0.0, spread: size }
 }
 
+test "a deviation is right even where it's tiny beside the mean" {
+  numbers = [2.0, 4.0, 4.0, 4.0, 5.0, 5.0, 7.0, 9.0].map(number => 1e15 + number)
+  expect Scale.learn(:standard, numbers) == Scale { center: 1e15 + 5.0, spread: 2.0 }
+}
+
 test "a spread or a cell that no float can hold is refused" {
   expect Scale.learn(:min_max, [-1e308, 1e308]) fails Error { reason: :too_large, .. }
   expect Scale { center: 0.0, spread: 1e-10 }.encode(1e300) fails Error { reason: :too_large, .. }

@@ -87,3 +87,26 @@ test "there are no more bins than were asked for, and each holds a training numb
   expect bin_names(layout).size <= bins
   expect Set.of(numbers.map(number => hot_name(layout, number))) == Set.of(bin_names(layout))
 }
+
+// Returns how many of the training numbers each bin holds.
+fn bin_sizes(bins: BinCount, numbers: [F64]) -> List<Int> {
+  layout = learn(bins, numbers)
+  vectors = numbers.map(number => layout.encode(age(number)))
+  List.filled_by(layout.width() - 3, bin => vectors.count(vector => vector[2 + bin] == 1.0))
+}
+
+test "without ties, every bin is used, and none holds two more numbers than another" {
+  bins = each(1..=12)
+  count = each(1..=40)
+  sizes = bin_sizes(bins, one_to(count).reversed())
+  expect sizes.size == min(bins, count) and sizes.sum() == count
+  expect sizes.all(size => sizes.all(other => size <= other + 1))
+}
+
+test "if the ties allow equal shares, the bins have them" {
+  // Each bit says whether a number is larger than the one before it. Every fourth one has to be.
+  rises = each(0..4096).to_radix(2, 12)
+  if rises[0] == '0' or rises[4] == '0' or rises[8] == '0' { return }
+  numbers = List.filled_by(12, index => F64(rises[..=index].count("1")))
+  expect bin_sizes(3, numbers) == [4, 4, 4]
+}

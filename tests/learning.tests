@@ -1,0 +1,140 @@
+// Works out a layout's columns from the training records alone, slowly, and compares them with the
+// ones that were learned. model.tests then checks that vectors hold what those columns say.
+import random
+import vectorize { Column, Field, Interval, Kind, Layout, Meaning, Record, Scale, Scaling, Value }
+import ./samples { draw_fields, draw_record }
+
+// A standard scale's plain sums round, so it comes with how far off it may be.
+data Expected { column: Column, slack: F64 = 0.0 }
+
+fn expected_columns(fields: [Field], records: [Record], outer: [Text]) -> List<Expected> {
+  var all = List<Expected>()
+  for field in fields {
+    path = outer + [field.name]
+    values = records.filter_map(record => record.values.get(field.name))
+    slack = if field.kind is :number(:standard, _) { 1e-14 * largest_in(values) } else { 0.0 }
+    for meaning in meanings(field.kind, values) {
+      all.push(Expected { column: Column { path, meaning }, slack })
+    }
+
+    if field.kind is :variant(cases) {
+      for case in cases {
+        all.append(expected_columns(case.fields, records_of(case.name, values), path + [case.name]))
+      }
+    }
+
+    if field.is_optional {
+      all.push(Expected { column: Column { path, meaning: :missing } })
+    }
+  }
+
+  all
+}
+
+fn meanings(kind: Kind, values: [Value]) -> List<Meaning> {
+  match kind {
+    :flag => [:flag]
+    :number(scaling, _) => [:scaled(plain_scale(scaling, numbers_in(values)))]
+    :binned(count) => {
+      [Meaning.zero] + plain_bins(count, numbers_in(values)).map(bin => Meaning.bin(bin))
+    }
+    :category(least) => {
+      (common, rare) = split_names(values, least)
+      pool: List<Meaning> = if rare.is_empty() { [] } else { [:rare(Frozen.of(rare))] }
+      common.map(name => Meaning.category(name)) + pool + [Meaning.unseen]
+    }
+    :set(least) => {
+      (common, rare) = split_names(values, least)
+      pool: List<Meaning> = if rare.is_empty() { [] } else { [:rare_count(Frozen.of(rare))] }
+      common.map(name => Meaning.member(name)) + pool + [Meaning.unseen_count]
+    }
+    :variant(cases) => cases.map(case => Meaning.case(case.name)) + [Meaning.unseen]
+  }
+}
+
+// Returns the numbers from the smallest to the largest.
+fn numbers_in(values: [Value]) -> List<F64> {
+  values.filter_map(value => if value is :number(number) { number } else { none }).sorted_by(x => x)
+}
+
+fn largest_in(values: [Value]) -> F64 {
+  numbers_in(values).map(number => number.abs()).sorted_by(size => size).last() else 0.0
+}
+
+fn records_of(case: Str, values: [Value]) -> List<Record> {
+  values.filter_map(value => if value is :case(name, own) and name == case { own } else { none })
+}
+
+fn split_names(values: [Value], least: Int) -> (List<Text>, Set<Text>) {
+  var uses = List<Text>()
+  for value in values {
+    if value is :category(name) { uses.push(name) }
+    if value is :set(members) { uses.append(members.keys()) }
+  }
+
+  names = Set.of(uses).keys().sorted()
+  common = names.filter(name => uses.count(each => each == name) >= least)
+  (common, Set.of(names.filter(name => not common.has(name))))
+}
+
+fn plain_scale(scaling: Scaling, sorted: [F64]) -> Scale {
+  if scaling == :unscaled or sorted.is_empty() { return Scale { center: 0.0, spread: 1.0 } }
+  low = sorted[0]
+  high = sorted[sorted.size - 1]
+  if low == high { return Scale { center: low, spread: 1.0 } }
+  if scaling == :min_max { return Scale { center: low, spread: high - low } }
+
+  mean = sorted.sum() / F64(sorted.size)
+  variance = sorted.sum(number => (number - mean) * (number - mean)) / F64(sorted.size)
+  Scale { center: mean, spread: variance.sqrt() }
+}
+
+// Returns the interval below the bins, each bin, and the interval above them.
+fn plain_bins(count: Int, sorted: [F64]) -> List<Interval> {
+  var rest = sorted.filter(number => number != 0.0)
+  if rest.is_empty() { return [Interval { low: :unbounded, high: :unbounded }] }
+  largest = rest[rest.size - 1]
+  has_spare_bins = cuts_in(rest).size <= count
+
+  var bins: List<Interval> = [Interval { low: :unbounded, high: :open(rest[0]) }]
+  while not rest.is_empty() {
+    share = if has_spare_bins { 1 } else { rest.size.ceil_div(count - (bins.size - 1)) }
+    cut = cuts_in(rest).min_by(each => ((each - share).abs(), -each)) else panic("no cut")
+    bins.push(Interval {
+      low: :closed(rest[0]),
+      high: if cut < rest.size { :open(rest[cut]) } else { :closed(largest) },
+    })
+
+    rest.remove_range(0, cut)
+  }
+
+  bins + [Interval { low: :open(largest), high: :unbounded }]
+}
+
+// Returns how many numbers a first bin could take without parting equal ones.
+fn cuts_in(sorted: [F64]) -> List<Int> {
+  List
+    .filled_by(sorted.size, index => index + 1)
+    .filter(cut => cut == sorted.size or sorted[cut - 1] != sorted[cut])
+}
+
+test "the columns, scales, bins and pools are those that the training records call for" (
+  seed: u64,
+) {
+  var rng = random.new(seed)
+  fields = draw_fields(edit rng, 2)
+  training = List.filled_by(rng.below(60), _ => draw_record(edit rng, fields, false))
+  learned = Layout.learn(fields, training).columns()
+  expected = expected_columns(fields, training, [])
+  expect learned.size == expected.size
+  for position, column in learned {
+    Expected { column: plain, slack } = expected[position]
+    if column.meaning is :scaled(scale) and plain.meaning is :scaled(plain_one) {
+      expect column.path == plain.path
+      expect (scale.center - plain_one.center).abs() <= slack
+      expect (scale.spread - plain_one.spread).abs() <= slack
+    } else {
+      expect column == plain
+    }
+  }
+}
