@@ -25,8 +25,9 @@
 - Ties can leave a field with fewer bins than were asked for. A bin includes its start, and the last one includes its end too.
 - -0.0 is zero. A number that would round to zero's cell is moved by one step of an F64, so narrowing a vector to F32 can merge them again.
 - A number is refused if scaling it overflows a float, and so is training whose spread does.
-- A scaled cell that no number has decodes as the gap between the two nearest numbers.
+- A scaled cell that no number has decodes as the gap between the two nearest numbers. One beyond every number's is refused.
 - A case that wasn't described is refused in training. In a later record it's unseen, and its fields are dropped unread.
+- An input with several faults is refused for one of them. Training that's too spread out names its field and no record.
 - The fields of the cases that a value isn't are all 0, even their `:missing` columns.
 - A layout holds the rare names, so a saved one shows them.
 - A layout with 64 or more levels of variants inside variants is too deep for JSON, and saving it fails.

@@ -1,4 +1,4 @@
-import vectorize { Case, Error, Field, Layout, Record }
+import vectorize { Case, Error, Field, Layout, Reason, Record }
 
 fn fields() -> List<Field> { [Field.category("tree"), Field.category("soil").optional()] }
 
@@ -59,6 +59,20 @@ test "a misspelled field doesn't pass for a missing one" {
 test "an error says where and why" {
   error = Error { reason: :missing, path: ["tree"], record: 1 }
   expect "{error}" == "training record 1: tree is missing, and isn't optional"
+}
+
+test "each reason has its own words" {
+  (reason, words) = each(
+    (Reason.duplicate_name, "is described twice"),
+    (Reason.unknown_field, "isn't one of the described fields"),
+    (Reason.unknown_case, "isn't one of the described cases"),
+    (Reason.wrong_kind, "has another kind of value than was described"),
+    (Reason.too_many_places, "has more decimal places than were described"),
+    (Reason.too_large, "is too large to scale"),
+    (Reason.malformed, "has columns that no value encodes as"),
+  )
+
+  expect "{Error { reason, path: ["tree"] }}" == "tree {words}"
 }
 
 test "a vector of another length is refused" {

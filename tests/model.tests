@@ -2,7 +2,7 @@
 import json
 import random { Rng }
 import vectorize { Column, Decoded, DecodedRecord, Error, Field, Layout, Record, Value }
-import ./samples { draw_fields, draw_record }
+import ./samples { draw_fields, draw_record, holder, value_at }
 
 data World { fields: List<Field>, training: List<Record>, later: List<Record>, layout: Layout }
 
@@ -11,18 +11,6 @@ fn draw_world(edit rng: Rng) -> World {
   training = List.filled_by(rng.below(25), _ => draw_record(edit rng, fields, false))
   later = List.filled_by(8, _ => draw_record(edit rng, fields, true))
   World { fields, training, later, layout: Layout.learn(fields, training) }
-}
-
-// Returns the record that would hold the last name of a path, or none if another case is chosen.
-fn holder(record: Record, path: [Text]) -> Record? {
-  if path.size == 1 { return record }
-  :case(name, fields) = try record.values.get(path[0]) else return none
-  if name == path[1] { holder(fields, path[2..]) } else { none }
-}
-
-fn value_at(record: Record, path: [Text]) -> Value? {
-  own = try holder(record, path)
-  try own.values.get(path[path.size - 1])
 }
 
 fn field_at(fields: [Field], path: [Text]) -> Field {

@@ -73,3 +73,15 @@ fn draw_number(edit rng: Rng, places: Places?) -> F64 {
 
   if places is some(most) { number.round_to(most) } else { number }
 }
+
+// Returns the record that would hold the last name of a path, or none if another case is chosen.
+pub fn holder(record: Record, path: [Text]) -> Record? {
+  if path.size == 1 { return record }
+  :case(name, fields) = try record.values.get(path[0]) else return none
+  if name == path[1] { holder(fields, path[2..]) } else { none }
+}
+
+pub fn value_at(record: Record, path: [Text]) -> Value? {
+  own = try holder(record, path)
+  try own.values.get(path[path.size - 1])
+}
