@@ -61,10 +61,18 @@ pub fn Layout.learn(described: [Field], training: [Record]) -> Layout fails Erro
 pub fn Layout.width(self) -> Int { @group.width }
 
 // Says what each position of a vector means.
-pub fn Layout.columns(self) -> List<Column> { @group.columns([]) }
+pub fn Layout.columns(self) -> List<Column> {
+  claim result.size == @width()
+
+  @group.columns([])
+}
 
 // Gives each position a name of its own, such as "color=red" or "color:missing".
-pub fn Layout.names(self) -> List<Text> { @columns().map(column => column.name()) }
+pub fn Layout.names(self) -> List<Text> {
+  claim result.size == @width()
+
+  @columns().map(column => column.name())
+}
 
 pub fn Layout.encode(self, record: Record) -> List<F64> fails Error {
   claim if succeeds { result.size == @width() }

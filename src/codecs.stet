@@ -28,15 +28,16 @@ pub type Codec =
   | variant(Branches)
 
 pub fn Group.of(take slots: List<Slot>) -> Group {
-  width = slots.sum(slot => slot.width())
+  width = Size(slots.sum(slot => slot.width()))
   Group { slots, width }
 }
 
-fn Slot.width(self) -> Int {
+// An i128 can't overflow here, which lets a proof add widths up.
+pub fn Slot.width(self) -> i128 {
   @codec.width() + if @is_optional { 1 } else { 0 }
 }
 
-fn Codec.width(self) -> Int {
+pub fn Codec.width(self) -> i128 {
   match self {
     :flag | :number(_) => 1
     :binned(bins) => bins.width()
@@ -46,16 +47,29 @@ fn Codec.width(self) -> Int {
 }
 
 pub fn Group.columns(self, path: [Text]) -> List<Column> {
-  @slots.flat_map(slot => slot.columns(path + [slot.name]))
+  claim result.size == @width
+
+  var all = List<Column>()
+  for at, slot in @slots {
+    invariant all.size == @slots[..at].sum(earlier => earlier.width())
+
+    all.append(slot.columns(path + [slot.name]))
+  }
+
+  all
 }
 
 fn Slot.columns(self, path: [Text]) -> List<Column> {
+  claim result.size == @width()
+
   var all = @codec.columns(path)
   if @is_optional { all.push(Column { path, meaning: :missing }) }
   all
 }
 
 fn Codec.columns(self, path: [Text]) -> List<Column> {
+  claim result.size == @width()
+
   meanings: List<Meaning> = match self {
     :flag => [:flag]
     :number(number) => [:scaled(number.scale)]
@@ -75,7 +89,7 @@ pub fn Group.encode(self, record: Record, edit cells: [F64]) {
   @refuse_unknown_fields(record)
   var start = 0
   for slot in @slots {
-    end = start + slot.width()
+    end = start + Int(slot.width())
     slot.encode(record.values.get(slot.name), edit cells[start..end]) catch e {
       fail e.under(slot.name)
     }
@@ -103,7 +117,7 @@ fn Slot.encode(self, value: read Value?, edit cells: [F64]) {
   }
 
   if value is some(present) {
-    @codec.encode(present, edit cells[..@codec.width()])
+    @codec.encode(present, edit cells[..Int(@codec.width())])
   } else if @is_optional {
     cells[cells.size - 1] = 1.0
   } else {
@@ -142,7 +156,7 @@ pub fn Group.decode(self, cells: [F64]) -> DecodedRecord {
 
   var values = Map<Text, Decoded>(), start = 0
   for slot in @slots {
-    end = start + slot.width()
+    end = start + Int(slot.width())
     values[slot.name] = slot.decode(cells[start..end]) catch e { fail e.under(slot.name) }
     start = end
   }
@@ -153,7 +167,7 @@ pub fn Group.decode(self, cells: [F64]) -> DecodedRecord {
 fn Slot.decode(self, cells: [F64]) -> Decoded {
   require cells.size == @width()
 
-  value_cells = cells[..@codec.width()]
+  value_cells = cells[..Int(@codec.width())]
   if @is_optional and is_on(cells[cells.size - 1]) {
     require_zeros(value_cells)
     return :missing

@@ -11,11 +11,13 @@ pub data Branch { name: Text, group: Group }
 pub type Branches = List<Branch>
   where Set.of(it.map(branch => branch.name)).size == it.size, "can't have a case twice"
 
-pub fn width(branches: [Branch]) -> Int {
-  branches.size + 1 + branches.sum(branch => branch.group.width)
+pub fn width(branches: [Branch]) -> i128 {
+  branches.size + 1 + branches.sum(branch => i128(branch.group.width))
 }
 
 pub fn columns_of(branches: [Branch], path: [Text]) -> List<Column> {
+  claim result.size == width(branches)
+
   branches.map(branch => Column { path, meaning: :case(branch.name) })
     + [Column { path, meaning: :unseen }]
     + branches.flat_map(branch => branch.group.columns(path + [branch.name]))
