@@ -67,8 +67,7 @@ internal fn Scale.encode(self, number: F64) -> F64 {
   cell
 }
 
-// A larger number never gets a smaller cell, which `sources` depends on.
-fn Scale.apply(self, number: F64) -> F64 {
+internal fn Scale.apply(self, number: F64) -> F64 {
   cell = (number - @center) / @spread
   zero_cell = (0.0 - @center) / @spread
 
@@ -81,10 +80,54 @@ fn Scale.apply(self, number: F64) -> F64 {
   cell
 }
 
+// A larger number never gets a smaller cell, which the search in `sources` depends on.
+pub proof fn keeps_order(scale: Scale, smaller: F64, larger: F64) {
+  require smaller <= larger
+
+  claim scale.apply(smaller) <= scale.apply(larger)
+}
+
+// No other number gets zero's cell.
+pub proof fn zero_is_alone(scale: Scale, number: F64) {
+  require number != 0.0, scale.apply(number).is_finite()
+
+  claim scale.apply(number) != scale.apply(0.0)
+}
+
 // Returns the numbers that encode as this cell. Rounding can give a cell to several neighbors, so
 // undoing the formula would only give one that's close. If no number has the cell, as when a model
 // worked it out, this is the gap between the two that come nearest.
 internal fn Scale.sources(self, cell: F64) -> Interval {
+  claim every number: F64 {
+    if number.is_finite() and cell.is_finite() and @apply(number) == cell {
+      succeeds and result is Interval { low: :closed(_), high: :closed(_) } and result.has(number)
+    }
+  }
+
+  claim if succeeds {
+    every number: F64 {
+      if result.has(number) { @apply(number) == cell }
+    }
+  }
+
+  claim if succeeds and cell == @apply(0.0) {
+    result == Interval { low: :closed(0.0), high: :closed(0.0) }
+  }
+
+  prove every number: F64 {
+    if number != 0.0 and @apply(number).is_finite() { @apply(number) != @apply(0.0) }
+  } by {
+    zero_is_alone(self, number)
+  }
+
+  prove every a: F64 {
+    every b: F64 {
+      if a <= b { @apply(a) <= @apply(b) }
+    }
+  } by {
+    keeps_order(self, a, b)
+  }
+
   if not cell.is_finite() { fail Error { reason: :malformed } }
   low = first_float(number => @apply(number) >= cell)
   high = first_float(number => @apply(number) > cell).nextafter(-F64.infinity())
@@ -99,8 +142,25 @@ internal fn Scale.sources(self, cell: F64) -> Interval {
 
 // Bisects the floats for the first that passes a test, which -inf has to fail and inf has to pass.
 fn first_float(passes: fn(F64) -> Bool) -> F64 {
+  spec stays_passed = every smaller: F64 {
+    every larger: F64 {
+      if smaller <= larger and passes(smaller) { passes(larger) }
+    }
+  }
+
+  claim result > -F64.infinity()
+  claim if stays_passed {
+    every number: F64 {
+      if number.is_finite() { passes(number) == (number >= result) }
+    }
+  }
+
   var failing = (-F64.infinity()).ordered_bits(), passing = F64.infinity().ordered_bits()
   while failing + 1 < passing {
+    invariant (-F64.infinity()).ordered_bits() <= failing < passing <= F64.infinity().ordered_bits()
+    invariant failing == (-F64.infinity()).ordered_bits()
+      or not passes(F64.from_ordered_bits(failing))
+    invariant passing == F64.infinity().ordered_bits() or passes(F64.from_ordered_bits(passing))
     decreases passing - failing
 
     middle = failing + (passing - failing) / 2

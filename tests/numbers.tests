@@ -1,3 +1,4 @@
+import random
 import vectorize { Decoded, Error, Field, Layout, Record, Scale }
 
 fn size(number: F64?) -> Record { Record.new().number("size", number) }
@@ -85,4 +86,27 @@ test "a NaN or an infinity is refused, and isn't taken for missing" {
   bad = size(each(F64.nan(), F64.infinity(), -F64.infinity()))
   expect learn(field).encode(bad) fails Error { reason: :not_finite, path: ["size"], .. }
   expect Layout.learn([field], [size(1.0), bad]) fails Error { reason: :not_finite, record: 1, .. }
+}
+
+// The proof that a number with places decodes truthfully stops at this fact.
+test "rounding to a count of places never gives a larger number a smaller result" (
+  seed: u64,
+  anywhere: F64,
+) {
+  var rng = random.new(seed)
+  for places in 0..=15 {
+    // These are halfway between two roundings, up to sizes where a float has no such digits.
+    ties = List.filled_by(
+      70,
+      bits => ((1.0 + rng.float()).ldexp(bits).floor() - 0.5) / 10.0.powi(places),
+    )
+    limits = List.filled_by(70, bits => 1.0.ldexp(bits) / 10.0.powi(places))
+    for size in ties + limits + [0.0, anywhere, F64.max_value()] {
+      for number in [size, -size].filter(each => not each.is_nan()) {
+        below = number.nextafter(-F64.infinity())
+        above = number.nextafter(F64.infinity())
+        expect below.round_to(places) <= number.round_to(places) <= above.round_to(places)
+      }
+    }
+  }
 }
