@@ -59,6 +59,7 @@ fn mean_and_deviation(numbers: [F64], largest: F64) -> (F64, F64) {
 }
 
 internal fn Scale.encode(self, number: F64) -> F64 {
+  claim if not ((number - @center) / @spread).is_finite() { fails }
   claim if succeeds { result.is_finite() and result == @apply(number) }
   claim if succeeds and number != 0.0 { result != @apply(0.0) }
 
@@ -72,8 +73,8 @@ internal fn Scale.apply(self, number: F64) -> F64 {
   zero_cell = (0.0 - @center) / @spread
 
   // Rounding gives the numbers close to zero the same cell as zero, so those move to the next
-  // float.
-  if number != 0.0 and cell == zero_cell {
+  // float. A cell that overflowed stays as it is, to be refused.
+  if number != 0.0 and cell == zero_cell and cell.is_finite() {
     return cell.nextafter(if number > 0.0 { F64.infinity() } else { -F64.infinity() })
   }
 

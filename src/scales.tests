@@ -34,6 +34,11 @@ test "training is refused if a number is too far from the mean, though the sprea
   expect Scale.learn(:standard, numbers) fails Error { reason: :too_large, .. }
 }
 
+test "a number that overflows is refused, even where zero does too" {
+  scale = Scale { center: each(1e300, -1e300), spread: 1e-10 }
+  expect scale.encode(each(-5.0, 0.0, 5.0)) fails Error { reason: :too_large, .. }
+}
+
 test "a number that rounds to zero's cell gets the next one" {
   scale = Scale { center: 40.0, spread: 10.0 }
   expect scale.encode(-1e-20) < scale.encode(0.0) < scale.encode(1e-20)
