@@ -14,6 +14,7 @@ import ./src/learning
 import ./src/numbers
 import ./src/records
 import ./src/scales
+import ./src/vectors
 import ./src/vocabulary
 
 // Describing the fields.
@@ -75,7 +76,9 @@ pub fn Layout.names(self) -> List<Text> {
 }
 
 pub fn Layout.encode(self, record: Record) -> List<F64> fails Error {
+  claim succeeds == vectors.fits(@group, record)
   claim if succeeds { result.size == @width() }
+  claim if succeeds { vectors.holds(@group, record, result) }
 
   var vector = List.filled(@width(), 0.0)
   @group.encode(record, edit vector)

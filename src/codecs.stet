@@ -4,11 +4,12 @@ import ./categories
 import ./columns { Column, Meaning }
 import ./decoded { Decoded, DecodedRecord }
 import ./errors { Error }
-import ./indicators { is_on, is_one_hot, require_zeros }
+import ./indicators { is_blank, is_on, require_zeros }
 import ./numbers { Number }
 import ./records { Record, Value }
 import ./sets
 import ./variants { Branches }
+import ./vectors
 import ./vocabulary { Vocabulary }
 
 // The fields of a record, in the order of their columns.
@@ -86,20 +87,52 @@ fn Codec.columns(self, path: [Text]) -> List<Column> {
 pub fn Group.encode(self, record: Record, edit cells: [F64]) {
   require cells.size == @width
 
+  claim succeeds == vectors.fits(self, record)
+  claim if succeeds and is_blank(old cells) { vectors.holds(self, record, cells) }
+
   @refuse_unknown_fields(record)
   var start = 0
-  for slot in @slots {
+  for at, slot in @slots {
+    invariant start == vectors.slot_start(self, at)
+    invariant every done in @slots[..at] { vectors.fits_slot(done, record.values.get(done.name)) }
+    invariant if is_blank(old cells) {
+      is_blank(cells[start..]) and every done in 0..at {
+        vectors.holds_slot(
+          @slots[done],
+          record.values.get(@slots[done].name),
+          vectors.slot_cells(self, done, cells),
+        )
+      }
+    }
+
     end = start + Int(slot.width())
+    spec before = cells
+    prove end == vectors.slot_start(self, at + 1)
     slot.encode(record.values.get(slot.name), edit cells[start..end]) catch e {
       fail e.under(slot.name)
     }
 
+    prove every done in 0..at {
+      identical(vectors.slot_cells(self, done, cells), vectors.slot_cells(self, done, before))
+    } by {
+      vectors.slots_follow(self, done + 1, at)
+    }
+
+    prove identical(vectors.slot_cells(self, at, cells), cells[start..end])
     start = end
   }
 }
 
 // Otherwise an optional field whose name is misspelled would pass for a missing one.
 pub fn Group.refuse_unknown_fields(self, record: Record) {
+  claim succeeds == vectors.has_only_known_fields(self, record)
+
+  prove @slots.all_distinct(slot => slot.name)
+  proof pigeonhole(
+    @slots.filter(slot => record.values.has(slot.name)),
+    slot => slot.name,
+    record.values.keys(),
+  )
   if @slots.count(slot => record.values.has(slot.name)) == record.values.size { return }
   for name, _ in record.values {
     if not @slots.any(slot => slot.name == name) {
@@ -111,10 +144,8 @@ pub fn Group.refuse_unknown_fields(self, record: Record) {
 fn Slot.encode(self, value: read Value?, edit cells: [F64]) {
   require cells.size == @width()
 
-  claim if value is none { fails == not @is_optional }
-  claim if succeeds and @is_optional and (old cells).all(cell => cell == 0.0) {
-    cells[cells.size - 1] == if value is none { 1.0 } else { 0.0 }
-  }
+  claim succeeds == vectors.fits_slot(self, value)
+  claim if succeeds and is_blank(old cells) { vectors.holds_slot(self, value, cells) }
 
   if value is some(present) {
     @codec.encode(present, edit cells[..Int(@codec.width())])
@@ -128,15 +159,8 @@ fn Slot.encode(self, value: read Value?, edit cells: [F64]) {
 fn Codec.encode(self, value: Value, edit cells: [F64]) {
   require cells.size == @width()
 
-  spec is_blank = (old cells).all(cell => cell == 0.0)
-
-  claim if is_blank and self is :category(names) and value is :category(name) {
-    succeeds and is_one_hot(cells, categories.position_of(names, name))
-  }
-
-  claim if is_blank and self is :binned(bins) and value is :number(number) and number.is_finite() {
-    succeeds and is_one_hot(cells, bins.position_of(number))
-  }
+  claim succeeds == vectors.fits_codec(self, value)
+  claim if succeeds and is_blank(old cells) { vectors.holds_codec(self, value, cells) }
 
   match self {
     :flag => cells[0] = if value.as_flag() { 1.0 } else { 0.0 }

@@ -29,3 +29,7 @@ pub spec fn is_one_hot(cells: [F64], position: Int) -> Bool {
     cell == if at == position { 1.0 } else { 0.0 }
   }
 }
+
+pub spec fn is_blank(cells: [F64]) -> Bool {
+  every cell in cells { cell == 0.0 }
+}

@@ -4,7 +4,7 @@ import ./categories
 import ./columns { Meaning }
 import ./decoded { Decoded, PartialSet }
 import ./errors { Error }
-import ./indicators { is_on }
+import ./indicators { is_blank, is_on }
 import ./vocabulary { Vocabulary }
 
 pub fn meanings(names: Vocabulary) -> List<Meaning> {
@@ -17,7 +17,42 @@ pub fn meanings(names: Vocabulary) -> List<Meaning> {
 pub fn encode(names: Vocabulary, members: Set<Text>, edit cells: [F64]) {
   require cells.size == categories.width(names)
 
-  for name in members { cells[categories.position_of(names, name)] += 1.0 }
+  claim if is_blank(old cells) { holds(names, members, cells) }
+
+  spec var done = 0
+  for name in members {
+    invariant if is_blank(old cells) {
+      every at, cell in cells { cell == F64(tally(names, members.keys()[..done], at)) }
+    }
+
+    position = categories.position_of(names, name)
+    prove name == members.keys()[done]
+    prove every at in 0..cells.size {
+      tally(names, members.keys()[..done + 1], at)
+        == tally(names, members.keys()[..done], at) + Int(at == position)
+    }
+
+    proof adding_one_is_exact(tally(names, members.keys()[..done], position))
+    cells[position] += 1.0
+    spec done += 1
+  }
+}
+
+// Each cell counts the members that belong in it.
+pub spec fn holds(names: Vocabulary, members: Set<Text>, cells: [F64]) -> Bool {
+  every at, cell in cells { cell == F64(tally(names, members.keys(), at)) }
+}
+
+spec fn tally(names: Vocabulary, members: [Text], position: Int) -> Int {
+  claim 0 <= result <= members.size
+
+  members.count(name => categories.position_of(names, name) == position)
+}
+
+proof fn adding_one_is_exact(count: Int) {
+  require 0 <= count <= 1 << 48
+
+  claim F64(count) + 1.0 == F64(count + 1)
 }
 
 pub fn decode(names: Vocabulary, cells: [F64]) -> Decoded {

@@ -3,8 +3,9 @@
 import ./codecs { Group }
 import ./columns { Column }
 import ./decoded { Decoded }
-import ./indicators { hot_position, require_zeros }
+import ./indicators { hot_position, is_blank, require_zeros }
 import ./records { Record }
+import ./vectors
 
 pub data Branch { name: Text, group: Group }
 
@@ -23,13 +24,33 @@ pub fn columns_of(branches: [Branch], path: [Text]) -> List<Column> {
     + branches.flat_map(branch => branch.group.columns(path + [branch.name]))
 }
 
-pub fn encode(branches: [Branch], case: Str, fields: Record, edit cells: [F64]) {
+pub fn encode(branches: Branches, case: Str, fields: Record, edit cells: [F64]) {
+  require cells.size == width(branches)
+
+  claim succeeds == vectors.fits_case(branches, case, fields)
+  claim if succeeds and is_blank(old cells) { vectors.holds_case(branches, case, fields, cells) }
+
   chosen = branches.find_where(branch => branch.name == case) else branches.size
   cells[chosen] = 1.0
   if branches.get(chosen) is some(branch) {
     start = branches.size + 1 + branches[..chosen].sum(earlier => earlier.group.width)
     branch.group.encode(fields, edit cells[start..start + branch.group.width]) catch e {
       fail e.under(branch.name)
+    }
+
+    prove start == vectors.branch_start(branches, chosen)
+    prove start + branch.group.width == vectors.branch_start(branches, chosen + 1)
+    prove identical(
+      vectors.branch_cells(branches, chosen, cells),
+      cells[start..start + branch.group.width],
+    )
+    prove every at in 0..branches.size {
+      if at != chosen and is_blank(old cells) {
+        is_blank(vectors.branch_cells(branches, at, cells))
+      }
+    } by {
+      if at < chosen { vectors.branches_follow(branches, at + 1, chosen) }
+      if at > chosen { vectors.branches_follow(branches, chosen + 1, at) }
     }
   }
 }
