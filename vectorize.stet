@@ -7,6 +7,7 @@ import ./src/bins
 import ./src/codecs { Group }
 import ./src/columns
 import ./src/decoded
+import ./src/distinctness
 import ./src/errors
 import ./src/fields
 import ./src/intervals
@@ -92,4 +93,25 @@ pub fn Layout.decode(self, vector: [F64]) -> DecodedRecord fails Error {
 
   if vector.size != @width() { fail Error { reason: :wrong_length(@width(), vector.size) } }
   @group.decode(vector)
+}
+
+// Two records get different vectors if any field, at any depth, is missing, unseen or zero in one
+// of them and isn't that in the other.
+pub proof fn missing_unseen_and_zero_never_encode_alike(
+  layout: Layout,
+  first: Record,
+  second: Record,
+) {
+  require layout.encode(first) succeeds, layout.encode(second) succeeds
+  require layout.encode(first) == layout.encode(second)
+
+  claim distinctness.agree(layout.group, first, second)
+
+  distinctness.alike_records_agree(
+    layout.group,
+    first,
+    second,
+    layout.encode(first),
+    layout.encode(second),
+  )
 }

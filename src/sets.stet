@@ -49,6 +49,18 @@ spec fn tally(names: Vocabulary, members: [Text], position: Int) -> Int {
   members.count(name => categories.position_of(names, name) == position)
 }
 
+// A set's cells show whether it's empty, and whether it has an unseen member.
+pub proof fn cells_show(names: Vocabulary, members: Set<Text>, cells: [F64]) {
+  require cells.size == categories.width(names), holds(names, members, cells)
+
+  claim members.is_empty() == is_blank(cells)
+  claim members.any(name => names.lacks(name)) == (cells[cells.size - 1] != 0.0)
+
+  if not members.is_empty() {
+    prove tally(names, members.keys(), categories.position_of(names, members.keys()[0])) > 0
+  }
+}
+
 proof fn adding_one_is_exact(count: Int) {
   require 0 <= count <= 1 << 48
 

@@ -48,3 +48,7 @@ pub fn Vocabulary.standing(self, name: Str) -> Standing {
 }
 
 pub fn Vocabulary.has_pool(self) -> Bool { not @rare.value.is_empty() }
+
+pub spec fn Vocabulary.lacks(self, name: Str) -> Bool {
+  not @common.has(name) and not @rare.value.has(name)
+}
