@@ -15,6 +15,7 @@ import ./src/learning
 import ./src/numbers
 import ./src/records
 import ./src/scales
+import ./src/truth
 import ./src/vectors
 import ./src/vocabulary
 
@@ -90,6 +91,9 @@ pub fn Layout.encode(self, record: Record) -> List<F64> fails Error {
 // been.
 pub fn Layout.decode(self, vector: [F64]) -> DecodedRecord fails Error {
   claim if vector.size != @width() { fails }
+  claim every record: Record {
+    if vectors.holds(@group, record, vector) { succeeds and truth.tells(@group, result, record) }
+  }
 
   if vector.size != @width() { fail Error { reason: :wrong_length(@width(), vector.size) } }
   @group.decode(vector)
@@ -114,4 +118,11 @@ pub proof fn missing_unseen_and_zero_never_encode_alike(
     layout.encode(first),
     layout.encode(second),
   )
+}
+
+// A record's vector always decodes, and what it gives is true of every field, at any depth.
+pub proof fn decoding_never_lies(layout: Layout, record: Record) {
+  require layout.encode(record) succeeds
+
+  claim truth.tells(layout.group, layout.decode(layout.encode(record)), record)
 }

@@ -75,11 +75,7 @@ pub fn Bins.decode(self, cells: [F64]) -> Decoded {
 
   claim every number: F64 {
     if number.is_finite() and is_one_hot(cells, @position_of(number)) {
-      succeeds and match result {
-        :exact(value) => value is :number(decoded) and decoded == number
-        :within(interval) => interval.has(number)
-        else => false
-      }
+      succeeds and tells(result, number)
     }
   }
 
@@ -92,6 +88,15 @@ pub fn Bins.decode(self, cells: [F64]) -> Decoded {
   }
 
   :within(interval)
+}
+
+// What's decoded is true of the number, and zero comes back exactly.
+pub spec fn tells(decoded: Decoded, number: F64) -> Bool {
+  match decoded {
+    :exact(:number(exact)) => exact == number
+    :within(interval) => number != 0.0 and interval.has(number)
+    else => false
+  }
 }
 
 fn Bins.interval_index(self, number: F64) -> Size {

@@ -28,14 +28,7 @@ pub fn decode(names: Vocabulary, cells: [F64]) -> Decoded {
   require cells.size == width(names)
 
   claim every name: Text {
-    if is_one_hot(cells, position_of(names, name)) {
-      succeeds and match result {
-        :exact(value) => value is :category(decoded) and decoded == name
-        :one_of(candidates) => candidates.value.has(name) and not names.common.has(name)
-        :unseen => not names.common.has(name) and not names.rare.value.has(name)
-        else => false
-      }
-    }
+    if is_one_hot(cells, position_of(names, name)) { succeeds and tells(names, result, name) }
   }
 
   position = hot_position(cells)
@@ -44,6 +37,16 @@ pub fn decode(names: Vocabulary, cells: [F64]) -> Decoded {
 
   pool = names.rare.value
   if pool.size == 1 { :exact(:category(pool.key_at(0))) } else { :one_of(names.rare) }
+}
+
+// What's decoded is true of the name. A common one comes back exactly.
+pub spec fn tells(names: Vocabulary, decoded: Decoded, name: Str) -> Bool {
+  match decoded {
+    :exact(:category(exact)) => exact == name
+    :one_of(candidates) => candidates.value.has(name) and not names.common.has(name)
+    :unseen => names.lacks(name)
+    else => false
+  }
 }
 
 // Different names share a column only if both are rare or both are unseen.

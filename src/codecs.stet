@@ -8,6 +8,7 @@ import ./indicators { is_blank, is_on, require_zeros }
 import ./numbers { Number }
 import ./records { Record, Value }
 import ./sets
+import ./truth
 import ./variants { Branches }
 import ./vectors
 import ./vocabulary { Vocabulary }
@@ -178,9 +179,33 @@ fn Codec.encode(self, value: Value, edit cells: [F64]) {
 pub fn Group.decode(self, cells: [F64]) -> DecodedRecord {
   require cells.size == @width
 
+  claim every record: Record {
+    if vectors.holds(self, record, cells) { succeeds and truth.tells(self, result, record) }
+  }
+
+  prove @slots.all_distinct(slot => slot.name)
   var values = Map<Text, Decoded>(), start = 0
-  for slot in @slots {
+  for at, slot in @slots {
+    invariant start == vectors.slot_start(self, at) and values.size == at
+    invariant every later in at..@slots.size { not values.has(@slots[later].name) }
+    invariant every record: Record {
+      if vectors.holds(self, record, cells) {
+        every done in 0..at {
+          values.get(@slots[done].name) is some(entry)
+            and truth.tells_field(@slots[done].codec, entry, record.values.get(@slots[done].name))
+        }
+      }
+    }
+
     end = start + Int(slot.width())
+    prove end == vectors.slot_start(self, at + 1)
+    prove identical(vectors.slot_cells(self, at, cells), cells[start..end])
+    prove every record: Record {
+      if vectors.holds(self, record, cells) {
+        vectors.holds_slot(slot, record.values.get(slot.name), cells[start..end])
+      }
+    }
+
     values[slot.name] = slot.decode(cells[start..end]) catch e { fail e.under(slot.name) }
     start = end
   }
@@ -190,6 +215,12 @@ pub fn Group.decode(self, cells: [F64]) -> DecodedRecord {
 
 fn Slot.decode(self, cells: [F64]) -> Decoded {
   require cells.size == @width()
+
+  claim every value: Value? {
+    if vectors.holds_slot(self, value, cells) {
+      succeeds and truth.tells_field(@codec, result, value)
+    }
+  }
 
   value_cells = cells[..Int(@codec.width())]
   if @is_optional and is_on(cells[cells.size - 1]) {
@@ -202,6 +233,12 @@ fn Slot.decode(self, cells: [F64]) -> Decoded {
 
 fn Codec.decode(self, cells: [F64]) -> Decoded {
   require cells.size == @width()
+
+  claim every value: Value {
+    if vectors.holds_codec(self, value, cells) {
+      succeeds and truth.tells_value(self, result, value)
+    }
+  }
 
   match self {
     :flag => :exact(:flag(is_on(cells[0])))

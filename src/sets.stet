@@ -70,8 +70,23 @@ proof fn adding_one_is_exact(count: Int) {
 pub fn decode(names: Vocabulary, cells: [F64]) -> Decoded {
   require cells.size == categories.width(names)
 
+  claim every members: Set<Text> {
+    if holds(names, members, cells) { succeeds and tells(names, result, members) }
+  }
+
+  prove every members: Set<Text> {
+    if holds(names, members, cells) { are_counted(names, members, cells) }
+  } by {
+    cells_count(names, members, cells)
+  }
+
   var known = Set<Text>()
   for position, cell in cells[..names.common.size] {
+    invariant every name: Text {
+      known.has(name)
+        == (names.common.position(name) is some(at) and at < position and cells[at] == 1.0)
+    }
+
     if is_on(cell) { known.add(names.common.key_at(position)) }
   }
 
@@ -90,7 +105,88 @@ pub fn decode(names: Vocabulary, cells: [F64]) -> Decoded {
   :partial_set(PartialSet { known, rare_count, candidates, unseen_count })
 }
 
+// What's decoded is true of the set: each member is known, or else counted as rare or as unseen.
+pub spec fn tells(names: Vocabulary, decoded: Decoded, members: Set<Text>) -> Bool {
+  match decoded {
+    :exact(:set(exact)) => every name: Text { exact.has(name) == members.has(name) }
+    :partial_set(partial) => (every name in partial.known {
+      members.has(name) and not partial.candidates.value.has(name)
+    })
+      and (every name in members {
+        partial.known.has(name) or partial.candidates.value.has(name) or names.lacks(name)
+      })
+      and partial.rare_count == count_among(members, partial.candidates.value)
+      and partial.unseen_count == count_unseen(members, names)
+    else => false
+  }
+}
+
+spec fn count_among(members: Set<Text>, pool: Set<Text>) -> Int {
+  members.keys().count(name => pool.has(name))
+}
+
+spec fn count_unseen(members: Set<Text>, names: Vocabulary) -> Int {
+  members.keys().count(name => names.lacks(name))
+}
+
+spec fn are_counted(names: Vocabulary, members: Set<Text>, cells: [F64]) -> Bool {
+  require cells.size == categories.width(names)
+
+  pool = names.rare.value
+  rare_count = count_among(members, pool)
+  (every at in 0..names.common.size {
+    cells[at] == if members.has(names.common.key_at(at)) { 1.0 } else { 0.0 }
+  })
+    and (not names.has_pool() or cells[names.common.size] == F64(rare_count))
+    and cells[cells.size - 1] == F64(count_unseen(members, names))
+    and rare_count <= pool.size
+    and (rare_count < pool.size or every name in pool { members.has(name) })
+}
+
+proof fn counted_once(members: [Text], member: Text) {
+  require members.all_distinct(name => name)
+
+  claim members.count(name => name == member) == Int(members.has(member))
+}
+
+proof fn cells_count(names: Vocabulary, members: Set<Text>, cells: [F64]) {
+  require cells.size == categories.width(names), holds(names, members, cells)
+
+  claim are_counted(names, members, cells)
+
+  pool = names.rare.value
+  prove every at in 0..names.common.size {
+    tally(names, members.keys(), at) == Int(members.has(names.common.key_at(at)))
+  } by {
+    count_same(
+      members.keys(),
+      name => categories.position_of(names, name) == at,
+      name => name == names.common.key_at(at),
+    )
+    counted_once(members.keys(), names.common.key_at(at))
+  }
+
+  if names.has_pool() {
+    count_same(
+      members.keys(),
+      name => categories.position_of(names, name) == names.common.size,
+      name => pool.has(name),
+    )
+  }
+
+  count_same(
+    members.keys(),
+    name => categories.position_of(names, name) == cells.size - 1,
+    name => names.lacks(name),
+  )
+  pigeonhole(members.keys().filter(name => pool.has(name)), name => name, pool.keys())
+}
+
 fn count_in(cell: F64, most: Int) -> Int {
+  claim every count in 0..=Size.max_items() {
+    if count <= most and cell == F64(count) { succeeds and result == count }
+  }
+
   if cell.to_int(0, most) is some(count) and F64(count) == cell { return count }
   fail Error { reason: :malformed }
 }

@@ -5,6 +5,7 @@ import ./columns { Column }
 import ./decoded { Decoded }
 import ./indicators { hot_position, is_blank, require_zeros }
 import ./records { Record }
+import ./truth
 import ./vectors
 
 pub data Branch { name: Text, group: Group }
@@ -55,13 +56,40 @@ pub fn encode(branches: Branches, case: Str, fields: Record, edit cells: [F64]) 
   }
 }
 
-pub fn decode(branches: [Branch], cells: [F64]) -> Decoded {
+pub fn decode(branches: Branches, cells: [F64]) -> Decoded {
   require cells.size == width(branches)
+
+  claim every case: Text {
+    every fields: Record {
+      if vectors.holds_case(branches, case, fields, cells) {
+        succeeds and truth.tells_case(branches, result, case, fields)
+      }
+    }
+  }
 
   chosen = hot_position(cells[..branches.size + 1])
   var decoded = Decoded.unseen, start = branches.size + 1
   for index, branch in branches {
+    invariant start == vectors.branch_start(branches, index)
+    invariant if chosen >= index {
+      decoded is :unseen
+    } else {
+      decoded is :case(name, decoded_fields)
+        and name == branches[chosen].name
+        and every fields: Record {
+          if vectors.holds(
+            branches[chosen].group,
+            fields,
+            vectors.branch_cells(branches, chosen, cells),
+          ) {
+            truth.tells(branches[chosen].group, decoded_fields, fields)
+          }
+        }
+    }
+
     own_cells = cells[start..start + branch.group.width]
+    prove start + branch.group.width == vectors.branch_start(branches, index + 1)
+    prove identical(vectors.branch_cells(branches, index, cells), own_cells)
     if index == chosen {
       decoded =
         :case(branch.name, branch.group.decode(own_cells) catch e { fail e.under(branch.name) })
