@@ -11,6 +11,7 @@ import ./src/distinctness
 import ./src/errors
 import ./src/fields
 import ./src/intervals
+import ./src/learned
 import ./src/learning
 import ./src/numbers
 import ./src/records
@@ -57,6 +58,8 @@ pub Layout is Json { is_saved = true }
 
 // Chooses the columns for these fields. The order of the training records makes no difference.
 pub fn Layout.learn(described: [Field], training: [Record]) -> Layout fails Error {
+  claim if succeeds { learned.is_group_for(result.group, described, training) }
+
   Layout { group: learning.learn(described, training) }
 }
 

@@ -3,6 +3,7 @@ import ./bins { Bins }
 import ./codecs { Codec, Group, Slot }
 import ./errors { Error }
 import ./fields { Case, Field, Kind }
+import ./learned
 import ./numbers { Number, Places }
 import ./records { Record, Value }
 import ./scales { Scale }
@@ -14,12 +15,22 @@ data Row { index: Int, record: read Record }
 data Sample { index: Int, value: read Value }
 
 pub fn learn(fields: [Field], records: [Record]) -> Group {
+  claim if succeeds { learned.is_group_for(result, fields, records) }
+
   var rows = List<Row>()
-  for index, record in records { rows.push(Row { index, record }) }
+  for index, record in records {
+    invariant identical(records_in(rows), records[..index])
+
+    rows.push(Row { index, record })
+  }
+
+  prove identical(records_in(rows), records)
   learn_group(fields, rows)
 }
 
 fn learn_group(fields: [Field], rows: [Row]) -> Group {
+  claim if succeeds { learned.is_group_for(result, fields, records_in(rows)) }
+
   refuse_duplicates(fields.map(field => field.name))
   group =
     Group.of(fields.map(field => learn_slot(field, rows) catch e { fail e.under(field.name) }))
@@ -38,8 +49,12 @@ fn refuse_duplicates(names: [Text]) {
 }
 
 fn learn_slot(field: Field, rows: [Row]) -> Slot {
+  claim if succeeds { learned.is_slot_for(result, field, records_in(rows)) }
+
   var samples = List<Sample>()
-  for row in rows {
+  for at, row in rows {
+    invariant identical(values_in(samples), learned.values_of(records_in(rows)[..at], field.name))
+
     if row.record.values.get(field.name) is some(value) {
       samples.push(Sample { index: row.index, value })
     } else if not field.is_optional {
@@ -47,19 +62,12 @@ fn learn_slot(field: Field, rows: [Row]) -> Slot {
     }
   }
 
+  prove identical(values_in(samples), learned.values_of(records_in(rows), field.name))
   Slot { name: field.name, is_optional: field.is_optional, codec: learn_codec(field.kind, samples) }
 }
 
 fn learn_codec(kind: Kind, samples: [Sample]) -> Codec {
-  claim if succeeds and kind is :category(min_count) {
-    result is :category(names)
-      and every name: Text { is_placed(names, name, samples_of(samples, name), min_count) }
-  }
-
-  claim if succeeds and kind is :set(min_count) {
-    result is :set(names)
-      and every name: Text { is_placed(names, name, sets_with(samples, name), min_count) }
-  }
+  claim if succeeds { learned.is_codec_for(result, kind, values_in(samples)) }
 
   match kind {
     :flag => {
@@ -77,9 +85,16 @@ fn learn_codec(kind: Kind, samples: [Sample]) -> Codec {
 }
 
 fn learn_branches(cases: [Case], samples: [Sample]) -> List<Branch> {
+  claim if succeeds { learned.are_branches_for(result, cases, values_in(samples)) }
+
   refuse_duplicates(cases.map(case => case.name))
   var rows = Map.of(cases, case => (case.name, List<Row>()))
-  for sample in samples {
+  for at, sample in samples {
+    invariant every case in cases {
+      rows.get(case.name) is some(found)
+        and identical(records_in(found), learned.records_of(values_in(samples)[..at], case.name))
+    }
+
     (name, record) = sample.value.as_case() catch e { fail e.in_record(sample.index) }
 
     // Encoding would call this case unseen, which it wouldn't be.
@@ -88,10 +103,24 @@ fn learn_branches(cases: [Case], samples: [Sample]) -> List<Branch> {
     own_rows.push(Row { index: sample.index, record })
   }
 
-  cases.map(case => Branch {
-    name: case.name,
-    group: learn_group(case.fields, rows[case.name]) catch e { fail e.under(case.name) },
-  })
+  prove every case in cases {
+    identical(records_in(rows[case.name]), learned.records_of(values_in(samples), case.name))
+  }
+
+  var branches = List<Branch>()
+  for at, case in cases {
+    invariant learned.are_branches_for(branches, cases[..at], values_in(samples))
+
+    group = learn_group(case.fields, rows[case.name]) catch e { fail e.under(case.name) }
+    prove learned.is_group_for(
+      group,
+      case.fields,
+      learned.records_of(values_in(samples), case.name),
+    )
+    branches.push(Branch { name: case.name, group })
+  }
+
+  branches
 }
 
 fn numbers_in(samples: [Sample], places: Places?) -> List<F64> {
@@ -102,7 +131,9 @@ fn numbers_in(samples: [Sample], places: Places?) -> List<F64> {
 
 fn count_categories(samples: [Sample]) -> Map<Text, Int> {
   claim if succeeds {
-    every name: Text { is_tally(result.get(name), samples_of(samples, name)) }
+    every name: Text {
+      is_tally(result.get(name), learned.categories_named(values_in(samples), name))
+    }
   }
 
   var counts = Map<Text, Int>()
@@ -112,7 +143,9 @@ fn count_categories(samples: [Sample]) -> Map<Text, Int> {
 
 fn count_members(samples: [Sample]) -> Map<Text, Int> {
   claim if succeeds {
-    every name: Text { is_tally(result.get(name), sets_with(samples, name)) }
+    every name: Text {
+      is_tally(result.get(name), learned.sets_with(values_in(samples), name))
+    }
   }
 
   var counts = Map<Text, Int>()
@@ -122,7 +155,7 @@ fn count_members(samples: [Sample]) -> Map<Text, Int> {
       invariant every name: Text {
         is_tally(
           counts.get(name),
-          sets_with(samples[..at], name)
+          learned.sets_with(values_in(samples[..at]), name)
             + if members.has(name) and not _rest.has(name) { 1 } else { 0 },
         )
       }
@@ -141,18 +174,9 @@ fn each_value(samples: [Sample], visit: fn(Value) fails Error) {
   }
 }
 
-spec fn samples_of(samples: [Sample], category: Str) -> Int {
-  samples.count(sample => sample.value is :category(name) and name == category)
-}
+spec fn records_in(rows: [Row]) -> [Record] { rows.map(row => row.record) }
 
-spec fn sets_with(samples: [Sample], member: Str) -> Int {
-  samples.count(sample => sample.value is :set(members) and members.has(member))
-}
-
-spec fn is_placed(names: Vocabulary, name: Str, count: Int, min_count: Int) -> Bool {
-  names.rare.value.has(name) == (0 < count < min_count)
-    and names.common.has(name) == (count >= min_count)
-}
+spec fn values_in(samples: [Sample]) -> [Value] { samples.map(sample => sample.value) }
 
 // A name that nothing had gets no entry, or else it would be pooled with a count of 0.
 spec fn is_tally(entry: Int?, count: Int) -> Bool {
