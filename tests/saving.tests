@@ -62,3 +62,37 @@ test "a saved layout that contradicts itself is refused" {
 
   expect false
 }
+
+test "any names and finite numbers are saved exactly, and give columns distinct names" (
+  field: Text,
+  names: List<Text>,
+  drawn: List<F64>,
+) {
+  // Neighboring floats need all of their digits to be told apart.
+  numbers = drawn.flat_map(number => [number, number.nextafter(0.0)]).filter(x => x.is_finite())
+  fields = [
+    Field.binned("{field}.bins", 100).optional(),
+    Field.number("{field}.half", :min_max).optional(),
+    Field.category(field, min_count: 2).optional(),
+  ]
+
+  training = (names + names.first_items(2)).map(name => Record.new().category(field, name))
+    + numbers.map(x => Record.new().number("{field}.bins", x).number("{field}.half", x / 2.0))
+  learned = Layout.learn(fields, training)
+  expect json.decode<Layout>(json.encode_deep(learned)) == learned
+  expect Set.of(learned.names()).size == learned.width()
+}
+
+fn nested(levels: Int) -> Layout {
+  var field = Field.flag("x")
+  for _ in 0..levels {
+    field = Field.variant("x", [Case { name: "a", fields: [field] }])
+  }
+
+  Layout.learn([field], [])
+}
+
+test "a layout that's too deep to load again isn't saved" {
+  expect json.decode<Layout>(json.encode_deep(nested(63))) == nested(63)
+  expect json.encode_deep(nested(64)) fails
+}
