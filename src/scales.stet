@@ -172,5 +172,7 @@ fn first_float(passes: fn(F64) -> Bool) -> F64 {
 }
 
 pub fn unsigned_zero(number: F64) -> F64 {
+  claim result == number or (result.is_nan() and number.is_nan())
+
   if number == 0.0 { 0.0 } else { number }
 }
