@@ -2,7 +2,6 @@
 import ./codecs { Codec, Group, Slot }
 import ./indicators { is_blank }
 import ./records { Record, Value }
-import ./scales
 import ./sets
 import ./vectors { branch_cells, holds, holds_codec, holds_slot, slot_cells }
 
@@ -42,6 +41,7 @@ spec fn values_agree(codec: Codec, first: Value?, second: Value?) -> Bool {
   }
 }
 
+// Records whose vectors are equal agree. The next two lemmas say the same of one field.
 pub proof fn alike_records_agree(group: Group, first: Record, second: Record, a: [F64], b: [F64]) {
   require holds(group, first, a), holds(group, second, b), a == b
 
@@ -117,11 +117,7 @@ spec fn shown_status(codec: Codec, cells: [F64]) -> Status {
 proof fn cells_show_status(codec: Codec, value: Value, cells: [F64]) {
   require holds_codec(codec, value, cells)
 
-  claim shown_status(codec, cells) == status(codec, value) by { cases codec }
-
-  if codec is :number(scaled) and value is :number(number) and number != 0.0 {
-    scales.zero_is_alone(scaled.scale, number)
-  }
+  claim shown_status(codec, cells) == status(codec, value)
 
   if codec is :set(names) and value is :set(members) { sets.cells_show(names, members, cells) }
 }

@@ -18,13 +18,7 @@ pub fn learn(fields: [Field], records: [Record]) -> Group {
   claim if succeeds { learned.is_group_for(result, fields, records) }
 
   var rows = List<Row>()
-  for index, record in records {
-    invariant identical(records_in(rows), records[..index])
-
-    rows.push(Row { index, record })
-  }
-
-  prove identical(records_in(rows), records)
+  for index, record in records { rows.push(Row { index, record }) }
   learn_group(fields, rows)
 }
 
@@ -62,7 +56,6 @@ fn learn_slot(field: Field, rows: [Row]) -> Slot {
     }
   }
 
-  prove identical(values_in(samples), learned.values_of(records_in(rows), field.name))
   Slot { name: field.name, is_optional: field.is_optional, codec: learn_codec(field.kind, samples) }
 }
 

@@ -28,10 +28,6 @@ pub fn Number.decode(self, cell: F64) -> Decoded {
   }
 
   sources = @scale.sources(cell)
-  prove every number: F64 {
-    if number == 0.0 { @scale.apply(number) == @scale.apply(0.0) }
-  }
-
   if @only_number_in(sources) is some(number) { :exact(:number(number)) } else { :within(sources) }
 }
 

@@ -115,6 +115,7 @@ internal fn Scale.sources(self, cell: F64) -> Interval {
     result == Interval { low: :closed(0.0), high: :closed(0.0) }
   }
 
+  // The search relies on these two facts about `apply`.
   prove every number: F64 {
     if number != 0.0 and @apply(number).is_finite() { @apply(number) != @apply(0.0) }
   } by {

@@ -26,45 +26,10 @@ pub fn encode(names: Vocabulary, members: Set<Text>, edit cells: [F64]) {
     }
 
     position = categories.position_of(names, name)
-    prove name == members.keys()[done]
-    prove every at in 0..cells.size {
-      tally(names, members.keys()[..done + 1], at)
-        == tally(names, members.keys()[..done], at) + Int(at == position)
-    }
-
     proof adding_one_is_exact(tally(names, members.keys()[..done], position))
     cells[position] += 1.0
     spec done += 1
   }
-}
-
-// Each cell counts the members that belong in it.
-pub spec fn holds(names: Vocabulary, members: Set<Text>, cells: [F64]) -> Bool {
-  every at, cell in cells { cell == F64(tally(names, members.keys(), at)) }
-}
-
-spec fn tally(names: Vocabulary, members: [Text], position: Int) -> Int {
-  claim 0 <= result <= members.size
-
-  members.count(name => categories.position_of(names, name) == position)
-}
-
-// A set's cells show whether it's empty, and whether it has an unseen member.
-pub proof fn cells_show(names: Vocabulary, members: Set<Text>, cells: [F64]) {
-  require cells.size == categories.width(names), holds(names, members, cells)
-
-  claim members.is_empty() == is_blank(cells)
-  claim members.any(name => names.lacks(name)) == (cells[cells.size - 1] != 0.0)
-
-  if not members.is_empty() {
-    prove tally(names, members.keys(), categories.position_of(names, members.keys()[0])) > 0
-  }
-}
-
-proof fn adding_one_is_exact(count: Int) {
-  require 0 <= count <= 1 << 48
-
-  claim F64(count) + 1.0 == F64(count + 1)
 }
 
 pub fn decode(names: Vocabulary, cells: [F64]) -> Decoded {
@@ -105,18 +70,37 @@ pub fn decode(names: Vocabulary, cells: [F64]) -> Decoded {
   :partial_set(PartialSet { known, rare_count, candidates, unseen_count })
 }
 
+fn count_in(cell: F64, most: Int) -> Int {
+  claim every count in 0..=Size.max_items() {
+    if count <= most and cell == F64(count) { succeeds and result == count }
+  }
+
+  if cell.to_int(0, most) is some(count) and F64(count) == cell { return count }
+  fail Error { reason: :malformed }
+}
+
+// Each cell counts the members that belong in it.
+pub spec fn holds(names: Vocabulary, members: Set<Text>, cells: [F64]) -> Bool {
+  every at, cell in cells { cell == F64(tally(names, members.keys(), at)) }
+}
+
+spec fn tally(names: Vocabulary, members: [Text], position: Int) -> Int {
+  claim 0 <= result <= members.size
+
+  members.count(name => categories.position_of(names, name) == position)
+}
+
 // What's decoded is true of the set: each member is known, or else counted as rare or as unseen.
 pub spec fn tells(names: Vocabulary, decoded: Decoded, members: Set<Text>) -> Bool {
   match decoded {
     :exact(:set(exact)) => every name: Text { exact.has(name) == members.has(name) }
-    :partial_set(partial) => (every name in partial.known {
-      members.has(name) and not partial.candidates.value.has(name)
-    })
-      and (every name in members {
-        partial.known.has(name) or partial.candidates.value.has(name) or names.lacks(name)
-      })
-      and partial.rare_count == count_among(members, partial.candidates.value)
-      and partial.unseen_count == count_unseen(members, names)
+    :partial_set(PartialSet { known, rare_count, candidates, unseen_count }) => {
+      pool = candidates.value
+      known.all(name => members.has(name) and not pool.has(name))
+        and members.all(name => known.has(name) or pool.has(name) or names.lacks(name))
+        and rare_count == count_among(members, pool)
+        and unseen_count == count_unseen(members, names)
+    }
     else => false
   }
 }
@@ -129,6 +113,25 @@ spec fn count_unseen(members: Set<Text>, names: Vocabulary) -> Int {
   members.keys().count(name => names.lacks(name))
 }
 
+// A set's cells show whether it's empty, and whether it has an unseen member.
+pub proof fn cells_show(names: Vocabulary, members: Set<Text>, cells: [F64]) {
+  require cells.size == categories.width(names), holds(names, members, cells)
+
+  claim members.is_empty() == is_blank(cells)
+  claim members.any(name => names.lacks(name)) == (cells[cells.size - 1] != 0.0)
+
+  if not members.is_empty() {
+    prove tally(names, members.keys(), categories.position_of(names, members.keys()[0])) > 0
+  }
+}
+
+proof fn adding_one_is_exact(count: Int) {
+  require 0 <= count <= 1 << 48
+
+  claim F64(count) + 1.0 == F64(count + 1)
+}
+
+// Says what each of a set's cells holds, in the terms that decoding reads it by.
 spec fn are_counted(names: Vocabulary, members: Set<Text>, cells: [F64]) -> Bool {
   require cells.size == categories.width(names)
 
@@ -180,13 +183,4 @@ proof fn cells_count(names: Vocabulary, members: Set<Text>, cells: [F64]) {
     name => names.lacks(name),
   )
   pigeonhole(members.keys().filter(name => pool.has(name)), name => name, pool.keys())
-}
-
-fn count_in(cell: F64, most: Int) -> Int {
-  claim every count in 0..=Size.max_items() {
-    if count <= most and cell == F64(count) { succeeds and result == count }
-  }
-
-  if cell.to_int(0, most) is some(count) and F64(count) == cell { return count }
-  fail Error { reason: :malformed }
 }

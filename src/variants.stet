@@ -40,7 +40,6 @@ pub fn encode(branches: Branches, case: Str, fields: Record, edit cells: [F64]) 
     }
 
     prove start == vectors.branch_start(branches, chosen)
-    prove start + branch.group.width == vectors.branch_start(branches, chosen + 1)
     prove identical(
       vectors.branch_cells(branches, chosen, cells),
       cells[start..start + branch.group.width],
@@ -88,7 +87,6 @@ pub fn decode(branches: Branches, cells: [F64]) -> Decoded {
     }
 
     own_cells = cells[start..start + branch.group.width]
-    prove start + branch.group.width == vectors.branch_start(branches, index + 1)
     prove identical(vectors.branch_cells(branches, index, cells), own_cells)
     if index == chosen {
       decoded =
