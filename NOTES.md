@@ -24,7 +24,7 @@
 - Bins are filled from the smallest number up. Each aims for an equal share of what's left, rounded up, and ends at the nearest place that doesn't part equal numbers, or the later of two. With bins to spare, each number gets its own.
 - Ties can leave a field with fewer bins than were asked for. A bin includes its start, and the last one includes its end too.
 - -0.0 is zero. A number that would round to zero's cell is moved by one step of an F64, so narrowing a vector to F32 can merge them again.
-- A number is refused if scaling it overflows a float, and so is training whose spread does.
+- A number is refused if scaling it overflows a float, and so is training whose spread does, or that has a number whose distance from the center does.
 - A scaled cell that no number has decodes as the gap between the two nearest numbers. One beyond every number's is refused.
 - A case that wasn't described is refused in training. In a later record it's unseen, and its fields are dropped unread.
 - An input with several faults is refused for one of them. Training that's too spread out names its field and no record.
