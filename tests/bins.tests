@@ -77,6 +77,10 @@ test "a binned number decodes as its interval, or exactly if that has one number
   expect round_trip(learn(3, [7.0]), 7.0) == :exact(:number(7.0))
 }
 
+test "a bin has one number if it ends at the very next float" {
+  expect round_trip(learn(3, [0.3, 0.1 + 0.2]), 0.3) == :exact(:number(0.3))
+}
+
 test "there are no more bins than were asked for, and each holds a training number" (
   bins: BinCount,
   drawn: List<i8>,

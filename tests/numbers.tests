@@ -60,6 +60,13 @@ test "a number with described places decodes exactly" (cents: i32) {
   expect round_trip(layout, price) == :exact(:number(price))
 }
 
+test "a number decodes exactly if no other with its places has its cell, however near they come" {
+  layout = learn(Field.number("size", places: 15))
+  vector = layout.encode(size(0.123456789012344))
+  expect layout.encode(size(each(0.123456789012343, 0.123456789012345))) != vector
+  expect layout.decode(vector).exact() == size(0.123456789012344)
+}
+
 test "places don't make a number exact when scaling has merged it with others" {
   layout = Layout.learn([Field.number("size", places: 0)], [size(1e20), size(3e20)])
   expect round_trip(layout, 7.0) is :within(range) and range.has(7.0) and range.has(8.0)
