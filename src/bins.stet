@@ -75,7 +75,7 @@ pub fn Bins.decode(self, cells: [F64]) -> Decoded {
 
   claim every number: F64 {
     if number.is_finite() and is_one_hot(cells, @position_of(number)) {
-      succeeds and tells(result, number)
+      succeeds and @tells(result, number)
     }
   }
 
@@ -90,12 +90,28 @@ pub fn Bins.decode(self, cells: [F64]) -> Decoded {
   :within(interval)
 }
 
-// What's decoded is true of the number, and zero comes back exactly.
-pub spec fn tells(decoded: Decoded, number: F64) -> Bool {
+// What's decoded is true of the number, and says all that its column does. Zero comes back exactly.
+pub spec fn Bins.tells(self, decoded: Decoded, number: F64) -> Bool {
   match decoded {
     :exact(:number(exact)) => exact == number
-    :within(interval) => number != 0.0 and interval.has(number)
+    :within(interval) => is_in_bin(interval, number)
+      and has_several(interval)
+      and every other: F64 {
+        if is_in_bin(interval, other) { @position_of(other) == @position_of(number) }
+      }
     else => false
+  }
+}
+
+spec fn is_in_bin(interval: Interval, number: F64) -> Bool {
+  number.is_finite() and number != 0.0 and interval.has(number)
+}
+
+spec fn has_several(interval: Interval) -> Bool {
+  any first: F64 {
+    any second: F64 {
+      first < second and is_in_bin(interval, first) and is_in_bin(interval, second)
+    }
   }
 }
 

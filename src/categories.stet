@@ -39,11 +39,13 @@ pub fn decode(names: Vocabulary, cells: [F64]) -> Decoded {
   if pool.size == 1 { :exact(:category(pool.key_at(0))) } else { :one_of(names.rare) }
 }
 
-// What's decoded is true of the name. A common one comes back exactly.
+// What's decoded is true of the name. It comes back exactly unless it's unseen or shares the pool.
 pub spec fn tells(names: Vocabulary, decoded: Decoded, name: Str) -> Bool {
   match decoded {
     :exact(:category(exact)) => exact == name
-    :one_of(candidates) => candidates.value.has(name) and not names.common.has(name)
+    :one_of(candidates) => candidates.value.has(name)
+      and identical(candidates.value, names.rare.value)
+      and candidates.value.size > 1
     :unseen => names.lacks(name)
     else => false
   }

@@ -37,13 +37,30 @@ pub spec fn Number.accepts(self, number: F64) -> Bool {
     and (if @places is some(most) { number.round_to(most) == number } else { true })
 }
 
-// What's decoded is true of the number, and zero comes back exactly.
+// What's decoded is true of the number, and says all that its cell does. Zero comes back exactly.
 pub spec fn Number.tells(self, decoded: Decoded, number: F64) -> Bool {
   match decoded {
     :exact(:number(exact)) => exact == number
       or (number != 0.0 and @places is some(most) and not rounding_keeps_order(most))
-    :within(interval) => number != 0.0 and interval.has(number)
+    :within(interval) => number != 0.0
+      and interval.has(number)
+      and @has_several_in(interval)
+      and every other: F64 {
+        if interval.has(other) { @scale.apply(other) == @scale.apply(number) }
+      }
     else => false
+  }
+}
+
+spec fn Number.has_several_in(self, interval: Interval) -> Bool {
+  any first: F64 {
+    any second: F64 {
+      first < second
+        and interval.has(first)
+        and interval.has(second)
+        and @accepts(first)
+        and @accepts(second)
+    }
   }
 }
 

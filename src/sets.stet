@@ -91,6 +91,7 @@ spec fn tally(names: Vocabulary, members: [Text], position: Int) -> Int {
 }
 
 // What's decoded is true of the set: each member is known, or else counted as rare or as unseen.
+// The counts only stand for members that the cells don't settle.
 pub spec fn tells(names: Vocabulary, decoded: Decoded, members: Set<Text>) -> Bool {
   match decoded {
     :exact(:set(exact)) => every name: Text { exact.has(name) == members.has(name) }
@@ -100,6 +101,11 @@ pub spec fn tells(names: Vocabulary, decoded: Decoded, members: Set<Text>) -> Bo
         and members.all(name => known.has(name) or pool.has(name) or names.lacks(name))
         and rare_count == count_among(members, pool)
         and unseen_count == count_unseen(members, names)
+        and if rare_count > 0 {
+          identical(pool, names.rare.value) and rare_count < pool.size
+        } else {
+          pool.is_empty() and unseen_count > 0
+        }
     }
     else => false
   }

@@ -1,6 +1,5 @@
-// Says what it means for a decoded record to be true of the one that was encoded. Only claims use
-// this.
-import ./bins
+// Says what it means for a decoded record to be true of the one that was encoded, and to have lost
+// no more of it than the vector did. Only claims use this.
 import ./categories
 import ./codecs { Codec, Group }
 import ./decoded { Decoded, DecodedRecord }
@@ -25,7 +24,7 @@ pub spec fn tells_value(codec: Codec, decoded: Decoded, value: Value) -> Bool {
   match codec {
     :flag => value is :flag(is_on) and decoded is :exact(:flag(exact)) and exact == is_on
     :number(scaled) => value is :number(number) and scaled.tells(decoded, unsigned_zero(number))
-    :binned(_) => value is :number(number) and bins.tells(decoded, unsigned_zero(number))
+    :binned(bins) => value is :number(number) and bins.tells(decoded, unsigned_zero(number))
     :category(names) => value is :category(name) and categories.tells(names, decoded, name)
     :set(names) => value is :set(members) and sets.tells(names, decoded, members)
     :variant(branches) =>
