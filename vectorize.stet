@@ -13,7 +13,7 @@ import ./src/fields
 import ./src/intervals
 import ./src/learned
 import ./src/learning
-import ./src/numbers
+import ./src/places
 import ./src/records
 import ./src/scales
 import ./src/truth
@@ -26,7 +26,7 @@ pub type Kind = fields.Kind
 pub type Case = fields.Case
 pub type MinCount = vocabulary.MinCount
 pub type Scaling = scales.Scaling
-pub type Places = numbers.Places
+pub type Places = places.Places
 pub type BinCount = bins.BinCount
 
 // What's encoded.

@@ -2,6 +2,7 @@
 import json { Json }
 import ./columns { Meaning }
 import ./decoded { Decoded }
+import ./errors { Error }
 import ./indicators { hot_position, is_one_hot }
 import ./intervals { Bound, Interval }
 
@@ -83,11 +84,13 @@ pub fn Bins.decode(self, cells: [F64]) -> Decoded {
   if position == 0 { return :exact(:number(0.0)) }
 
   interval = @interval(position - 1)
-  if interval is Interval { low: :closed(low), high: :closed(high) } and low == high {
-    return :exact(:number(low))
-  }
+  var (first, last) = interval.ends()
 
-  :within(interval)
+  // Zero has its own column, so it isn't one of the bin's numbers.
+  if first == 0.0 { first = 0.0.nextafter(1.0) }
+  if last == 0.0 { last = 0.0.nextafter(-1.0) }
+  if first > last { fail Error { reason: :malformed } }
+  if first == last { :exact(:number(first)) } else { :within(interval) }
 }
 
 // What's decoded is true of the number, and says all that its column does. Zero comes back exactly.
@@ -117,8 +120,12 @@ spec fn has_several(interval: Interval) -> Bool {
 
 fn Bins.interval_index(self, number: F64) -> Size {
   claim result <= @edges.size
-  claim if number.is_finite() { @interval(result).has(number) }
+  claim if number.is_finite() {
+    every index in 0..=@edges.size { @interval(index).has(number) == (index == result) }
+  }
 
+  prove @edges.is_sorted()
+  prove every later in 1..@edges.size - 1 { @edges[later - 1] < @edges[later] }
   if @edges.last() == number { return @edges.size - 1 }
   @edges.partition_point(edge => edge <= number)
 }

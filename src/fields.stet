@@ -1,6 +1,6 @@
 // How a user describes the fields of their records.
 import ./bins { BinCount }
-import ./numbers { Places }
+import ./places { Places }
 import ./scales { Scaling }
 import ./vocabulary { MinCount }
 

@@ -19,6 +19,27 @@ pub fn Interval.has(self, number: F64) -> Bool {
   }
 }
 
+// Returns the first and last finite numbers that it has. If it has none, they're out of order.
+internal fn Interval.ends(self) -> (F64, F64) {
+  claim every number: F64 {
+    if number.is_finite() { @has(number) == (result.0 <= number <= result.1) }
+  }
+
+  least = match @low {
+    :unbounded => -F64.max_value()
+    :open(low) => low.nextafter(F64.infinity())
+    :closed(low) => low
+  }
+
+  greatest = match @high {
+    :unbounded => F64.max_value()
+    :open(high) => high.nextafter(-F64.infinity())
+    :closed(high) => high
+  }
+
+  (least, greatest)
+}
+
 // As in "[2,5)" or "(9,inf)".
 pub Interval is Shown {
   fn text(self) -> Text {

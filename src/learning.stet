@@ -4,7 +4,8 @@ import ./codecs { Codec, Group, Slot }
 import ./errors { Error }
 import ./fields { Case, Field, Kind }
 import ./learned
-import ./numbers { Number, Places }
+import ./numbers { Number }
+import ./places { Places }
 import ./records { Record, Value }
 import ./scales { Scale }
 import ./variants { Branch }

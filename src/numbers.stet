@@ -2,18 +2,16 @@
 import ./decoded { Decoded }
 import ./errors { Error }
 import ./intervals { Interval }
+import ./places { Places, has_places, round_up }
 import ./records { Value }
 import ./scales { Scale }
-
-// A count of decimal places. The limit is that of `F64.round_to`.
-pub type Places = Int where 0 <= it <= 15
 
 pub data Number { scale: Scale, places: Places? }
 
 // Decoding counts on the places, so a number that had more would come back as another one.
 pub fn checked(value: Value, places: Places?) -> F64 {
   number = value.as_number()
-  if places is some(most) and number.round_to(most) != number {
+  if places is some(most) and round_up(number, most) != number {
     fail Error { reason: :too_many_places }
   }
 
@@ -34,14 +32,13 @@ pub fn Number.decode(self, cell: F64) -> Decoded {
 pub spec fn Number.accepts(self, number: F64) -> Bool {
   number.is_finite()
     and @scale.apply(number).is_finite()
-    and (if @places is some(most) { number.round_to(most) == number } else { true })
+    and (if @places is some(most) { has_places(number, most) } else { true })
 }
 
 // What's decoded is true of the number, and says all that its cell does. Zero comes back exactly.
 pub spec fn Number.tells(self, decoded: Decoded, number: F64) -> Bool {
   match decoded {
     :exact(:number(exact)) => exact == number
-      or (number != 0.0 and @places is some(most) and not rounding_keeps_order(most))
     :within(interval) => number != 0.0
       and interval.has(number)
       and @has_several_in(interval)
@@ -64,29 +61,14 @@ spec fn Number.has_several_in(self, interval: Interval) -> Bool {
   }
 }
 
-// This is only tested, since the prover can't follow `round_to`.
-spec fn rounding_keeps_order(places: Places) -> Bool {
-  every smaller: F64 {
-    every larger: F64 {
-      if smaller <= larger { smaller.round_to(places) <= larger.round_to(places) }
-    }
-  }
+fn Number.only_number_in(self, interval: Interval) -> F64? {
+  (least, greatest) = interval.ends()
+  first = @first_from(least)
+  second = @first_from(first.nextafter(F64.infinity()))
+  if first <= greatest < second { first } else { none }
 }
 
-fn Number.only_number_in(self, interval: Interval) -> F64? {
-  claim if interval == Interval { low: :closed(0.0), high: :closed(0.0) } { result == 0.0 }
-  claim if result is some(only) {
-    every number: F64 {
-      if interval.has(number) and @accepts(number) {
-        only == number or (@places is some(most) and not rounding_keeps_order(most))
-      }
-    }
-  }
-
-  Interval { low: :closed(low), high: :closed(high) } = interval else return none
-  places = @places else return if low == high { low } else { none }
-
-  // If both ends round to the same number, so does everything between them.
-  rounded = low.round_to(places)
-  if rounded == high.round_to(places) and interval.has(rounded) { rounded } else { none }
+// Returns the smallest number that isn't below this one, and keeps to the places if there are any.
+fn Number.first_from(self, number: F64) -> F64 {
+  if @places is some(most) { round_up(number, most) } else { number }
 }

@@ -1,4 +1,4 @@
-import vectorize { BinCount, Decoded, Field, Interval, Layout, Record }
+import vectorize { BinCount, Decoded, Error, Field, Interval, Layout, Record }
 
 fn age(number: F64?) -> Record { Record.new().number("age", number) }
 
@@ -79,6 +79,14 @@ test "a binned number decodes as its interval, or exactly if that has one number
 
 test "a bin has one number if it ends at the very next float" {
   expect round_trip(learn(3, [0.3, 0.1 + 0.2]), 0.3) == :exact(:number(0.3))
+}
+
+test "a column that no number falls in is refused" {
+  expect learn(1, [F64.max_value()]).decode([0.0, 0.0, 0.0, 1.0]) fails Error {
+    reason: :malformed,
+    path: ["age"],
+    ..,
+  }
 }
 
 test "there are no more bins than were asked for, and each holds a training number" (

@@ -95,24 +95,28 @@ test "a NaN or an infinity is refused, and isn't taken for missing" {
   expect Layout.learn([field], [size(1.0), bad]) fails Error { reason: :not_finite, record: 1, .. }
 }
 
-// The proof that a number with places decodes truthfully stops at this fact.
-test "rounding to a count of places never gives a larger number a smaller result" (
+// The claims go by whole counts of the last place. This checks those against decimal text.
+test "a number is accepted exactly when it can be written with its places" (
   seed: u64,
   anywhere: F64,
 ) {
   var rng = random.new(seed)
   for places in 0..=15 {
-    // These are halfway between two roundings, up to sizes where a float has no such digits.
-    ties = List.filled_by(
-      70,
-      bits => ((1.0 + rng.float()).ldexp(bits).floor() - 0.5) / 10.0.powi(places),
-    )
-    limits = List.filled_by(70, bits => 1.0.ldexp(bits) / 10.0.powi(places))
-    for size in ties + limits + [0.0, anywhere, F64.max_value()] {
-      for number in [size, -size].filter(each => not each.is_nan()) {
-        below = number.nextafter(-F64.infinity())
-        above = number.nextafter(F64.infinity())
-        expect below.round_to(places) <= number.round_to(places) <= above.round_to(places)
+    layout = Layout.learn([Field.number("size", :unscaled, places)], [])
+
+    // These run up to sizes where a float has no such digits.
+    wholes = List.filled_by(70, bits => (1.0 + rng.float()).ldexp(bits).floor())
+    limits = List.filled_by(70, bits => 1.0.ldexp(bits))
+    units = wholes + wholes.map(whole => whole - 0.5) + limits
+    for near in units.map(count => count / 10.0.powi(places)) + [0.0, anywhere, F64.max_value()] {
+      around = [near.nextafter(-F64.infinity()), near, near.nextafter(F64.infinity())]
+      for number in around.flat_map(x => [x, -x]).filter(x => x.is_finite()) {
+        expect layout.encode(size(number.round_to(places))) succeeds
+        if number.to_fixed(places).to_float() == number {
+          expect round_trip(layout, number) == :exact(:number(number))
+        } else {
+          expect layout.encode(size(number)) fails Error { reason: :too_many_places, .. }
+        }
       }
     }
   }
