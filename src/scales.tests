@@ -23,6 +23,12 @@ test "a deviation is right even where it's tiny beside the mean" {
   expect Scale.learn(:standard, numbers) == Scale { center: 1e15 + 5.0, spread: 2.0 }
 }
 
+test "a mean isn't below all of its numbers, even where they only differ by rounding" {
+  scale = Scale.learn(:standard, List.filled(100, 3.3) + [1.1 * 3.0])
+  expect scale.center == 3.3
+  expect 4.39e-17 < scale.spread < 4.40e-17
+}
+
 test "a spread or a cell that no float can hold is refused" {
   expect Scale.learn(:min_max, [-1e308, 1e308]) fails Error { reason: :too_large, .. }
   expect Scale { center: 0.0, spread: 1e-10 }.encode(1e300) fails Error { reason: :too_large, .. }
