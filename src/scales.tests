@@ -1,3 +1,5 @@
+import random
+
 fn closed(low: F64, high: F64) -> Interval { Interval { low: :closed(low), high: :closed(high) } }
 
 test "each scaling finds its center and spread" {
@@ -27,6 +29,27 @@ test "a mean isn't below all of its numbers, even where they only differ by roun
   scale = Scale.learn(:standard, List.filled(100, 3.3) + [1.1 * 3.0])
   expect scale.center == 3.3
   expect 4.39e-17 < scale.spread < 4.40e-17
+}
+
+// The numbers are whole steps of a float from a base, so integers give the exact answer.
+test "a center is the float nearest the mean, and a spread is the deviation, at any size" (
+  seed: u64,
+) {
+  var rng = random.new(seed)
+  base = (1 << 52) + rng.below(1 << 51)
+  step = [1.0, -1.0][rng.below(2)].ldexp(rng.below(1800) - 900)
+  reach = 2 << rng.below(50)
+  steps =
+    List.filled(rng.below(200), 0) + List.filled_by(rng.below(20), _ => rng.below(reach)) + [0, 1]
+  scale = Scale.learn(:standard, steps.map(each => F64(base + each) * step))
+
+  count = i128(steps.size)
+  total = steps.sum(each => i128(each))
+  center = (scale.center / step).to_int() else panic("the center isn't near the numbers")
+  expect (2 * (count * (center - base) - total)).abs() <= count
+
+  deviation = F64(count * steps.sum(each => i128(each) * each) - total * total).sqrt() / F64(count)
+  expect (scale.spread / step.abs() - deviation).abs() <= 1e-14 * deviation
 }
 
 test "a spread or a cell that no float can hold is refused" {
