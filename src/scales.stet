@@ -52,10 +52,15 @@ fn mean_and_deviation(numbers: [F64], largest: F64) -> (F64, F64) {
   (_, exponent) = largest.frexp()
   near_one = numbers.map(number => number.ldexp(-exponent))
   count = F64(numbers.size)
-  mean = math.exact_sum(near_one) / count
-  offsets = near_one.map(number => number - mean)
+
+  // Rounding can move a mean by more than the numbers differ, so it's kept in two parts.
+  rough_mean = math.exact_sum(near_one) / count
+  rest_of_mean =
+    math.exact_dot(near_one + [rough_mean], List.filled(numbers.size, 1.0) + [-count]) / count
+
+  offsets = near_one.map(number => number - rough_mean - rest_of_mean)
   deviation = (math.exact_dot(offsets, offsets) / count).sqrt()
-  (mean.ldexp(exponent), deviation.ldexp(exponent))
+  ((rough_mean + rest_of_mean).ldexp(exponent), deviation.ldexp(exponent))
 }
 
 internal fn Scale.encode(self, number: F64) -> F64 {
