@@ -135,10 +135,10 @@ pub fn Group.refuse_unknown_fields(self, record: Record) {
     record.values.keys(),
   )
   if @slots.count(slot => record.values.has(slot.name)) == record.values.size { return }
+
+  known = Set.of(@slots.map(slot => slot.name))
   for name, _ in record.values {
-    if not @slots.any(slot => slot.name == name) {
-      fail Error { reason: :unknown_field, path: [name] }
-    }
+    if not known.has(name) { fail Error { reason: :unknown_field, path: [name] } }
   }
 }
 
