@@ -1,10 +1,12 @@
 # Notes
 
 ## Open questions about the spec
-- **What is an unseen number?** We took it to be one outside the training range. A binned field has a column for each side of its nonzero training numbers, and a scaled field carries on along the same line, without clipping.
+- **Should a long run of ties at the top leave its bins to the other numbers?** Today only a run at the bottom does. With 1 to 20 and four hundred 21s, asking for anything from 3 to 20 bins gives 2, so 1 and 20 encode alike. The same numbers negated get all the bins. Capped scores and percentages look like this. The alternative is to give each long run one bin first, and share out the rest, which would change the columns of layouts that are learned again.
+- **What is an unseen number?** We took it to be one outside the training range. A binned field has a column for each side of its nonzero training numbers, and a scaled field carries on along the same line, without clipping. So nothing in a scaled field marks a number as unseen, and one just past the range can share a cell with one inside. The alternative is another column for each scaled field.
 - **Does zero have to differ from a number that falls in the same bin, or rounds alike?** We took the strict reading: no other number encodes as zero does. It costs each binned field one column.
 - **Are a variant's rare cases pooled?** We said no, since the user lists the cases and each has fields of its own. Only categories and the members of sets are pooled.
 - **Should a vector that a model made up, such as a cluster's center, decode?** Its scaled numbers do. An indicator that isn't 0 or 1 is refused, since rounding it would be a guess.
+- **Should a layout that was edited by hand load, if `learn` could never give it?** It does, unless it contradicts itself. A binned field with a single edge splits the numbers there, with the edge on the lower side, and none of them is unseen. The alternative is to refuse it.
 
 ## Rules that must always hold
 1. Every vector from one layout has the same length, and encoding never changes the layout.
@@ -23,9 +25,10 @@
 - A field may have no training values. Then every name is unseen, numbers are unscaled, and all nonzero numbers share one bin.
 - Bins are filled from the smallest number up. Each aims for an equal share of what's left, rounded up, and ends at the nearest place that doesn't part equal numbers, or the later of two. With bins to spare, each number gets its own.
 - Ties can leave a field with fewer bins than were asked for. A bin includes its start, and the last one includes its end too.
-- -0.0 is zero. A number that would round to zero's cell is moved by one step of an F64, so narrowing a vector to F32 can merge them again.
+- -0.0 is zero. A number that would round to zero's cell is moved by one step of an F64, so narrowing a vector to F32 can merge them again. That step can also put a `:min_max` training number just above 1.
+- A number keeps to its `places` if a decimal with that many would be read as it. So 0.1 + 0.2 is refused for 2 places, until it's rounded.
 - A number is refused if scaling it overflows a float, and so is training whose spread does, or that has a number whose distance from the center does.
-- A scaled cell that no number has decodes as the gap between the two nearest numbers. One beyond every number's is refused.
+- A scaled cell that no number has decodes as the gap between the two nearest numbers. One beyond every number's is refused, and so is a bin that no number falls in.
 - A case that wasn't described is refused in training. In a later record it's unseen, and its fields are dropped unread.
 - An input with several faults is refused for one of them. Training that's too spread out names its field and no record.
 - The fields of the cases that a value isn't are all 0, even their `:missing` columns.

@@ -54,7 +54,7 @@ test "zeros don't use up the bins" {
   expect learn(2, List.filled(50, 0.0) + one_to(4)) == learn(2, one_to(4))
 }
 
-test "a long run of ties at either end leaves bins for the rest" {
+test "a long run of ties gets its own bin, and at the bottom leaves the others for the rest" {
   expect bin_names(learn(3, List.filled(90, 0.5) + one_to(10)))
     == ["age in [0.5,1)", "age in [1,6)", "age in [6,10]"]
   expect bin_names(learn(3, one_to(10) + List.filled(90, 11.0)))
