@@ -124,7 +124,6 @@ fn Bins.interval_index(self, number: F64) -> Size {
     every index in 0..=@edges.size { @interval(index).has(number) == (index == result) }
   }
 
-  prove @edges.is_sorted()
   prove every later in 1..@edges.size - 1 { @edges[later - 1] < @edges[later] }
   if @edges.last() == number { return @edges.size - 1 }
   @edges.partition_point(edge => edge <= number)

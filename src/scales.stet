@@ -124,7 +124,7 @@ internal fn Scale.sources(self, cell: F64) -> Interval {
   prove every number: F64 {
     if number != 0.0 and @apply(number).is_finite() { @apply(number) != @apply(0.0) }
   } by {
-    zero_is_alone(self, number)
+    zero_is_alone(self, number)  // This is why zero decodes exactly.
   }
 
   prove every a: F64 {
