@@ -2,24 +2,24 @@
 
 ## Open questions about the spec
 - **Should a long run of ties at the top leave its bins to the other numbers?** Today only a run at the bottom does. With 1 to 20 and four hundred 21s, asking for anything from 3 to 20 bins gives 2, so 1 and 20 encode alike. The same numbers negated get all the bins. Capped scores and percentages look like this. The alternative is to give each long run one bin first, and share out the rest, which would change the columns of layouts that are learned again.
-- **What is an unseen number?** We took it to be one outside the training range. A binned field has a column for each side of its nonzero training numbers, and a scaled field carries on along the same line, without clipping. So nothing in a scaled field marks a number as unseen, and one just past the range can share a cell with one inside. The alternative is another column for each scaled field.
-- **Does zero have to differ from a number that falls in the same bin, or rounds alike?** We took the strict reading: no other number encodes as zero does. It costs each binned field one column.
-- **Are a variant's rare cases pooled?** We said no, since the user lists the cases and each has fields of its own. Only categories and the members of sets are pooled.
-- **Should a vector that a model made up, such as a cluster's center, decode?** Its scaled numbers do. An indicator that isn't 0 or 1 is refused, since rounding it would be a guess.
 - **Should a layout that was edited by hand load, if `learn` could never give it?** It does, unless it contradicts itself. A binned field with a single edge splits the numbers there, with the edge on the lower side, and none of them is unseen. The alternative is to refuse it.
 
 ## Rules that must always hold
 1. Every vector from one layout has the same length, and encoding never changes the layout.
-2. Each position has a name of its own, and always means what that name says.
+2. Each position has a name of its own, whatever my fields, cases and categories are called, and always means what that name says.
 3. A category is pooled only when its training count is below the minimum that I chose.
 4. Missing, unseen and zero values never encode alike.
 5. Decoding never lies: an exact value is the one that I encoded, and a range or a set of candidates holds it.
-6. A layout that I save and load again is the same layout.
+6. A layout that I save and load again is the same layout. One that an earlier version learned and saved loads, encodes and decodes as it did.
 7. A record or a vector that doesn't fit the layout is refused, with the field and the reason.
 
 ## Other rules that a user would notice
 - Columns follow the order of the described fields and cases. Within a field, names are in byte order, and are compared exactly, with no trimming or folding of case.
 - In a column's name, anything but ASCII letters, digits, `_` and `-` is quoted as in JSON.
+- An unseen number is one outside the training range. A binned field has a column for each side of its nonzero training numbers. A scaled field carries on along its line and gets no further column, so a number just past the range can share a cell with one inside.
+- No other number encodes as zero does, even one that falls in the same bin or rounds alike.
+- A variant's cases are never pooled. Only categories and the members of sets are.
+- `decode` refuses an indicator that isn't 0 or 1, even in a vector that a model made up, such as a cluster's center.
 - A standard scale uses the population's deviation. Missing values don't count toward a scale or a bin, and zeros don't count toward a bin.
 - If a scaled field's training numbers are all equal, they are shifted to 0 and not stretched.
 - A field may have no training values. Then every name is unseen, numbers are unscaled, and all nonzero numbers share one bin.
