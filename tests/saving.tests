@@ -55,12 +55,29 @@ test "a saved layout that contradicts itself is refused" {
     (`"name":"sun"`, `"name":"gas"`, "a case twice"),
   )
 
-  _ = json.decode<Layout>(saved.replace(before, after)) catch e {
-    expect "{e}".contains(complaint)
-    return
-  }
+  expect refusal(saved.replace(before, after)) is some(why) and why.contains(complaint)
+}
 
-  expect false
+fn saved_ages(edges: Str, width: Int) -> Text {
+  `{"group":{"slots":[{"name":"age","is_optional":false,"codec":{"binned":{"edges":`
+    + edges
+    + `}}}],"width":`
+    + "{width}}}"
+}
+
+// Returns why the text is refused, or none if it loads.
+fn refusal(text: Str) -> Text? {
+  _ = json.decode<Layout>(text) catch e { return "{e}" }
+  none
+}
+
+test "a saved layout with one bin edge is refused" {
+  expect refusal(saved_ages("[18]", 3)) is some(why) and why.contains("just one edge")
+}
+
+test "edges that were chosen by hand load" {
+  (edges, width) = each(("[]", 2), ("[18,18]", 4), ("[0,18,65]", 5))
+  expect json.decode<Layout>(saved_ages(edges, width)).width() == width
 }
 
 test "any names and finite numbers are saved exactly, and give columns distinct names" (
