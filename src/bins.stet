@@ -59,16 +59,15 @@ pub fn Bins.meanings(self) -> List<Meaning> {
 pub fn Bins.position_of(self, number: F64) -> Size {
   claim result < @width() and (result == 0) == (number == 0.0)
   claim if number.is_finite() and number != 0.0 {
-    @is_outside(number) == (@width() != 3 and (result == 1 or result == @width() - 1))
+    @is_outside(number) == (result == 1 or result == @width() - 1)
   }
 
   if number == 0.0 { 0 } else { 1 + @interval_index(number) }
 }
 
-// The number is below all the edges, or above them all. Learning never gives a lone edge, which
-// marks off no bin.
+// The number is below all the edges, or above them all.
 pub spec fn Bins.is_outside(self, number: F64) -> Bool {
-  @edges.size != 1 and (@edges.all(edge => number < edge) or @edges.all(edge => number > edge))
+  @edges.all(edge => number < edge) or @edges.all(edge => number > edge)
 }
 
 pub fn Bins.decode(self, cells: [F64]) -> Decoded {

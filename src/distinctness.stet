@@ -107,7 +107,7 @@ spec fn shown_status(codec: Codec, cells: [F64]) -> Status {
     :number(scaled) if cells[0] == scaled.scale.apply(0.0) => :zero
     :binned(_) if cells[0] == 1.0 => :zero
     :set(_) if is_blank(cells) => :zero
-    :binned(_) if cells.size != 3 and (cells[1] == 1.0 or cells[last] == 1.0) => :unseen
+    :binned(_) if cells[1] == 1.0 or cells[last] == 1.0 => :unseen
     :category(_) | :set(_) if cells[last] != 0.0 => :unseen
     :variant(branches) if cells[branches.size] == 1.0 => :unseen
     else => :other

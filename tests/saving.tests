@@ -80,6 +80,14 @@ test "edges that were chosen by hand load" {
   expect json.decode<Layout>(saved_ages(edges, width)).width() == width
 }
 
+test "edges load exactly if they mark off bins that each hold a number, or there are none" {
+  edges = List.filled_by(each(0..=4), _ => each(-1, 0, 18, 65))
+  starts = edges.first_items(max(edges.size - 1, 0))
+  has_bins = not starts.is_empty() and edges.is_sorted() and Set.of(starts).size == starts.size
+  expect (refusal(saved_ages(json.encode(edges), edges.size + 2)) is none)
+    == (has_bins or edges.is_empty())
+}
+
 test "any names and finite numbers are saved exactly, and give columns distinct names" (
   field: Text,
   names: List<Text>,
