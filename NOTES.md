@@ -2,7 +2,6 @@
 
 ## Open questions about the spec
 - **Should a long run of ties at the top leave its bins to the other numbers?** Today only a run at the bottom does. With 1 to 20 and four hundred 21s, asking for anything from 3 to 20 bins gives 2, so 1 and 20 encode alike. The same numbers negated get all the bins. Capped scores and percentages look like this. The alternative is to give each long run one bin first, and share out the rest, which would change the columns of layouts that are learned again.
-- **Should a layout that was edited by hand load, if `learn` could never give it?** It does, unless it contradicts itself. A binned field with a single edge splits the numbers there, with the edge on the lower side, and none of them is unseen. The alternative is to refuse it.
 
 ## Rules that must always hold
 1. Every vector from one layout has the same length, and encoding never changes the layout.
@@ -32,5 +31,6 @@
 - A case that wasn't described is refused in training. In a later record it's unseen, and its fields are dropped unread.
 - An input with several faults is refused for one of them. Training that's too spread out names its field and no record.
 - The fields of the cases that a value isn't are all 0, even their `:missing` columns.
+- A layout that was edited by hand loads unless it contradicts itself, even if `learn` could never give it. A binned field with just one edge is refused, since that marks off no bin.
 - A layout holds the rare names, so a saved one shows them.
 - A layout with 64 or more levels of variants inside variants is too deep for JSON, and saving it fails.

@@ -12,6 +12,7 @@ pub type BinCount = Int where it >= 1
 // includes. The intervals before the first edge and after the last are for unseen numbers.
 pub type Bins { edges: List<F64> }
   where edges.all(edge => edge.is_finite()), "must have finite edges",
+    edges.size != 1, "can't have just one edge",
     every i in 1..edges.size {
       edges[i - 1] < edges[i] or (i == edges.size - 1 and edges[i - 1] == edges[i])
     }, "must have rising edges"
