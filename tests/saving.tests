@@ -1,5 +1,5 @@
 import json
-import vectorize { Case, Field, Layout, Record }
+import vectorize { Case, Field, Interval, Layout, Record }
 
 fn record(size: F64, tree: Str) -> Record {
   Record.new()
@@ -78,6 +78,16 @@ test "a saved layout with one bin edge is refused" {
 test "edges that were chosen by hand load" {
   (edges, width) = each(("[]", 2), ("[18,18]", 4), ("[0,18,65]", 5))
   expect json.decode<Layout>(saved_ages(edges, width)).width() == width
+}
+
+test "a saved layout keeps its edges, even where learning would now choose others" {
+  // An earlier version saved this for 1 to 20 and four hundred 21s, in 5 bins.
+  loaded = json.decode<Layout>(saved_ages("[1,21,21]", 5))
+  expect loaded.encode(Record.new().number("age", each(1.0, 20.0))) == [0.0, 0.0, 1.0, 0.0, 0.0]
+  expect loaded.decode([0.0, 0.0, 1.0, 0.0, 0.0]).values["age"]
+    == :within(Interval { low: :closed(1.0), high: :open(21.0) })
+  expect loaded.encode(Record.new().number("age", 21.0)) == [0.0, 0.0, 0.0, 1.0, 0.0]
+  expect loaded.decode([0.0, 0.0, 0.0, 1.0, 0.0]).values["age"] == :exact(:number(21.0))
 }
 
 test "edges load exactly if they mark off bins that each hold a number, or there are none" {
