@@ -6,7 +6,11 @@ fn learn(bins: BinCount, numbers: [F64]) -> Layout {
   Layout.learn([Field.binned("age", bins)], numbers.map(number => age(number)))
 }
 
-fn one_to(last: Size) -> List<F64> { List.filled_by(last, index => F64(index + 1)) }
+fn span(first: Int, last: Int) -> List<F64> {
+  List.filled_by(last - first + 1, index => F64(first + index))
+}
+
+fn one_to(last: Size) -> List<F64> { span(1, last) }
 
 fn hot_name(layout: Layout, number: F64) -> Text {
   vector = layout.encode(age(number))
@@ -16,6 +20,10 @@ fn hot_name(layout: Layout, number: F64) -> Text {
 
 // Leaves out the columns for zero and for unseen numbers.
 fn bin_names(layout: Layout) -> List<Text> { layout.names()[2..layout.width() - 1] }
+
+fn ranges(bins: BinCount, numbers: [F64]) -> Text {
+  bin_names(learn(bins, numbers)).map(name => name.replace("age in ", "")).join(" ")
+}
 
 fn round_trip(layout: Layout, number: F64) -> Decoded {
   layout.decode(layout.encode(age(number))).values["age"]
@@ -54,11 +62,37 @@ test "zeros don't use up the bins" {
   expect learn(2, List.filled(50, 0.0) + one_to(4)) == learn(2, one_to(4))
 }
 
-test "a long run of ties gets its own bin, and at the bottom leaves the others for the rest" {
+test "a long run of ties gets its own bin, and at either end leaves the others for the rest" {
   expect bin_names(learn(3, List.filled(90, 0.5) + one_to(10)))
     == ["age in [0.5,1)", "age in [1,6)", "age in [6,10]"]
   expect bin_names(learn(3, one_to(10) + List.filled(90, 11.0)))
-    == ["age in [1,11)", "age in [11,11]"]
+    == ["age in [1,6)", "age in [6,11)", "age in [11,11]"]
+}
+
+test "a capped score gets all of its bins" {
+  scores = one_to(20) + List.filled(400, 21.0)
+  expect ranges(5, scores) == "[1,6) [6,11) [11,16) [16,21) [21,21]"
+  layout = learn(5, scores)
+  expect layout.width() == 8
+  expect round_trip(layout, 20.0) == :within(Interval { low: :closed(16.0), high: :open(21.0) })
+  expect round_trip(layout, 21.0) == :exact(:number(21.0))
+
+  finer = bin_names(learn(20, scores))
+  expect finer.size == 20 and finer[0] == "age in [1,3)"
+}
+
+test "the fuller bins come first, with or without a cap" {
+  expect ranges(6, one_to(21) + List.filled(400, 22.0))
+    == "[1,6) [6,10) [10,14) [14,18) [18,22) [22,22]"
+  expect ranges(3, one_to(10)) == "[1,5) [5,8) [8,10]"
+}
+
+test "ties in the middle, at both ends or at zero waste no bins" {
+  expect ranges(5, one_to(10) + List.filled(400, 11.0) + span(12, 21))
+    == "[1,6) [6,11) [11,12) [12,17) [17,21]"
+  expect ranges(4, List.filled(50, 1.0) + span(2, 9) + List.filled(50, 10.0))
+    == "[1,2) [2,6) [6,10) [10,10]"
+  expect ranges(3, List.filled(50, 0.0) + one_to(6) + List.filled(30, 7.0)) == "[1,4) [4,7) [7,7]"
 }
 
 test "with bins to spare, each training number gets one" {
