@@ -22,6 +22,8 @@ pub Bins is Json
 
 // Makes at most `count` bins, with about equal shares of the finite `numbers`.
 pub fn Bins.learn(count: BinCount, numbers: [F64]) -> Bins {
+  claim result.has_all_bins(count, numbers)
+
   var sorted = numbers.filter(number => number != 0.0)
   sorted.sort_by(number => number)
   largest = sorted.last() else return Bins { edges: [] }
@@ -49,6 +51,14 @@ fn nearest_cut(sorted: [F64], share: Int) -> Size {
   without = sorted.partition_point(number => number < last)
   with_all = sorted.partition_point(number => number <= last)
   if without > 0 and share - without < with_all - share { without } else { with_all }
+}
+
+// There are as many bins as were asked for, or else there are fewer and each number starts one.
+pub spec fn Bins.has_all_bins(self, count: Int, numbers: [F64]) -> Bool {
+  starts = @edges[..max(@edges.size - 1, 0)]
+  starts.size == count or (starts.size < count and every number in numbers {
+    if number.is_finite() and number != 0.0 { starts.has(number) }
+  })
 }
 
 pub fn Bins.width(self) -> Size { @edges.size + 2 }

@@ -19,12 +19,12 @@ pub spec fn is_slot_for(slot: Slot, field: Field, records: [Record]) -> Bool {
     and is_codec_for(slot.codec, field.kind, values_of(records, field.name))
 }
 
-// This leaves out the choice of scales and of bin edges.
+// This leaves out the choice of scales, and how full each bin is.
 pub spec fn is_codec_for(codec: Codec, kind: Kind, values: [Value]) -> Bool {
   match kind {
     :flag => codec is :flag
     :number(_, places) => codec is :number(scaled) and scaled.places == places
-    :binned(_) => codec is :binned(_)
+    :binned(count) => codec is :binned(bins) and bins.has_all_bins(count, numbers_of(values))
     :category(min_count) => codec is :category(names) and every name: Text {
       is_placed(names, name, categories_named(values, name), min_count)
     }
@@ -59,6 +59,10 @@ pub spec fn records_of(values: [Value], case: Str) -> [Record] {
   } else {
     []
   })
+}
+
+pub spec fn numbers_of(values: [Value]) -> [F64] {
+  values.flat_map(value => if value is :number(number) { [number] } else { [] })
 }
 
 pub spec fn categories_named(values: [Value], category: Str) -> Int {

@@ -118,6 +118,10 @@ fn learn_branches(cases: [Case], samples: [Sample]) -> List<Branch> {
 }
 
 fn numbers_in(samples: [Sample], places: Places?) -> List<F64> {
+  claim if succeeds {
+    every number in learned.numbers_of(values_in(samples)) { result.has(number) }
+  }
+
   var found = List<F64>()
   each_value(samples, value => found.push(numbers.checked(value, places)))
   found
