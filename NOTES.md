@@ -1,8 +1,5 @@
 # Notes
 
-## Open questions about the spec
-- **Should a long run of ties at the top leave its bins to the other numbers?** Today only a run at the bottom does. With 1 to 20 and four hundred 21s, asking for anything from 3 to 20 bins gives 2, so 1 and 20 encode alike. The same numbers negated get all the bins. Capped scores and percentages look like this. The alternative is to give each long run one bin first, and share out the rest, which would change the columns of layouts that are learned again.
-
 ## Rules that must always hold
 1. Every vector from one layout has the same length, and encoding never changes the layout.
 2. Each position has a name of its own, whatever my fields, cases and categories are called, and always means what that name says.
@@ -11,6 +8,7 @@
 5. Decoding never lies: an exact value is the one that I encoded, and a range or a set of candidates holds it.
 6. A layout that I save and load again is the same layout. One that an earlier version learned and saved loads, encodes and decodes as it did.
 7. A record or a vector that doesn't fit the layout is refused, with the field and the reason.
+8. Ties never cost me a bin while some bin still holds two different training numbers.
 
 ## Other rules that a user would notice
 - Columns follow the order of the described fields and cases. Within a field, names are in byte order, and are compared exactly, with no trimming or folding of case.
@@ -22,8 +20,13 @@
 - A standard scale uses the population's deviation. Missing values don't count toward a scale or a bin, and zeros don't count toward a bin.
 - If a scaled field's training numbers are all equal, they are shifted to 0 and not stretched.
 - A field may have no training values. Then every name is unseen, numbers are unscaled, and all nonzero numbers share one bin.
-- Bins are filled from the smallest number up. Each aims for an equal share of what's left, rounded up, and ends at the nearest place that doesn't part equal numbers, or the later of two. With bins to spare, each number gets its own.
-- Ties can leave a field with fewer bins than were asked for. A bin includes its start, and the last one includes its end too.
+- Equal numbers are never parted, and each bin starts at its smallest training number. A bin includes its start, and the last one includes its end too.
+- A field gets as many bins as were asked for, or one for each different number if that's fewer.
+- Among the bins that hold several different numbers, the fullest has as few training values as any choice of that many bins allows. That count is the *limit*.
+- With no ties, the bins' counts differ by one at most, and the fuller ones come first.
+- If the only tied number is the smallest or the largest, and its count is above an equal share (all the values, divided by the bins asked for), it gets a bin of its own. The others are binned as they would be alone, with one bin fewer.
+- Where all this leaves a choice, each bin in turn, from the smallest number up, ends as near as it can to an equal share of what's left of its stretch. The share is rounded up, and of two places that are as near, the later wins.
+- A *stretch* ends wherever two neighboring numbers together have more values than the limit. It gets the bins that it needs to keep to the limit. Each spare bin goes to the stretch whose bins are fullest on average, of those that can use one, or to the later of two.
 - -0.0 is zero. A number that would round to zero's cell is moved by one step of an F64, so narrowing a vector to F32 can merge them again. That step can also put a `:min_max` training number just above 1.
 - A number keeps to its `places` if a decimal with that many would be read as it. So 0.1 + 0.2 is refused for 2 places, until it's rounded.
 - A number is refused if scaling it overflows a float, and so is training whose spread does, or that has a number whose distance from the center does.

@@ -5,6 +5,7 @@ import ./decoded { Decoded }
 import ./errors { Error }
 import ./indicators { hot_position, is_one_hot }
 import ./intervals { Bound, Interval }
+import ./shares
 
 pub type BinCount = Int where it >= 1
 
@@ -20,7 +21,8 @@ pub type Bins { edges: List<F64> }
 pub Bins is Equal
 pub Bins is Json
 
-// Makes at most `count` bins, with about equal shares of the finite `numbers`.
+// Makes `count` bins with about equal shares of the finite `numbers`, or one for each different
+// number if that's fewer.
 pub fn Bins.learn(count: BinCount, numbers: [F64]) -> Bins {
   claim result.has_all_bins(count, numbers)
 
@@ -30,35 +32,17 @@ pub fn Bins.learn(count: BinCount, numbers: [F64]) -> Bins {
 
   var distinct = copy sorted
   distinct.dedup()
-  starts = if distinct.size <= count { distinct } else { even_starts(sorted, count) }
+  starts = if distinct.size <= count { distinct } else { shares.bin_starts(sorted, count) }
   Bins { edges: starts + [largest] }
-}
-
-// Each bin takes its share of what's left, so that one long run of ties doesn't use up many bins.
-fn even_starts(sorted: [F64], count: BinCount) -> List<F64> {
-  var starts = List<F64>(), rest = sorted
-  for bins_left in reverse 1..=count {
-    starts.push(rest.first() else break)
-    rest = rest[nearest_cut(rest, rest.size.ceil_div(bins_left))..]
-  }
-
-  starts
-}
-
-// Equal numbers can't be parted, so a bin whose share ends among them takes all of them or none.
-fn nearest_cut(sorted: [F64], share: Int) -> Size {
-  last = sorted[share - 1]
-  without = sorted.partition_point(number => number < last)
-  with_all = sorted.partition_point(number => number <= last)
-  if without > 0 and share - without < with_all - share { without } else { with_all }
 }
 
 // There are as many bins as were asked for, or else there are fewer and each number starts one.
 pub spec fn Bins.has_all_bins(self, count: Int, numbers: [F64]) -> Bool {
   starts = @edges[..max(@edges.size - 1, 0)]
-  starts.size == count or (starts.size < count and every number in numbers {
-    if number.is_finite() and number != 0.0 { starts.has(number) }
-  })
+  starts.size == count
+    or (starts.size < count and every number in numbers {
+      if number.is_finite() and number != 0.0 { starts.has(number) }
+    })
 }
 
 pub fn Bins.width(self) -> Size { @edges.size + 2 }

@@ -25,8 +25,9 @@ pub fn Field.number(name: Str, scaling: Scaling = :standard, places: Places? = n
   Field { name, kind: :number(scaling, places) }
 }
 
-// A number as one of at most `bins` ranges, which hold about equal shares of the training numbers.
-// Zero has its own column, and so do the numbers below all the bins and those above them.
+// A number as one of `bins` ranges, which hold about equal shares of the training numbers. There
+// are only fewer if each different number has its own. Zero has its own column, and so do the
+// numbers below all the bins and those above them.
 pub fn Field.binned(name: Str, bins: BinCount) -> Field { Field { name, kind: :binned(bins) } }
 
 // One name out of many. Names that fewer than `min_count` training records have share a column.

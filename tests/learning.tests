@@ -2,6 +2,7 @@
 // ones that were learned. model.tests then checks that vectors hold what those columns say.
 import random
 import vectorize { Column, Field, Interval, Kind, Layout, Meaning, Record, Scale, Scaling, Value }
+import ./plain_bins
 import ./samples { draw_fields, draw_record }
 
 // A standard scale's plain sums round, so it comes with how far off it may be.
@@ -36,7 +37,7 @@ fn meanings(kind: Kind, values: [Value]) -> List<Meaning> {
     :flag => [:flag]
     :number(scaling, _) => [:scaled(plain_scale(scaling, numbers_in(values)))]
     :binned(count) => {
-      [Meaning.zero] + plain_bins(count, numbers_in(values)).map(bin => Meaning.bin(bin))
+      [Meaning.zero] + plain_intervals(count, numbers_in(values)).map(bin => Meaning.bin(bin))
     }
     :category(least) => {
       (common, rare) = split_names(values, least)
@@ -90,32 +91,24 @@ fn plain_scale(scaling: Scaling, sorted: [F64]) -> Scale {
 }
 
 // Returns the interval below the bins, each bin, and the interval above them.
-fn plain_bins(count: Int, sorted: [F64]) -> List<Interval> {
-  var rest = sorted.filter(number => number != 0.0)
-  if rest.is_empty() { return [Interval { low: :unbounded, high: :unbounded }] }
-  largest = rest[rest.size - 1]
-  has_spare_bins = cuts_in(rest).size <= count
+fn plain_intervals(count: Int, sorted: [F64]) -> List<Interval> {
+  nonzero = sorted.filter(number => number != 0.0)
+  runs = nonzero.chunks_by(number => number)
+  if runs.is_empty() { return [Interval { low: :unbounded, high: :unbounded }] }
+  largest = runs[runs.size - 1][0]
 
-  var bins: List<Interval> = [Interval { low: :unbounded, high: :open(rest[0]) }]
-  while not rest.is_empty() {
-    share = if has_spare_bins { 1 } else { rest.size.ceil_div(count - (bins.size - 1)) }
-    cut = cuts_in(rest).min_by(each => ((each - share).abs(), -each)) else panic("no cut")
-    bins.push(Interval {
-      low: :closed(rest[0]),
-      high: if cut < rest.size { :open(rest[cut]) } else { :closed(largest) },
+  var all: List<Interval> = [Interval { low: :unbounded, high: :open(runs[0][0]) }], start = 0
+  for bin in plain_bins.choose(runs.map(run => run.size), count) {
+    end = start + bin.size
+    all.push(Interval {
+      low: :closed(runs[start][0]),
+      high: if end < runs.size { :open(runs[end][0]) } else { :closed(largest) },
     })
 
-    rest.remove_range(0, cut)
+    start = end
   }
 
-  bins + [Interval { low: :open(largest), high: :unbounded }]
-}
-
-// Returns how many numbers a first bin could take without parting equal ones.
-fn cuts_in(sorted: [F64]) -> List<Int> {
-  List
-    .filled_by(sorted.size, index => index + 1)
-    .filter(cut => cut == sorted.size or sorted[cut - 1] != sorted[cut])
+  all + [Interval { low: :open(largest), high: :unbounded }]
 }
 
 test "the columns, scales, bins and pools are those that the training records call for" (

@@ -24,10 +24,15 @@ fn learn(counts: [Int], bins: BinCount) -> List<List<Int>> {
   found
 }
 
+fn totals(counts: [Int], bins: BinCount) -> List<Int> { learn(counts, bins).map(bin => bin.sum()) }
+
+fn ones(size: Size) -> List<Int> { List.filled(size, 1) }
+
 fn check_rules(counts: [Int], bins: BinCount) {
   learned = learn(counts, bins)
   expect learned.size == min(bins, counts.size)
   expect learned.map(bin => fullness(bin)).max() == least_fullest(counts, learned.size)
+  expect learned == plain_bins.choose(counts, bins)
 }
 
 // Most numbers have few ties or none, and a few have very many.
@@ -47,15 +52,24 @@ test "many numbers get all of their bins, and the fullest is as small as it can 
   check_rules(counts, 1 + rng.below(counts.size + 1))
 }
 
+test "where the rules leave a choice, the bins are even" {
+  // The twenty set the limit at 10, which would also allow the twelve to be cut into 10 and 2.
+  expect totals(ones(12) + [400] + ones(20), 5) == [6, 6, 400, 10, 10]
+
+  // Three stretches can't all have a third bin, and none takes both of the spare ones.
+  expect totals(ones(12) + [400] + ones(12) + [400] + ones(12), 10)
+    == [6, 6, 400, 4, 4, 4, 400, 4, 4, 4]
+}
+
 test "without ties, the bins differ by one at most, and the fuller ones come first" {
   size = each(1..=40)
   bins = each(1..=size)
-  expect learn(List.filled(size, 1), bins).map(bin => bin.size)
+  expect learn(ones(size), bins).map(bin => bin.size)
     == List.filled_by(bins, index => size / bins + if index < size % bins { 1 } else { 0 })
 }
 
 test "an end that's above an equal share gets its own bin, and the rest are binned as if alone" {
-  others = List.filled(each(1..=30), 1)
+  others = ones(each(1..=30))
   bins = each(2..=12)
   alone = learn(others, bins - 1)
   for count in 2..=others.size + 2 {
