@@ -1,5 +1,8 @@
 # Notes
 
+## Open questions about the spec
+- **When is a snapped count too large to represent?** We took it to be when an Int can't hold it, which is where `decode` stops. So a count such as 10^18 unseen members snaps and decodes, though a record that has so many couldn't be built. The alternative is to refuse counts above 2^48, the most that a Set can hold.
+
 ## Rules that must always hold
 1. Every vector from one layout has the same length, and encoding never changes the layout.
 2. Each position has a name of its own, whatever my fields, cases and categories are called, and always means what that name says.
@@ -9,6 +12,9 @@
 6. A layout that I save and load again is the same layout. One that an earlier version learned and saved loads, encodes and decodes as it did.
 7. A record or a vector that doesn't fit the layout is refused, with the field and the reason.
 8. Ties never cost me a bin while some bin still holds two different training numbers.
+9. A snapped vector is always one that some record encodes as, so it decodes. A record's own vector snaps to itself, exactly.
+10. The profile of the average of records' vectors gives those records' shares and means, within floating-point error and the cutoff of one in a million. A missing value, or a record of another case, never counts as a zero.
+11. Neither `profile` nor `snap` changes the layout, or what `encode` and `decode` answer.
 
 ## Other rules that a user would notice
 - Columns follow the order of the described fields and cases. Within a field, names are in byte order, and are compared exactly, with no trimming or folding of case.
@@ -34,6 +40,11 @@
 - A case that wasn't described is refused in training. In a later record it's unseen, and its fields are dropped unread.
 - An input with several faults is refused for one of them. Training that's too spread out names its field and no record.
 - The fields of the cases that a value isn't are all 0, even their `:missing` columns.
+- In a profile, a required field's missing share is 0, and a set with no pool has a rare count of 0. A bin that no number falls in has its share like any other.
+- The cutoff of one in a million applies to each share as the profile gives it, and not to the product of the shares that lead to it.
+- `snap` compares the shares as the profile gives them, so cells that round to one share are equals. It reads the winning case's fields even if its share is below the cutoff, which takes over a million cases.
+- `snap` refuses a scaled number just where its mean is too large for a float. A mean that fits, but that `encode` would refuse as too large to scale, gets the nearest cell like any other. If a hand-edited field accepts no number at all, it's refused as too large.
+- A mean or a count is only refused where the call reads it, so `snap` can accept a vector that `profile` refuses. Of several NaNs and infinities, the first is named.
 - A layout that was edited by hand loads unless it contradicts itself, even if `learn` could never give it. A binned field with just one edge is refused, since that marks off no bin.
 - A layout holds the rare names, so a saved one shows them.
 - A layout with 64 or more levels of variants inside variants is too deep for JSON, and saving it fails.
