@@ -1,0 +1,58 @@
+// The arithmetic of reading a vector as the average of many records' vectors.
+
+// The part of all the records that a field's cells were averaged over: those that have its cases,
+// and aren't missing it. Each level of variants can shrink that a million million times, so it has
+// an exponent of its own, where a float would soon round to 0.
+pub type Weight { fraction: F64, exponent: Int }
+
+pub fn Weight.whole() -> Weight { Weight { fraction: 1.0, exponent: 0 } }
+
+// The share is above 0.
+pub fn Weight.times(self, share: F64) -> Weight {
+  (fraction, exponent) = (@fraction * share).frexp()
+  Weight { fraction, exponent: @exponent + exponent }
+}
+
+// Returns cell / weight * factor, which is only infinite if no float can hold the answer.
+pub fn Weight.mean(self, cell: F64, factor: F64 = 1.0) -> F64 {
+  (cell_fraction, cell_exponent) = cell.frexp()
+  (factor_fraction, factor_exponent) = factor.frexp()
+  (cell_fraction / @fraction * factor_fraction).ldexp(cell_exponent + factor_exponent - @exponent)
+}
+
+// Returns the mean of a count, held between 0 and `most`.
+pub fn Weight.count(self, cell: F64, most: F64) -> F64 {
+  mean = @mean(cell)
+  if mean > 0.0 { min(mean, most) } else { 0.0 }
+}
+
+// Returns the share of the records that have a 1 in this cell.
+pub fn Weight.share(self, cell: F64) -> F64 { @count(cell, 1.0) }
+
+// Returns the share of each of several alternatives, from their finite cells. It takes no weight,
+// since dividing all the cells by one would give the same shares.
+pub fn shares_of(cells: [F64]) -> List<F64> {
+  require not cells.is_empty()
+
+  largest = earliest_largest(cells)
+  if cells[largest] <= 0.0 {
+    return List.filled_by(cells.size, at => if at == largest { 1.0 } else { 0.0 })
+  }
+
+  // Huge cells are shrunk by a power of two, so that even the longest list's total can't overflow.
+  unit = if cells[largest] > 1e290 { F64.epsilon() } else { 1.0 }
+  parts = cells.map(cell => if cell > 0.0 { cell * unit } else { 0.0 })
+  total = parts.sum()
+  parts.map(part => part / total)
+}
+
+pub fn earliest_largest(numbers: [F64]) -> Size {
+  require not numbers.is_empty()
+
+  var best = 0
+  for at, number in numbers {
+    if number > numbers[best] { best = at }
+  }
+
+  best
+}
