@@ -3,6 +3,7 @@
 pub module
 
 import json { Json }
+import ./src/averages { Weight }
 import ./src/bins
 import ./src/codecs { Group }
 import ./src/columns
@@ -14,6 +15,7 @@ import ./src/intervals
 import ./src/learned
 import ./src/learning
 import ./src/places
+import ./src/profiles
 import ./src/records
 import ./src/scales
 import ./src/truth
@@ -45,6 +47,15 @@ pub type Decoded = decoded.Decoded
 pub type PartialSet = decoded.PartialSet
 pub type Interval = intervals.Interval
 pub type Bound = intervals.Bound
+
+// What a profile gives.
+pub type Profile = profiles.Profile
+pub type FieldProfile = profiles.FieldProfile
+pub type Summary = profiles.Summary
+pub type Share = profiles.Share
+pub type SetSummary = profiles.SetSummary
+pub type VariantSummary = profiles.VariantSummary
+pub type CaseSummary = profiles.CaseSummary
 
 // What's refused.
 pub type Error = errors.Error
@@ -100,6 +111,21 @@ pub fn Layout.decode(self, vector: [F64]) -> DecodedRecord fails Error {
 
   if vector.size != @width() { fail Error { reason: :wrong_length(@width(), vector.size) } }
   @group.decode(vector)
+}
+
+// Reads a model's vector as the average of many records' vectors, and estimates their shares and
+// means. A missing value, or a record of another case, doesn't count as a zero.
+pub fn Layout.profile(self, vector: [F64]) -> Profile fails Error {
+  @refuse_unreadable(vector)
+  @group.profile(vector, Weight.whole())
+}
+
+// This looks at every cell, since a NaN shows that the model went wrong even where it isn't read.
+fn Layout.refuse_unreadable(self, vector: [F64]) {
+  if vector.size != @width() { fail Error { reason: :wrong_length(@width(), vector.size) } }
+  if vector.find_where(cell => not cell.is_finite()) is some(at) {
+    fail Error { reason: :not_finite, path: @columns()[at].path }
+  }
 }
 
 // Two records get different vectors if any field, at any depth, is missing, unseen or zero in one

@@ -1,4 +1,5 @@
 // What was learned about each field, and how the fields' columns are put side by side.
+import ./averages { Weight, shares_of }
 import ./bins { Bins }
 import ./categories
 import ./columns { Column, Meaning }
@@ -6,6 +7,7 @@ import ./decoded { Decoded, DecodedRecord }
 import ./errors { Error }
 import ./indicators { is_blank, is_on, require_zeros }
 import ./numbers { Number }
+import ./profiles { FieldProfile, Profile, Share, Summary, is_readable }
 import ./records { Record, Value }
 import ./sets
 import ./truth
@@ -248,4 +250,51 @@ fn Codec.decode(self, cells: [F64]) -> Decoded {
     :set(names) => sets.decode(names, cells)
     :variant(branches) => variants.decode(branches, cells)
   }
+}
+
+// The cells are finite, and were averaged over the records that `weight` stands for.
+pub fn Group.profile(self, cells: [F64], weight: Weight) -> Profile {
+  require cells.size == @width
+
+  var fields = Map<Text, FieldProfile>(), start = 0
+  for slot in @slots {
+    end = start + Int(slot.width())
+    fields[slot.name] = slot.profile(cells[start..end], weight) catch e { fail e.under(slot.name) }
+    start = end
+  }
+
+  Profile { fields }
+}
+
+fn Slot.profile(self, cells: [F64], weight: Weight) -> FieldProfile {
+  require cells.size == @width()
+
+  missing = @missing_share(cells, weight)
+  if not is_readable(1.0 - missing) { return FieldProfile { missing, present: :nothing_to_read } }
+  present = @codec.profile(cells[..Int(@codec.width())], weight.times(1.0 - missing))
+  FieldProfile { missing, present }
+}
+
+fn Slot.missing_share(self, cells: [F64], weight: Weight) -> F64 {
+  require cells.size == @width()
+
+  if @is_optional { weight.share(cells[cells.size - 1]) } else { 0.0 }
+}
+
+fn Codec.profile(self, cells: [F64], weight: Weight) -> Summary {
+  require cells.size == @width()
+
+  match self {
+    :flag => :flag(weight.share(cells[0]))
+    :number(number) => :mean(number.scale.mean(cells[0], weight))
+    :binned(bins) => :shares(shares_with(bins.meanings(), cells))
+    :category(names) => :shares(shares_with(categories.meanings(names), cells))
+    :set(names) => :set(sets.profile(names, cells, weight))
+    :variant(branches) => :variant(variants.profile(branches, cells, weight))
+  }
+}
+
+fn shares_with(meanings: [Meaning], cells: [F64]) -> List<Share> {
+  shares = shares_of(cells)
+  List.filled_by(shares.size, at => Share { meaning: meanings[at], share: shares[at] })
 }

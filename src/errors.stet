@@ -12,7 +12,7 @@ pub type Reason =
   | wrong_kind
   | not_finite
   | too_many_places
-  | too_large  // Scaling the number would overflow a float.
+  | too_large  // Scaling the number would overflow a float, or a mean or a count is out of range.
   | wrong_length(expected: Int, found: Int)
   | malformed  // No value encodes as a field's columns do in this vector.
 

@@ -1,5 +1,6 @@
 // Shifts and stretches a number into one column, and finds the numbers that a cell could be from.
 import math
+import ./averages { Weight }
 import ./errors { Error }
 import ./intervals { Interval }
 
@@ -145,6 +146,21 @@ internal fn Scale.sources(self, cell: F64) -> Interval {
   } else {
     Interval { low: :open(unsigned_zero(high)), high: :open(unsigned_zero(low)) }
   }
+}
+
+// Returns the mean of the numbers whose cells were averaged into this one.
+internal fn Scale.mean(self, cell: F64, weight: Weight) -> F64 {
+  mean = @center + weight.mean(cell, factor: @spread)
+  if mean.is_finite() { return mean }
+
+  // A mean can fit in a float though its distance from the center doesn't.
+  half = @center / 2.0 + weight.times(2.0).mean(cell, factor: @spread)
+  if (2.0 * half).is_finite() { return 2.0 * half }
+
+  // Rounding can also carry the cell of a number that's near the largest float just past it.
+  sources = @sources(weight.mean(cell)) catch _ { fail Error { reason: :too_large } }
+  :closed(number) = sources.low else fail Error { reason: :too_large }
+  number
 }
 
 // Bisects the floats for the first that passes a test, which -inf has to fail and inf has to pass.

@@ -113,3 +113,19 @@ test "near a float's limits, training is refused or else all of it can be encode
 
   for number in numbers { expect scale.encode(number) succeeds }
 }
+
+test "a mean that fits is given, though a step on the way to it would overflow" {
+  half = Weight.whole().times(0.5)
+  expect Scale { center: 0.0, spread: 0.25 }.mean(1e308, half) == 5e307
+  expect Scale { center: -1e308, spread: 1e308 }.mean(1.0, half) == 1e308
+  expect Scale { center: -1e308, spread: 1e308 }.mean(1.5, half) fails Error {
+    reason: :too_large,
+    ..,
+  }
+}
+
+test "the largest numbers come back as their own means, however their cells were rounded" {
+  number = each(F64.max_value(), -F64.max_value())
+  scale = Scale { center: each(0.0, 0.3, 1.0) * number, spread: F64(each(1..50)) }
+  expect scale.mean(scale.encode(number), Weight.whole()).is_near(number, 1e294)
+}

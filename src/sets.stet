@@ -1,10 +1,12 @@
 // A set's columns: one for each common name, one that counts its rare members if training found any
 // rare names, and one that counts its unseen members. An empty set is all zeros.
+import ./averages { Weight }
 import ./categories
 import ./columns { Meaning }
 import ./decoded { Decoded, PartialSet }
 import ./errors { Error }
 import ./indicators { is_blank, is_on }
+import ./profiles { SetSummary }
 import ./vocabulary { Vocabulary }
 
 pub fn meanings(names: Vocabulary) -> List<Meaning> {
@@ -77,6 +79,27 @@ fn count_in(cell: F64, most: Int) -> Int {
 
   if cell.to_int(0, most) is some(count) and F64(count) == cell { return count }
   fail Error { reason: :malformed }
+}
+
+pub fn profile(names: Vocabulary, cells: [F64], weight: Weight) -> SetSummary {
+  require cells.size == categories.width(names)
+
+  var members = Map<Text, F64>()
+  for position, cell in cells[..names.common.size] {
+    members[names.common.key_at(position)] = weight.share(cell)
+  }
+
+  rare_count = mean_rare_count(names, cells, weight)
+  unseen_count = weight.count(cells[cells.size - 1], F64.infinity())
+  if not unseen_count.is_finite() { fail Error { reason: :too_large } }
+  SetSummary { members, rare_count, pool: names.rare, unseen_count }
+}
+
+fn mean_rare_count(names: Vocabulary, cells: [F64], weight: Weight) -> F64 {
+  require cells.size == categories.width(names)
+
+  if not names.has_pool() { return 0.0 }
+  weight.count(cells[names.common.size], F64(names.rare.value.size))
 }
 
 // Each cell counts the members that belong in it.

@@ -1,9 +1,11 @@
 // A variant's columns: one for each case, one for unseen cases, and then each case's own fields.
 // The fields of the cases that a value isn't are all zeros.
+import ./averages { Weight, shares_of }
 import ./codecs { Group }
 import ./columns { Column }
 import ./decoded { Decoded }
 import ./indicators { hot_position, is_blank, require_zeros }
+import ./profiles { CaseSummary, Profile, VariantSummary, is_readable }
 import ./records { Record }
 import ./truth
 import ./vectors
@@ -99,4 +101,25 @@ pub fn decode(branches: Branches, cells: [F64]) -> Decoded {
   }
 
   decoded
+}
+
+pub fn profile(branches: Branches, cells: [F64], weight: Weight) -> VariantSummary {
+  require cells.size == width(branches)
+
+  shares = shares_of(cells[..branches.size + 1])
+  var cases = Map<Text, CaseSummary>(), start = branches.size + 1
+  for index, branch in branches {
+    share = shares[index]
+    own_cells = cells[start..start + branch.group.width]
+    inside: Profile? = if is_readable(share) {
+      branch.group.profile(own_cells, weight.times(share)) catch e { fail e.under(branch.name) }
+    } else {
+      none
+    }
+
+    cases[branch.name] = CaseSummary { share, profile: inside }
+    start += branch.group.width
+  }
+
+  VariantSummary { cases, unseen: shares[branches.size] }
 }

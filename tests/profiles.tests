@@ -1,0 +1,143 @@
+import vectorize { Error, Field, Layout, Meaning, Profile, Record, Summary }
+import ./homes {
+  age_layout, average, average_home, boiler_layout, home_layout, homes, noisy_home, noisy_with,
+}
+
+// Words a whole profile, with a line for each field. Rounding hides floating-point error.
+fn lines(profile: Profile) -> List<Text> {
+  profile.fields.map((name, field) => {
+    "{name}: {rounded(field.missing)} missing, {in_words(field.present)}"
+  })
+}
+
+fn rounded(number: F64) -> F64 { number.round_to(10) }
+
+fn in_words(summary: Summary) -> Text {
+  match summary {
+    :nothing_to_read => "nothing"
+    :flag(share) => "{rounded(share)} true"
+    :mean(mean) => "mean {rounded(mean)}"
+    :shares(shares) => shares.map(each => "{rounded(each.share)} {label(each.meaning)}").join(", ")
+    :set(set) => set.members.map((name, share) => "{rounded(share)} {name}, ").join("")
+      + "{rounded(set.rare_count)} of {set.pool.keys().join("/")}, {rounded(set.unseen_count)} unseen"
+    :variant(variant) => {
+      cases = variant.cases.map((name, case) => {
+        inside = if case.profile is some(own) { lines(own).join("; ") } else { "nothing" }
+        "{rounded(case.share)} {name} ({inside}), "
+      })
+
+      cases.join("") + "{rounded(variant.unseen)} unseen"
+    }
+  }
+}
+
+fn label(meaning: Meaning) -> Text {
+  match meaning {
+    :category(name) => name
+    :rare(pool) => pool.keys().join("/")
+    :unseen => "unseen"
+    :zero => "zero"
+    :bin(interval) => "{interval}"
+    else => panic("that isn't an alternative")
+  }
+}
+
+test "the average of some homes gives their shares and means, though it doesn't decode" {
+  layout = home_layout()
+  expect average(homes().map(home => layout.encode(home))) == average_home
+  expect lines(layout.profile(average_home)) == [
+    "area: 0.25 missing, mean 90",
+    "lift: 0 missing, 0.5 true",
+    "town: 0 missing, 0.5 Ayr, 0.5 Ely/Rye, 0 unseen",
+    "tags: 0 missing, 0.75 park, 0.5 of gym/pool, 0 unseen",
+    "heat: 0 missing, 0.5 gas (kw: 0 missing, mean 20; smart: 0 missing, 1 true), 0.5 stove (), 0 unseen",
+  ]
+
+  expect layout.decode(average_home) fails Error { reason: :malformed, .. }
+}
+
+test "cells that no average could have are held in range" {
+  expect lines(home_layout().profile(noisy_home)) == [
+    "area: 0 missing, mean 64",
+    "lift: 0 missing, 1 true",
+    "town: 0 missing, 0 Ayr, 0.75 Ely/Rye, 0.25 unseen",
+    "tags: 0 missing, 0.4 park, 2 of gym/pool, 0 unseen",
+    "heat: 0 missing, 0.1 gas (kw: 0 missing, mean 20; smart: 0 missing, 1 true), 0.9 stove (), 0 unseen",
+  ]
+}
+
+test "there's nothing to read in a field that's missing, or a case that no record has" {
+  profile = lines(home_layout().profile(home_layout().encode(homes()[2])))
+  expect profile[0] == "area: 1 missing, nothing"
+  expect profile[4] == "heat: 0 missing, 0 gas (nothing), 1 stove (), 0 unseen"
+}
+
+test "a binned number's shares are of the records that have it" {
+  expect lines(age_layout().profile([0.125, 0.0, 0.125, 0.25, 0.0, 0.0, 0.5]))
+    == ["age: 0.5 missing, 0.25 zero, 0 (-inf,1), 0.25 [1,5), 0.5 [5,8), 0 [8,10], 0 (10,inf)"]
+}
+
+fn boiler(cells: [F64]) -> Text { lines(boiler_layout().profile(cells))[0] }
+
+test "a case's fields are divided by each share that leads to them" {
+  expect boiler([0.5, 0.25, 9.0, 0.125, 0.25])
+    == "heat: 0.25 missing, 0.6666666667 gas (kw: 0.25 missing, mean 24), 0.3333333333 unseen"
+}
+
+test "a mean is neither rounded to its places nor clipped" {
+  expect boiler([1.0, 0.0, 2.5, 0.0, 0.0])
+    == "heat: 0 missing, 1 gas (kw: 0 missing, mean 2.5), 0 unseen"
+  expect lines(home_layout().profile(noisy_with([("area", -2.0)])))[0]
+    == "area: 0 missing, mean -120"
+}
+
+test "a share is read from one in a million up" {
+  expect boiler([0.0000001, 1.0, 5.0, 0.0, 0.0])
+    == "heat: 0 missing, 1e-7 gas (nothing), 0.9999999 unseen"
+  expect boiler([0.000001, 0.999999, 0.000005, 0.0, 0.0])
+    == "heat: 0 missing, 0.000001 gas (kw: 0 missing, mean 5), 0.999999 unseen"
+  expect boiler([1.0, 0.0, 0.0, 0.0, 0.9999991]) == "heat: 0.9999991 missing, nothing"
+  expect boiler([1.0, 0.0, 0.0, 0.0, 0.999999])
+    == "heat: 0.999999 missing, 1 gas (kw: 0 missing, mean 0), 0 unseen"
+}
+
+test "a profile refuses the wrong length, and a NaN or an infinity even where it reads nothing" {
+  layout = home_layout()
+  expect layout.profile(noisy_home[..13]) fails Error {
+    reason: :wrong_length(14, 13),
+    path: [],
+    ..,
+  }
+
+  bad = each(F64.nan(), F64.infinity(), -F64.infinity())
+  vector = noisy_with([("heat.gas.kw", bad), ("heat=gas", each(0.1, 0.0))])
+  expect layout.profile(vector) fails Error { reason: :not_finite, path: ["heat", "gas", "kw"], .. }
+}
+
+test "a profile refuses a mean that's too large, but only if it would give it" {
+  layout = home_layout()
+  huge = each(1e308, -1e308)
+  expect layout.profile(noisy_with([("area", huge)])) fails Error {
+    reason: :too_large,
+    path: ["area"],
+    ..,
+  }
+
+  expect layout.profile(noisy_with([("heat.gas.kw", huge)])) fails Error {
+    reason: :too_large,
+    path: ["heat", "gas", "kw"],
+    ..,
+  }
+
+  expect layout.profile(noisy_with([("area", huge), ("area:missing", 1.0)])) succeeds
+  expect layout.profile(noisy_with([("heat.gas.kw", huge), ("heat=gas", 0.0)])) succeeds
+}
+
+test "a profile refuses a count of unseen members that's too large, and holds the others" {
+  layout =
+    Layout.learn([Field.set("tags", min_count: 2).optional()], [Record.new().set("tags", ["a"])])
+  expect lines(layout.profile([1e308, -1e308, 0.5])) == ["tags: 0.5 missing, 1 of a, 0 unseen"]
+  expect layout.profile([0.0, 1e307, 0.5]).fields["tags"].present is :set(set)
+    and set.unseen_count == 2e307
+  expect layout.profile([0.0, 1e308, 0.5]) fails Error { reason: :too_large, path: ["tags"], .. }
+}
