@@ -1,10 +1,12 @@
 // A number's one column, which holds it scaled.
+import math
+import ./averages { Weight }
 import ./decoded { Decoded }
 import ./errors { Error }
 import ./intervals { Interval }
 import ./places { Places, has_places, round_up }
 import ./records { Value }
-import ./scales { Scale }
+import ./scales { Scale, unsigned_zero }
 
 pub data Number { scale: Scale, places: Places? }
 
@@ -27,6 +29,34 @@ pub fn Number.decode(self, cell: F64) -> Decoded {
 
   sources = @scale.sources(cell)
   if @only_number_in(sources) is some(number) { :exact(:number(number)) } else { :within(sources) }
+}
+
+// Returns the cell of an accepted number that's nearest to the mean cell, or the smaller of two.
+pub fn Number.snap(self, cell: F64, weight: Weight) -> F64 {
+  // A mean that's too large is refused, since no number that's accepted comes near it.
+  _ = @scale.mean(cell, weight)
+
+  // If the mean's own cell overflows, the same cell is nearest to the last float on that side.
+  target = weight.mean(cell).clamp(-F64.max_value(), F64.max_value())
+  first = @scale.first_reaching(target)
+  below = @cell_of(-@first_from(-first.nextafter(-F64.infinity())))
+  above = @cell_of(@first_from(first))
+  match (below, above) {
+    // The two distances could round to a tie, so they're compared exactly.
+    (some(low), some(high)) => if math.exact_sum([low, high, -target, -target]) < 0.0 {
+      high
+    } else {
+      low
+    }
+    (some(only), none) | (none, some(only)) => only
+    (none, none) => fail Error { reason: :too_large }
+  }
+}
+
+// Returns none if the number or its cell is too large for a float.
+fn Number.cell_of(self, number: F64) -> F64? {
+  cell = @scale.apply(unsigned_zero(number))
+  if number.is_finite() and cell.is_finite() { cell } else { none }
 }
 
 pub spec fn Number.accepts(self, number: F64) -> Bool {

@@ -148,6 +148,11 @@ internal fn Scale.sources(self, cell: F64) -> Interval {
   }
 }
 
+// Returns the smallest number whose cell isn't below this one, or infinity if there's none.
+internal fn Scale.first_reaching(self, cell: F64) -> F64 {
+  first_float(number => @apply(number) >= cell)
+}
+
 // Returns the mean of the numbers whose cells were averaged into this one.
 internal fn Scale.mean(self, cell: F64, weight: Weight) -> F64 {
   mean = @center + weight.mean(cell, factor: @spread)
