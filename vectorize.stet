@@ -120,6 +120,14 @@ pub fn Layout.profile(self, vector: [F64]) -> Profile fails Error {
   @group.profile(vector, Weight.whole())
 }
 
+// Estimates the vector of one typical record from a model's vector, by following its profile.
+pub fn Layout.snap(self, vector: [F64]) -> List<F64> fails Error {
+  @refuse_unreadable(vector)
+  var snapped = List.filled(@width(), 0.0)
+  @group.snap(vector, Weight.whole(), edit snapped)
+  snapped
+}
+
 // This looks at every cell, since a NaN shows that the model went wrong even where it isn't read.
 fn Layout.refuse_unreadable(self, vector: [F64]) {
   if vector.size != @width() { fail Error { reason: :wrong_length(@width(), vector.size) } }

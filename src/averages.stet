@@ -29,6 +29,11 @@ pub fn Weight.count(self, cell: F64, most: F64) -> F64 {
 // Returns the share of the records that have a 1 in this cell.
 pub fn Weight.share(self, cell: F64) -> F64 { @count(cell, 1.0) }
 
+// Returns the indicator of a typical record, which is only on if most of the records' are.
+pub fn Weight.majority(self, cell: F64) -> F64 {
+  if @share(cell) > 0.5 { 1.0 } else { 0.0 }
+}
+
 // Returns the share of each of several alternatives, from their finite cells. It takes no weight,
 // since dividing all the cells by one would give the same shares.
 pub fn shares_of(cells: [F64]) -> List<F64> {

@@ -1,5 +1,6 @@
 // A binned number's columns: one for zero, and one for each interval that its edges mark off.
 import json { Json }
+import ./averages { earliest_largest, shares_of }
 import ./columns { Meaning }
 import ./decoded { Decoded }
 import ./errors { Error }
@@ -78,13 +79,38 @@ pub fn Bins.decode(self, cells: [F64]) -> Decoded {
   if position == 0 { return :exact(:number(0.0)) }
 
   interval = @interval(position - 1)
-  var (first, last) = interval.ends()
-
-  // Zero has its own column, so it isn't one of the bin's numbers.
-  if first == 0.0 { first = 0.0.nextafter(1.0) }
-  if last == 0.0 { last = 0.0.nextafter(-1.0) }
+  (first, last) = nonzero_ends(interval)
   if first > last { fail Error { reason: :malformed } }
   if first == last { :exact(:number(first)) } else { :within(interval) }
+}
+
+// Returns the position of the column with the largest share, of those that some number falls in.
+pub fn Bins.winner(self, cells: [F64]) -> Size {
+  require cells.size == @width()
+
+  shares = shares_of(cells)
+  earliest_largest(List.filled_by(shares.size, at => if @has_numbers_at(at) {
+    shares[at]
+  } else {
+    -1.0
+  }))
+}
+
+fn Bins.has_numbers_at(self, position: Int) -> Bool {
+  require 0 <= position < @width()
+
+  if position == 0 { return true }
+  (first, last) = nonzero_ends(@interval(position - 1))
+  first <= last
+}
+
+// Returns a bin's first and last numbers, which are out of order if it has none. Zero has its own
+// column, so it isn't one of them.
+fn nonzero_ends(interval: Interval) -> (F64, F64) {
+  var (first, last) = interval.ends()
+  if first == 0.0 { first = 0.0.nextafter(1.0) }
+  if last == 0.0 { last = 0.0.nextafter(-1.0) }
+  (first, last)
 }
 
 // What's decoded is true of the number, and says all that its column does. Zero comes back exactly.

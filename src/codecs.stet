@@ -1,5 +1,5 @@
 // What was learned about each field, and how the fields' columns are put side by side.
-import ./averages { Weight, shares_of }
+import ./averages { Weight, earliest_largest, shares_of }
 import ./bins { Bins }
 import ./categories
 import ./columns { Column, Meaning }
@@ -297,4 +297,46 @@ fn Codec.profile(self, cells: [F64], weight: Weight) -> Summary {
 fn shares_with(meanings: [Meaning], cells: [F64]) -> List<Share> {
   shares = shares_of(cells)
   List.filled_by(shares.size, at => Share { meaning: meanings[at], share: shares[at] })
+}
+
+// Each `snap` reads cells as `profile` does, and writes to columns that are zeros, as `encode`
+// does. It doesn't go through a Profile, which could be refused for a field that the typical record
+// lacks.
+pub fn Group.snap(self, cells: [F64], weight: Weight, edit snapped: [F64]) {
+  require cells.size == @width, snapped.size == @width
+
+  var start = 0
+  for slot in @slots {
+    end = start + Int(slot.width())
+    slot.snap(cells[start..end], weight, edit snapped[start..end]) catch e {
+      fail e.under(slot.name)
+    }
+
+    start = end
+  }
+}
+
+fn Slot.snap(self, cells: [F64], weight: Weight, edit snapped: [F64]) {
+  require cells.size == @width(), snapped.size == @width()
+
+  missing = @missing_share(cells, weight)
+  end = Int(@codec.width())
+  if missing > 0.5 {
+    snapped[end] = 1.0
+  } else {
+    @codec.snap(cells[..end], weight.times(1.0 - missing), edit snapped[..end])
+  }
+}
+
+fn Codec.snap(self, cells: [F64], weight: Weight, edit snapped: [F64]) {
+  require cells.size == @width(), snapped.size == @width()
+
+  match self {
+    :flag => snapped[0] = weight.majority(cells[0])
+    :number(number) => snapped[0] = number.snap(cells[0], weight)
+    :binned(bins) => snapped[bins.winner(cells)] = 1.0
+    :category(_) => snapped[earliest_largest(shares_of(cells))] = 1.0
+    :set(names) => sets.snap(names, cells, weight, edit snapped)
+    :variant(branches) => variants.snap(branches, cells, weight, edit snapped)
+  }
 }

@@ -90,9 +90,27 @@ pub fn profile(names: Vocabulary, cells: [F64], weight: Weight) -> SetSummary {
   }
 
   rare_count = mean_rare_count(names, cells, weight)
-  unseen_count = weight.count(cells[cells.size - 1], F64.infinity())
-  if not unseen_count.is_finite() { fail Error { reason: :too_large } }
+  unseen_count = mean_unseen_count(cells, weight)
   SetSummary { members, rare_count, pool: names.rare, unseen_count }
+}
+
+pub fn snap(names: Vocabulary, cells: [F64], weight: Weight, edit snapped: [F64]) {
+  require cells.size == categories.width(names), snapped.size == cells.size
+
+  for position in 0..names.common.size { snapped[position] = weight.majority(cells[position]) }
+  if names.has_pool() {
+    snapped[names.common.size] = nearest_count(mean_rare_count(names, cells, weight))
+  }
+
+  snapped[cells.size - 1] = nearest_count(mean_unseen_count(cells, weight))
+}
+
+// A half goes down. Decoding gives a count as an Int, so it has to fit in one.
+fn nearest_count(mean: F64) -> F64 {
+  whole = mean.floor()
+  count = if mean - whole > 0.5 { whole + 1.0 } else { whole }
+  if count.to_int() is none { fail Error { reason: :too_large } }
+  count
 }
 
 fn mean_rare_count(names: Vocabulary, cells: [F64], weight: Weight) -> F64 {
@@ -100,6 +118,14 @@ fn mean_rare_count(names: Vocabulary, cells: [F64], weight: Weight) -> F64 {
 
   if not names.has_pool() { return 0.0 }
   weight.count(cells[names.common.size], F64(names.rare.value.size))
+}
+
+fn mean_unseen_count(cells: [F64], weight: Weight) -> F64 {
+  require not cells.is_empty()
+
+  mean = weight.count(cells[cells.size - 1], F64.infinity())
+  if not mean.is_finite() { fail Error { reason: :too_large } }
+  mean
 }
 
 // Each cell counts the members that belong in it.

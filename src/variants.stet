@@ -1,6 +1,6 @@
 // A variant's columns: one for each case, one for unseen cases, and then each case's own fields.
 // The fields of the cases that a value isn't are all zeros.
-import ./averages { Weight, shares_of }
+import ./averages { Weight, earliest_largest, shares_of }
 import ./codecs { Group }
 import ./columns { Column }
 import ./decoded { Decoded }
@@ -122,4 +122,23 @@ pub fn profile(branches: Branches, cells: [F64], weight: Weight) -> VariantSumma
   }
 
   VariantSummary { cases, unseen: shares[branches.size] }
+}
+
+pub fn snap(branches: Branches, cells: [F64], weight: Weight, edit snapped: [F64]) {
+  require cells.size == width(branches), snapped.size == cells.size
+
+  shares = shares_of(cells[..branches.size + 1])
+  chosen = earliest_largest(shares)
+  snapped[chosen] = 1.0
+  if branches.get(chosen) is some(branch) {
+    start = branches.size + 1 + branches[..chosen].sum(earlier => earlier.group.width)
+    end = start + branch.group.width
+    branch.group.snap(
+      cells[start..end],
+      weight.times(shares[chosen]),
+      edit snapped[start..end],
+    ) catch e {
+      fail e.under(branch.name)
+    }
+  }
 }
