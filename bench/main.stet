@@ -1,4 +1,5 @@
-// Times learning, encoding and decoding. Its argument is the number of records.
+// Times learning, encoding, decoding, profiling and snapping. Its argument is the number of
+// records.
 import json
 import random { Rng }
 import vectorize { Case, Field, Layout, Record }
@@ -53,6 +54,22 @@ fn main() -> u8 {
   }
 
   Console.print("decoded in {Clock.monotonic() - start}")
+
+  start = Clock.monotonic()
+  for vector in vectors {
+    if layout.profile(vector).fields["price"].present is not :mean(_) {
+      panic("a price had no mean")
+    }
+  }
+
+  Console.print("profiled in {Clock.monotonic() - start}")
+
+  start = Clock.monotonic()
+  for vector in vectors {
+    if layout.snap(vector) != vector { panic("a vector didn't snap to itself") }
+  }
+
+  Console.print("snapped in {Clock.monotonic() - start}")
 
   start = Clock.monotonic()
   if json.decode<Layout>(json.encode_deep(layout)) != layout {

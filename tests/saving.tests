@@ -41,6 +41,15 @@ test "a saved layout loads as the same layout" {
   expect loaded.encode(record(1.5, "elm")) == layout().encode(record(1.5, "elm"))
 }
 
+test "a saved layout reads a model's vector, and is the same afterward" {
+  loaded = json.decode<Layout>(saved)
+  own = loaded.encode(record(1.5, "elm"))
+  blurred = own.map(cell => cell + 0.01)
+  expect loaded.snap(blurred) == own
+  expect loaded.profile(blurred) == layout().profile(blurred)
+  expect json.encode_deep(loaded) == saved
+}
+
 test "a saved layout that contradicts itself is refused" {
   (before, after, complaint) = each(
     (`"spread":2.5`, `"spread":0`, "spread above 0"),

@@ -77,3 +77,54 @@ test "a fault that comes last in a large input is refused promptly" {
   vector[vector.size - 1] = 0.5
   expect layout.decode(vector) fails Error { reason: :malformed, .. }
 }
+
+test "a model's vector for a large layout is read, or refused, promptly" {
+  Large { fields, training } = large(each(Shape.all))
+  layout = Layout.learn(fields, training)
+  var vector = List.filled_by(layout.width(), at => 0.3 + F64(at % 7) / 10.0)
+  vector[vector.size - 1] = 0.75
+  expect layout.profile(vector).fields["last"].present == :flag(0.75)
+  expect layout.decode(layout.snap(vector)).values["last"] == :exact(:flag(true))
+
+  vector[vector.size - 1] = F64.nan()
+  expect layout.profile(vector) fails Error { reason: :not_finite, path: ["last"], .. }
+  expect layout.snap(vector) fails Error { reason: :not_finite, path: ["last"], .. }
+}
+
+test "a case that wins is snapped, though it has too many rivals for the profile to read it" {
+  first = Case { name: "first", fields: [Field.flag("on")] }
+  rivals = List.filled_by(1_000_000, index => Case { name: "{index}" })
+  layout = Layout.learn([Field.variant("x", [first] + rivals)], [])
+  vector = List.filled(layout.width(), 1.0)
+  expect layout.profile(vector).fields["x"].present is :variant(variant)
+    and variant.cases["first"].profile is none
+  expect layout.decode(layout.snap(vector)).exact()
+    == Record.new().variant("x", "first", Record.new().flag("on", true))
+}
+
+test "a field is read under so many cases that the product of their shares is below any float" {
+  levels = 700
+  var field = Field.number("x", :unscaled)
+  for _ in 0..levels {
+    cases: List<Case> = [
+      Case { name: "a", fields: [field] },
+      Case { name: "b" },
+      Case { name: "c" },
+    ]
+    field = Field { name: "x", kind: :variant(cases) }
+  }
+
+  // Each level's three cases and its unseen one have a quarter each.
+  layout = Layout.learn([field], [])
+  vector = List.filled(4 * levels, 1.0) + [1.0.ldexp(-1000)]
+  mean = 1.0.ldexp(2 * levels - 1000)
+  expect layout.snap(vector).last() == mean
+
+  var profile = layout.profile(vector)
+  for _ in 0..levels {
+    :variant(variant) = profile.fields["x"].present else panic("not a variant")
+    profile = variant.cases["a"].profile else panic("nothing to read")
+  }
+
+  expect profile.fields["x"].present == :mean(mean)
+}
