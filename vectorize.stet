@@ -18,6 +18,7 @@ import ./src/places
 import ./src/profiles
 import ./src/records
 import ./src/scales
+import ./src/soundness
 import ./src/truth
 import ./src/vectors
 import ./src/vocabulary
@@ -109,6 +110,8 @@ pub fn Layout.decode(self, vector: [F64]) -> DecodedRecord fails Error {
     if vectors.holds(@group, record, vector) { succeeds and truth.tells(@group, result, record) }
   }
 
+  claim if soundness.is_sound(@group, vector) { succeeds }
+
   if vector.size != @width() { fail Error { reason: :wrong_length(@width(), vector.size) } }
   @group.decode(vector)
 }
@@ -116,12 +119,17 @@ pub fn Layout.decode(self, vector: [F64]) -> DecodedRecord fails Error {
 // Reads a model's vector as the average of many records' vectors, and estimates their shares and
 // means. A missing value, or a record of another case, doesn't count as a zero.
 pub fn Layout.profile(self, vector: [F64]) -> Profile fails Error {
+  claim if vector.size != @width() or vector.any(cell => not cell.is_finite()) { fails }
+
   @refuse_unreadable(vector)
   @group.profile(vector, Weight.whole())
 }
 
 // Estimates the vector of one typical record from a model's vector, by following its profile.
 pub fn Layout.snap(self, vector: [F64]) -> List<F64> fails Error {
+  claim if vector.size != @width() or vector.any(cell => not cell.is_finite()) { fails }
+  claim if succeeds { soundness.is_sound(@group, result) }
+
   @refuse_unreadable(vector)
   var snapped = List.filled(@width(), 0.0)
   @group.snap(vector, Weight.whole(), edit snapped)
@@ -162,4 +170,11 @@ pub proof fn decoding_never_lies(layout: Layout, record: Record) {
   require layout.encode(record) succeeds
 
   claim truth.tells(layout.group, layout.decode(layout.encode(record)), record)
+}
+
+// Whatever a model puts out, decoding accepts what it snaps to.
+pub proof fn a_snapped_vector_decodes(layout: Layout, vector: [F64]) {
+  require layout.snap(vector) succeeds
+
+  claim layout.decode(layout.snap(vector)) succeeds
 }

@@ -39,6 +39,8 @@ pub fn Weight.majority(self, cell: F64) -> F64 {
 pub fn shares_of(cells: [F64]) -> List<F64> {
   require not cells.is_empty()
 
+  claim result.size == cells.size
+
   largest = earliest_largest(cells)
   if cells[largest] <= 0.0 {
     return List.filled_by(cells.size, at => if at == largest { 1.0 } else { 0.0 })
@@ -53,6 +55,13 @@ pub fn shares_of(cells: [F64]) -> List<F64> {
 
 pub fn earliest_largest(numbers: [F64]) -> Size {
   require not numbers.is_empty()
+
+  claim result < numbers.size
+  claim if numbers.all(number => not number.is_nan()) {
+    every at, number in numbers {
+      number <= numbers[result] and (at >= result or number < numbers[result])
+    }
+  }
 
   var best = 0
   for at, number in numbers {

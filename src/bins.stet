@@ -1,6 +1,6 @@
 // A binned number's columns: one for zero, and one for each interval that its edges mark off.
 import json { Json }
-import ./averages { earliest_largest, shares_of }
+import ./averages { shares_of }
 import ./columns { Meaning }
 import ./decoded { Decoded }
 import ./errors { Error }
@@ -75,6 +75,8 @@ pub fn Bins.decode(self, cells: [F64]) -> Decoded {
     }
   }
 
+  claim if @is_sound(cells) { succeeds }
+
   position = hot_position(cells)
   if position == 0 { return :exact(:number(0.0)) }
 
@@ -88,16 +90,23 @@ pub fn Bins.decode(self, cells: [F64]) -> Decoded {
 pub fn Bins.winner(self, cells: [F64]) -> Size {
   require cells.size == @width()
 
+  claim result < @width() and @is_used(result)
+
   shares = shares_of(cells)
-  earliest_largest(List.filled_by(shares.size, at => if @has_numbers_at(at) {
-    shares[at]
-  } else {
-    -1.0
-  }))
+  var best = 0
+  for at, share in shares {
+    invariant 0 <= best < @width() and @is_used(best)
+
+    if share > shares[best] and @has_numbers_at(at) { best = at }
+  }
+
+  best
 }
 
 fn Bins.has_numbers_at(self, position: Int) -> Bool {
   require 0 <= position < @width()
+
+  claim result == @is_used(position)
 
   if position == 0 { return true }
   (first, last) = nonzero_ends(@interval(position - 1))
@@ -111,6 +120,15 @@ fn nonzero_ends(interval: Interval) -> (F64, F64) {
   if first == 0.0 { first = 0.0.nextafter(1.0) }
   if last == 0.0 { last = 0.0.nextafter(-1.0) }
   (first, last)
+}
+
+spec fn Bins.is_used(self, position: Int) -> Bool {
+  any number: F64 { number.is_finite() and @position_of(number) == position }
+}
+
+// The cells are some number's.
+pub spec fn Bins.is_sound(self, cells: [F64]) -> Bool {
+  any at in 0..cells.size { is_one_hot(cells, at) and @is_used(at) }
 }
 
 // What's decoded is true of the number, and says all that its column does. Zero comes back exactly.

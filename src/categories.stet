@@ -31,6 +31,8 @@ pub fn decode(names: Vocabulary, cells: [F64]) -> Decoded {
     if is_one_hot(cells, position_of(names, name)) { succeeds and tells(names, result, name) }
   }
 
+  claim if (any at in 0..cells.size { is_one_hot(cells, at) }) { succeeds }
+
   position = hot_position(cells)
   if position < names.common.size { return :exact(:category(names.common.key_at(position))) }
   if position == cells.size - 1 { return :unseen }

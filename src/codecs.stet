@@ -10,6 +10,7 @@ import ./numbers { Number }
 import ./profiles { FieldProfile, Profile, Share, Summary, is_readable }
 import ./records { Record, Value }
 import ./sets
+import ./soundness
 import ./truth
 import ./variants { Branches }
 import ./vectors
@@ -185,6 +186,8 @@ pub fn Group.decode(self, cells: [F64]) -> DecodedRecord {
     if vectors.holds(self, record, cells) { succeeds and truth.tells(self, result, record) }
   }
 
+  claim if soundness.is_sound(self, cells) { succeeds }
+
   prove @slots.all_distinct(slot => slot.name)
   var values = Map<Text, Decoded>(), start = 0
   for at, slot in @slots {
@@ -224,6 +227,8 @@ fn Slot.decode(self, cells: [F64]) -> Decoded {
     }
   }
 
+  claim if soundness.is_sound_slot(self, cells) { succeeds }
+
   value_cells = cells[..Int(@codec.width())]
   if @is_optional and is_on(cells[cells.size - 1]) {
     require_zeros(value_cells)
@@ -241,6 +246,8 @@ fn Codec.decode(self, cells: [F64]) -> Decoded {
       succeeds and truth.tells_value(self, result, value)
     }
   }
+
+  claim if soundness.is_sound_codec(self, cells) { succeeds }
 
   match self {
     :flag => :exact(:flag(is_on(cells[0])))
@@ -305,19 +312,39 @@ fn shares_with(meanings: [Meaning], cells: [F64]) -> List<Share> {
 pub fn Group.snap(self, cells: [F64], weight: Weight, edit snapped: [F64]) {
   require cells.size == @width, snapped.size == @width
 
+  claim if succeeds and is_blank(old snapped) { soundness.is_sound(self, snapped) }
+
   var start = 0
-  for slot in @slots {
+  for at, slot in @slots {
+    invariant start == vectors.slot_start(self, at)
+    invariant if is_blank(old snapped) {
+      is_blank(snapped[start..]) and every done in 0..at {
+        soundness.is_sound_slot(@slots[done], vectors.slot_cells(self, done, snapped))
+      }
+    }
+
     end = start + Int(slot.width())
+    spec before = snapped
+    prove end == vectors.slot_start(self, at + 1)
     slot.snap(cells[start..end], weight, edit snapped[start..end]) catch e {
       fail e.under(slot.name)
     }
 
+    prove every done in 0..at {
+      identical(vectors.slot_cells(self, done, snapped), vectors.slot_cells(self, done, before))
+    } by {
+      vectors.slots_follow(self, done + 1, at)
+    }
+
+    prove identical(vectors.slot_cells(self, at, snapped), snapped[start..end])
     start = end
   }
 }
 
 fn Slot.snap(self, cells: [F64], weight: Weight, edit snapped: [F64]) {
   require cells.size == @width(), snapped.size == @width()
+
+  claim if succeeds and is_blank(old snapped) { soundness.is_sound_slot(self, snapped) }
 
   missing = @missing_share(cells, weight)
   end = Int(@codec.width())
@@ -330,6 +357,8 @@ fn Slot.snap(self, cells: [F64], weight: Weight, edit snapped: [F64]) {
 
 fn Codec.snap(self, cells: [F64], weight: Weight, edit snapped: [F64]) {
   require cells.size == @width(), snapped.size == @width()
+
+  claim if succeeds and is_blank(old snapped) { soundness.is_sound_codec(self, snapped) }
 
   match self {
     :flag => snapped[0] = weight.majority(cells[0])

@@ -4,7 +4,7 @@ import ./averages { Weight }
 import ./decoded { Decoded }
 import ./errors { Error }
 import ./intervals { Interval }
-import ./places { Places, has_places, round_up }
+import ./places { Places, has_places, round_down, round_up }
 import ./records { Value }
 import ./scales { Scale, unsigned_zero }
 
@@ -27,19 +27,23 @@ pub fn Number.decode(self, cell: F64) -> Decoded {
     if @accepts(number) and @scale.apply(number) == cell { succeeds and @tells(result, number) }
   }
 
+  claim if @has_cell(cell) { succeeds }
+
   sources = @scale.sources(cell)
   if @only_number_in(sources) is some(number) { :exact(:number(number)) } else { :within(sources) }
 }
 
 // Returns the cell of an accepted number that's nearest to the mean cell, or the smaller of two.
 pub fn Number.snap(self, cell: F64, weight: Weight) -> F64 {
+  claim if succeeds { @has_cell(result) }
+
   // A mean that's too large is refused, since no number that's accepted comes near it.
   _ = @scale.mean(cell, weight)
 
   // If the mean's own cell overflows, the same cell is nearest to the last float on that side.
   target = weight.mean(cell).clamp(-F64.max_value(), F64.max_value())
   first = @scale.first_reaching(target)
-  below = @cell_of(-@first_from(-first.nextafter(-F64.infinity())))
+  below = @cell_of(@last_before(first))
   above = @cell_of(@first_from(first))
   match (below, above) {
     // The two distances could round to a tie, so they're compared exactly.
@@ -55,14 +59,22 @@ pub fn Number.snap(self, cell: F64, weight: Weight) -> F64 {
 
 // Returns none if the number or its cell is too large for a float.
 fn Number.cell_of(self, number: F64) -> F64? {
+  claim if result is some(cell) and @keeps_places(number) { @has_cell(cell) }
+
   cell = @scale.apply(unsigned_zero(number))
   if number.is_finite() and cell.is_finite() { cell } else { none }
 }
 
 pub spec fn Number.accepts(self, number: F64) -> Bool {
-  number.is_finite()
-    and @scale.apply(number).is_finite()
-    and (if @places is some(most) { has_places(number, most) } else { true })
+  number.is_finite() and @scale.apply(number).is_finite() and @keeps_places(number)
+}
+
+spec fn Number.keeps_places(self, number: F64) -> Bool {
+  if @places is some(most) { has_places(number, most) } else { true }
+}
+
+pub spec fn Number.has_cell(self, cell: F64) -> Bool {
+  any number: F64 { @accepts(number) and @scale.apply(number) == cell }
 }
 
 // What's decoded is true of the number, and says all that its cell does. Zero comes back exactly.
@@ -101,4 +113,10 @@ fn Number.only_number_in(self, interval: Interval) -> F64? {
 // Returns the smallest number that isn't below this one, and keeps to the places if there are any.
 fn Number.first_from(self, number: F64) -> F64 {
   if @places is some(most) { round_up(number, most) } else { number }
+}
+
+// Returns the largest number that's below this one, and keeps to the places if there are any.
+fn Number.last_before(self, number: F64) -> F64 {
+  previous = number.nextafter(-F64.infinity())
+  if @places is some(most) { round_down(previous, most) } else { previous }
 }

@@ -59,6 +59,20 @@ pub fn round_up(number: F64, places: Places) -> F64 {
   decimal(units + 1, places)
 }
 
+// Returns the largest number with these places that isn't above this one.
+pub fn round_down(number: F64, places: Places) -> F64 {
+  claim number.is_nan() or has_places(result, places)
+
+  prove every units in -most_units..=most_units {
+    decimal(-units, places) == -decimal(units, places)
+  } by {
+    prove F64(-units) + F64(units) == 0.0
+    prove F64(-units) == -F64(units)
+  }
+
+  -round_up(-number, places)
+}
+
 proof fn decimals_keep_order(fewer: Int, more: Int, places: Places) {
   require -most_units <= fewer <= more <= most_units
 

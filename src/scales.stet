@@ -150,6 +150,18 @@ internal fn Scale.sources(self, cell: F64) -> Interval {
 
 // Returns the smallest number whose cell isn't below this one, or infinity if there's none.
 internal fn Scale.first_reaching(self, cell: F64) -> F64 {
+  claim every number: F64 {
+    if number.is_finite() { (@apply(number) >= cell) == (number >= result) }
+  }
+
+  prove every a: F64 {
+    every b: F64 {
+      if a <= b { @apply(a) <= @apply(b) }
+    }
+  } by {
+    keeps_order(self, a, b)
+  }
+
   first_float(number => @apply(number) >= cell)
 }
 

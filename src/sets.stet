@@ -41,6 +41,8 @@ pub fn decode(names: Vocabulary, cells: [F64]) -> Decoded {
     if holds(names, members, cells) { succeeds and tells(names, result, members) }
   }
 
+  claim if is_sound(names, cells) { succeeds }
+
   prove every members: Set<Text> {
     if holds(names, members, cells) { are_counted(names, members, cells) }
   } by {
@@ -77,6 +79,8 @@ fn count_in(cell: F64, most: Int) -> Int {
     if count <= most and cell == F64(count) { succeeds and result == count }
   }
 
+  claim if is_count(cell, most) { succeeds }
+
   if cell.to_int(0, most) is some(count) and F64(count) == cell { return count }
   fail Error { reason: :malformed }
 }
@@ -97,7 +101,14 @@ pub fn profile(names: Vocabulary, cells: [F64], weight: Weight) -> SetSummary {
 pub fn snap(names: Vocabulary, cells: [F64], weight: Weight, edit snapped: [F64]) {
   require cells.size == categories.width(names), snapped.size == cells.size
 
-  for position in 0..names.common.size { snapped[position] = weight.majority(cells[position]) }
+  claim if succeeds { is_sound(names, snapped) }
+
+  for position in 0..names.common.size {
+    invariant every cell in snapped[..position] { cell == 0.0 or cell == 1.0 }
+
+    snapped[position] = weight.majority(cells[position])
+  }
+
   if names.has_pool() {
     snapped[names.common.size] = nearest_count(mean_rare_count(names, cells, weight))
   }
@@ -107,8 +118,12 @@ pub fn snap(names: Vocabulary, cells: [F64], weight: Weight, edit snapped: [F64]
 
 // A half goes down. Decoding gives a count as an Int, so it has to fit in one.
 fn nearest_count(mean: F64) -> F64 {
-  whole = mean.floor()
-  count = if mean - whole > 0.5 { whole + 1.0 } else { whole }
+  claim if succeeds and mean >= 0.0 { is_count(result, Int.max_value()) }
+  claim every most in 0..=Size.max_items() {
+    if 0.0 <= mean <= F64(most) { succeeds and is_count(result, most) }
+  }
+
+  count = if mean - mean.floor() > 0.5 { mean.round() } else { mean.floor() }
   if count.to_int() is none { fail Error { reason: :too_large } }
   count
 }
@@ -126,6 +141,18 @@ fn mean_unseen_count(cells: [F64], weight: Weight) -> F64 {
   mean = weight.count(cells[cells.size - 1], F64.infinity())
   if not mean.is_finite() { fail Error { reason: :too_large } }
   mean
+}
+
+// Each member is in or out, and each count is whole, with no more rare members than the pool has.
+pub spec fn is_sound(names: Vocabulary, cells: [F64]) -> Bool {
+  cells.size == categories.width(names)
+    and (every cell in cells[..names.common.size] { cell == 0.0 or cell == 1.0 })
+    and (not names.has_pool() or is_count(cells[names.common.size], names.rare.value.size))
+    and is_count(cells[cells.size - 1], Int.max_value())
+}
+
+spec fn is_count(cell: F64, most: Int) -> Bool {
+  cell.to_int() is some(count) and 0 <= count <= most and F64(count) == cell
 }
 
 // Each cell counts the members that belong in it.

@@ -7,6 +7,7 @@ import ./decoded { Decoded }
 import ./indicators { hot_position, is_blank, require_zeros }
 import ./profiles { CaseSummary, Profile, VariantSummary, is_readable }
 import ./records { Record }
+import ./soundness
 import ./truth
 import ./vectors
 
@@ -68,6 +69,10 @@ pub fn decode(branches: Branches, cells: [F64]) -> Decoded {
     }
   }
 
+  claim if (any at in 0..=branches.size { soundness.is_sound_case(branches, at, cells) }) {
+    succeeds
+  }
+
   chosen = hot_position(cells[..branches.size + 1])
   var decoded = Decoded.unseen, start = branches.size + 1
   for index, branch in branches {
@@ -127,6 +132,10 @@ pub fn profile(branches: Branches, cells: [F64], weight: Weight) -> VariantSumma
 pub fn snap(branches: Branches, cells: [F64], weight: Weight, edit snapped: [F64]) {
   require cells.size == width(branches), snapped.size == cells.size
 
+  claim if succeeds and is_blank(old snapped) {
+    any at in 0..=branches.size { soundness.is_sound_case(branches, at, snapped) }
+  }
+
   shares = shares_of(cells[..branches.size + 1])
   chosen = earliest_largest(shares)
   snapped[chosen] = 1.0
@@ -140,5 +149,18 @@ pub fn snap(branches: Branches, cells: [F64], weight: Weight, edit snapped: [F64
     ) catch e {
       fail e.under(branch.name)
     }
+
+    prove start == vectors.branch_start(branches, chosen)
+    prove identical(vectors.branch_cells(branches, chosen, snapped), snapped[start..end])
+    prove every at in 0..branches.size {
+      if at != chosen and is_blank(old snapped) {
+        is_blank(vectors.branch_cells(branches, at, snapped))
+      }
+    } by {
+      if at < chosen { vectors.branches_follow(branches, at + 1, chosen) }
+      if at > chosen { vectors.branches_follow(branches, chosen + 1, at) }
+    }
   }
+
+  prove if is_blank(old snapped) { soundness.is_sound_case(branches, chosen, snapped) }
 }
