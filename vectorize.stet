@@ -129,6 +129,13 @@ pub fn Layout.profile(self, vector: [F64]) -> Profile fails Error {
 pub fn Layout.snap(self, vector: [F64]) -> List<F64> fails Error {
   claim if vector.size != @width() or vector.any(cell => not cell.is_finite()) { fails }
   claim if succeeds { soundness.is_sound(@group, result) }
+  claim if soundness.is_sound(@group, vector) { succeeds and result == vector }
+
+  prove if soundness.is_sound(@group, vector) {
+    every cell in vector { cell.is_finite() }
+  } by {
+    soundness.fields_are_finite(@group, @group.slots.size, vector)
+  }
 
   @refuse_unreadable(vector)
   var snapped = List.filled(@width(), 0.0)
@@ -177,4 +184,12 @@ pub proof fn a_snapped_vector_decodes(layout: Layout, vector: [F64]) {
   require layout.snap(vector) succeeds
 
   claim layout.decode(layout.snap(vector)) succeeds
+}
+
+pub proof fn a_records_own_vector_snaps_to_itself(layout: Layout, record: Record) {
+  require layout.encode(record) succeeds
+
+  claim layout.snap(layout.encode(record)) == layout.encode(record)
+
+  soundness.records_are_sound(layout.group, record, layout.encode(record))
 }

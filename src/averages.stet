@@ -1,4 +1,5 @@
 // The arithmetic of reading a vector as the average of many records' vectors.
+import ./indicators { is_one_hot }
 
 // The part of all the records that a field's cells were averaged over: those that have its cases,
 // and aren't missing it. Each level of variants can shrink that a million million times, so it has
@@ -7,14 +8,21 @@ pub type Weight { fraction: F64, exponent: Int }
 
 pub fn Weight.whole() -> Weight { Weight { fraction: 1.0, exponent: 0 } }
 
+// A whole weight divides nothing, as for a required field of the record itself.
+pub fn Weight.is_whole(self) -> Bool { @fraction == 1.0 and @exponent == 0 }
+
 // The share is above 0.
 pub fn Weight.times(self, share: F64) -> Weight {
+  if share == 1.0 { return self }
   (fraction, exponent) = (@fraction * share).frexp()
   Weight { fraction, exponent: @exponent + exponent }
 }
 
 // Returns cell / weight * factor, which is only infinite if no float can hold the answer.
 pub fn Weight.mean(self, cell: F64, factor: F64 = 1.0) -> F64 {
+  claim if @is_whole() and factor == 1.0 { identical(result, cell) }
+
+  if @is_whole() and factor == 1.0 { return cell }
   (cell_fraction, cell_exponent) = cell.frexp()
   (factor_fraction, factor_exponent) = factor.frexp()
   (cell_fraction / @fraction * factor_fraction).ldexp(cell_exponent + factor_exponent - @exponent)
@@ -40,6 +48,9 @@ pub fn shares_of(cells: [F64]) -> List<F64> {
   require not cells.is_empty()
 
   claim result.size == cells.size
+  claim every at in 0..cells.size {
+    if is_one_hot(cells, at) { is_one_hot(result, at) }
+  }
 
   largest = earliest_largest(cells)
   if cells[largest] <= 0.0 {
@@ -49,7 +60,15 @@ pub fn shares_of(cells: [F64]) -> List<F64> {
   // Huge cells are shrunk by a power of two, so that even the longest list's total can't overflow.
   unit = if cells[largest] > 1e290 { F64.epsilon() } else { 1.0 }
   parts = cells.map(cell => if cell > 0.0 { cell * unit } else { 0.0 })
-  total = parts.sum()
+  var total = 0.0
+  for at, part in parts {
+    invariant if is_one_hot(cells, largest) {
+      total == if at > largest { 1.0 } else { 0.0 }
+    }
+
+    total += part
+  }
+
   parts.map(part => part / total)
 }
 

@@ -91,11 +91,15 @@ pub fn Bins.winner(self, cells: [F64]) -> Size {
   require cells.size == @width()
 
   claim result < @width() and @is_used(result)
+  claim if @is_sound(cells) { is_one_hot(cells, result) }
 
   shares = shares_of(cells)
   var best = 0
   for at, share in shares {
     invariant 0 <= best < @width() and @is_used(best)
+    invariant every hot in 0..at {
+      if is_one_hot(cells, hot) and @is_used(hot) { best == hot }
+    }
 
     if share > shares[best] and @has_numbers_at(at) { best = at }
   }

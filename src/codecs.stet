@@ -314,9 +314,17 @@ pub fn Group.snap(self, cells: [F64], weight: Weight, edit snapped: [F64]) {
 
   claim if succeeds and is_blank(old snapped) { soundness.is_sound(self, snapped) }
 
+  claim if weight.is_whole() and is_blank(old snapped) and soundness.is_sound(self, cells) {
+    succeeds and snapped == cells
+  }
+
   var start = 0
   for at, slot in @slots {
     invariant start == vectors.slot_start(self, at)
+    invariant if weight.is_whole() and is_blank(old snapped) and soundness.is_sound(self, cells) {
+      snapped[..start] == cells[..start]
+    }
+
     invariant if is_blank(old snapped) {
       is_blank(snapped[start..]) and every done in 0..at {
         soundness.is_sound_slot(@slots[done], vectors.slot_cells(self, done, snapped))
@@ -326,6 +334,7 @@ pub fn Group.snap(self, cells: [F64], weight: Weight, edit snapped: [F64]) {
     end = start + Int(slot.width())
     spec before = snapped
     prove end == vectors.slot_start(self, at + 1)
+    prove identical(vectors.slot_cells(self, at, cells), cells[start..end])
     slot.snap(cells[start..end], weight, edit snapped[start..end]) catch e {
       fail e.under(slot.name)
     }
@@ -346,6 +355,10 @@ fn Slot.snap(self, cells: [F64], weight: Weight, edit snapped: [F64]) {
 
   claim if succeeds and is_blank(old snapped) { soundness.is_sound_slot(self, snapped) }
 
+  claim if weight.is_whole() and is_blank(old snapped) and soundness.is_sound_slot(self, cells) {
+    succeeds and snapped == cells
+  }
+
   missing = @missing_share(cells, weight)
   end = Int(@codec.width())
   if missing > 0.5 {
@@ -359,6 +372,10 @@ fn Codec.snap(self, cells: [F64], weight: Weight, edit snapped: [F64]) {
   require cells.size == @width(), snapped.size == @width()
 
   claim if succeeds and is_blank(old snapped) { soundness.is_sound_codec(self, snapped) }
+
+  claim if weight.is_whole() and is_blank(old snapped) and soundness.is_sound_codec(self, cells) {
+    succeeds and snapped == cells
+  }
 
   match self {
     :flag => snapped[0] = weight.majority(cells[0])

@@ -6,7 +6,7 @@ import ./errors { Error }
 import ./intervals { Interval }
 import ./places { Places, has_places, round_down, round_up }
 import ./records { Value }
-import ./scales { Scale, unsigned_zero }
+import ./scales { Scale, keeps_order, unsigned_zero }
 
 pub data Number { scale: Scale, places: Places? }
 
@@ -36,6 +36,7 @@ pub fn Number.decode(self, cell: F64) -> Decoded {
 // Returns the cell of an accepted number that's nearest to the mean cell, or the smaller of two.
 pub fn Number.snap(self, cell: F64, weight: Weight) -> F64 {
   claim if succeeds { @has_cell(result) }
+  claim if weight.is_whole() and @has_cell(cell) { succeeds and result == cell }
 
   // A mean that's too large is refused, since no number that's accepted comes near it.
   _ = @scale.mean(cell, weight)
@@ -43,8 +44,16 @@ pub fn Number.snap(self, cell: F64, weight: Weight) -> F64 {
   // If the mean's own cell overflows, the same cell is nearest to the last float on that side.
   target = weight.mean(cell).clamp(-F64.max_value(), F64.max_value())
   first = @scale.first_reaching(target)
-  below = @cell_of(@last_before(first))
   above = @cell_of(@first_from(first))
+  prove every number: F64 {
+    if @accepts(number) and @scale.apply(number) == target { above == target }
+  } by {
+    keeps_order(@scale, unsigned_zero(@first_from(first)), number)
+  }
+
+  if above is some(exact) and exact == target { return exact }
+
+  below = @cell_of(@last_before(first))
   match (below, above) {
     // The two distances could round to a tie, so they're compared exactly.
     (some(low), some(high)) => if math.exact_sum([low, high, -target, -target]) < 0.0 {

@@ -167,6 +167,12 @@ internal fn Scale.first_reaching(self, cell: F64) -> F64 {
 
 // Returns the mean of the numbers whose cells were averaged into this one.
 internal fn Scale.mean(self, cell: F64, weight: Weight) -> F64 {
+  claim every number: F64 {
+    if weight.is_whole() and number.is_finite() and cell.is_finite() and @apply(number) == cell {
+      succeeds
+    }
+  }
+
   mean = @center + weight.mean(cell, factor: @spread)
   if mean.is_finite() { return mean }
 

@@ -102,9 +102,13 @@ pub fn snap(names: Vocabulary, cells: [F64], weight: Weight, edit snapped: [F64]
   require cells.size == categories.width(names), snapped.size == cells.size
 
   claim if succeeds { is_sound(names, snapped) }
+  claim if weight.is_whole() and is_sound(names, cells) { succeeds and snapped == cells }
 
   for position in 0..names.common.size {
     invariant every cell in snapped[..position] { cell == 0.0 or cell == 1.0 }
+    invariant if weight.is_whole() and is_sound(names, cells) {
+      snapped[..position] == cells[..position]
+    }
 
     snapped[position] = weight.majority(cells[position])
   }
@@ -118,11 +122,13 @@ pub fn snap(names: Vocabulary, cells: [F64], weight: Weight, edit snapped: [F64]
 
 // A half goes down. Decoding gives a count as an Int, so it has to fit in one.
 fn nearest_count(mean: F64) -> F64 {
+  claim if is_count(mean, Int.max_value()) { succeeds and result == mean }
   claim if succeeds and mean >= 0.0 { is_count(result, Int.max_value()) }
   claim every most in 0..=Size.max_items() {
     if 0.0 <= mean <= F64(most) { succeeds and is_count(result, most) }
   }
 
+  prove if mean >= 0.0 and mean.to_int() is some(whole) { F64(whole) == mean.floor() }
   count = if mean - mean.floor() > 0.5 { mean.round() } else { mean.floor() }
   if count.to_int() is none { fail Error { reason: :too_large } }
   count
@@ -205,6 +211,14 @@ pub proof fn cells_show(names: Vocabulary, members: Set<Text>, cells: [F64]) {
   if not members.is_empty() {
     prove tally(names, members.keys(), categories.position_of(names, members.keys()[0])) > 0
   }
+}
+
+pub proof fn members_are_sound(names: Vocabulary, members: Set<Text>, cells: [F64]) {
+  require cells.size == categories.width(names), holds(names, members, cells)
+
+  claim is_sound(names, cells)
+
+  cells_count(names, members, cells)
 }
 
 proof fn adding_one_is_exact(count: Int) {

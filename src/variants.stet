@@ -136,12 +136,29 @@ pub fn snap(branches: Branches, cells: [F64], weight: Weight, edit snapped: [F64
     any at in 0..=branches.size { soundness.is_sound_case(branches, at, snapped) }
   }
 
+  claim every at in 0..=branches.size {
+    if weight.is_whole()
+        and is_blank(old snapped)
+        and soundness.is_sound_case(branches, at, cells) {
+      succeeds and snapped == cells
+    }
+  }
+
   shares = shares_of(cells[..branches.size + 1])
   chosen = earliest_largest(shares)
+  prove every at in 0..=branches.size {
+    if soundness.is_sound_case(branches, at, cells) { at == chosen and shares[chosen] == 1.0 }
+  }
+
+  proof if soundness.is_sound_case(branches, chosen, cells) {
+    soundness.others_are_blank(branches, chosen, branches.size, cells)
+  }
+
   snapped[chosen] = 1.0
   if branches.get(chosen) is some(branch) {
     start = branches.size + 1 + branches[..chosen].sum(earlier => earlier.group.width)
     end = start + branch.group.width
+    prove identical(vectors.branch_cells(branches, chosen, cells), cells[start..end])
     branch.group.snap(
       cells[start..end],
       weight.times(shares[chosen]),
