@@ -96,7 +96,6 @@ pub fn Bins.winner(self, cells: [F64]) -> Size {
   shares = shares_of(cells)
   var best = 0
   for at, share in shares {
-    invariant 0 <= best < @width() and @is_used(best)
     invariant every hot in 0..at {
       if is_one_hot(cells, hot) and @is_used(hot) { best == hot }
     }

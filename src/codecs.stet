@@ -334,7 +334,6 @@ pub fn Group.snap(self, cells: [F64], weight: Weight, edit snapped: [F64]) {
     end = start + Int(slot.width())
     spec before = snapped
     prove end == vectors.slot_start(self, at + 1)
-    prove identical(vectors.slot_cells(self, at, cells), cells[start..end])
     slot.snap(cells[start..end], weight, edit snapped[start..end]) catch e {
       fail e.under(slot.name)
     }
@@ -345,7 +344,6 @@ pub fn Group.snap(self, cells: [F64], weight: Weight, edit snapped: [F64]) {
       vectors.slots_follow(self, done + 1, at)
     }
 
-    prove identical(vectors.slot_cells(self, at, snapped), snapped[start..end])
     start = end
   }
 }

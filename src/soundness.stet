@@ -131,8 +131,5 @@ pub proof fn others_are_blank(branches: [Branch], chosen: Int, count: Int, cells
         and branch_start(branches, chosen) <= at < branch_start(branches, chosen + 1))
   }
 
-  if count > 0 {
-    others_are_blank(branches, chosen, count - 1, cells)
-    prove count - 1 == chosen or is_blank(branch_cells(branches, count - 1, cells))
-  }
+  if count > 0 { others_are_blank(branches, chosen, count - 1, cells) }
 }
