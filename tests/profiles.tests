@@ -56,6 +56,22 @@ test "the average of some homes gives their shares and means, though it doesn't 
   expect layout.decode(average_home) fails Error { reason: :malformed, .. }
 }
 
+test "the cluster in README.md is read as it says" {
+  fields = [
+    Field.number("rooms", :min_max, places: 0).optional(),
+    Field.category("town", min_count: 2),
+  ]
+  training = [(some(1.0), "Ayr"), (some(5.0), "Ayr"), (none, "Ely"), (some(2.0), "Rye")].map(
+    ((rooms, town)) => Record.new().number("rooms", rooms).category("town", town)
+  )
+  layout = Layout.learn(fields, training)
+  center = [0.3, 0.25, 0.75, 0.25, 0.0]
+  expect lines(layout.profile(center))
+    == ["rooms: 0.25 missing, mean 2.6", "town: 0 missing, 0.75 Ayr, 0.25 Ely/Rye, 0 unseen"]
+  expect layout.decode(layout.snap(center)).exact()
+    == Record.new().number("rooms", 3.0).category("town", "Ayr")
+}
+
 test "cells that no average could have are held in range" {
   expect lines(home_layout().profile(noisy_home)) == [
     "area: 0 missing, mean 64",

@@ -1,4 +1,5 @@
 import json
+import random
 import vectorize { Error, Field, Layout, Record }
 import ./homes {
   age_layout, average_home, boiler_layout, home, home_layout, homes, noisy_home, noisy_with,
@@ -34,6 +35,25 @@ test "a row that was stored as 32-bit floats comes back exactly" {
   vector = layout.encode(record)
   expect narrowed(vector) != vector and layout.snap(narrowed(vector)) == vector
   expect layout.decode(layout.snap(narrowed(vector))).exact() == record
+}
+
+test "32-bit floats keep a number that's within 8 million of its last place from the center" (
+  seed: u64,
+) {
+  var rng = random.new(seed)
+  places = rng.below(7)
+  center = rng.below(2_000_000_000) - 1_000_000_000
+  reach = 1 + rng.below(1 << rng.below(30))
+  records = [center, center + reach, center + rng.below(16_000_001) - 8_000_000].map(
+    units => Record.new().number("x", F64.from_decimal(units, -places))
+  )
+  layout = Layout.learn([Field.number("x", :min_max, places)], records[..2])
+  expect layout.decode(layout.snap(narrowed(layout.encode(records[2])))).exact() == records[2]
+}
+
+test "farther out, 32-bit floats can bring back a neighbor" {
+  layout = Layout.learn([Field.number("price", :unscaled, places: 2)], [])
+  expect layout.snap(narrowed([200_000.01])) == [200_000.02]
 }
 
 test "a binned number is only missing if more than half of the records leave it out" {
