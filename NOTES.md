@@ -1,7 +1,7 @@
 # Notes
 
 ## Open questions about the spec
-- **When is a snapped count too large to represent?** We took it to be when an Int can't hold it, which is where `decode` stops. So a count such as 10^18 unseen members snaps and decodes, though a record that has so many couldn't be built. The alternative is to refuse counts above 2^48, the most that a Set can hold.
+- **Should clipping keep zero apart by more than one step of a float?** Clipping to the letter would give zero and an unseen number one cell, against rule 4. We keep them one step of an F64 apart, which is within floating-point error of the range's end. `decode` can tell them apart, but a model can't. The alternative is never to clip zero, whose cell could then be far outside the range.
 
 ## Rules that must always hold
 1. Every vector from one layout has the same length, and encoding never changes the layout.
@@ -9,18 +9,22 @@
 3. A category is pooled only when its training count is below the minimum that I chose.
 4. Missing, unseen and zero values never encode alike.
 5. Decoding never lies: an exact value is the one that I encoded, and a range or a set of candidates holds it.
-6. A layout that I save and load again is the same layout. One that an earlier version learned and saved loads, encodes and decodes as it did.
+6. A layout that I save and load again is the same layout. One that an earlier version learned and saved loads, encodes and decodes as it did, and so clips nothing.
 7. A record or a vector that doesn't fit the layout is refused, with the field and the reason.
 8. Ties never cost me a bin while some bin still holds two different training numbers.
 9. A snapped vector is always one that some record encodes as, so it decodes. A record's own vector snaps to itself, exactly.
-10. The profile of the average of records' vectors gives those records' shares and means, within floating-point error and the cutoff of one in a million. A missing value, or a record of another case, never counts as a zero.
+10. The profile of the average of records' vectors gives those records' shares and means, within floating-point error and the cutoff of one in a million. A missing value, or a record of another case, never counts as a zero. A clipped number counts as the end that it was clipped to.
 11. Neither `profile` nor `snap` changes the layout, or what `encode` and `decode` answer.
+12. However far out a number is, a clipped field that has a range gives it a cell between those of the range's ends, to within floating-point error.
+13. A number inside the range gets the same cell as it would without clipping.
 
 ## Other rules that a user would notice
 - Columns follow the order of the described fields and cases. Within a field, names are in byte order, and are compared exactly, with no trimming or folding of case.
 - In a column's name, anything but ASCII letters, digits, `_` and `-` is quoted as in JSON.
-- An unseen number is one outside the training range. A binned field has a column for each side of its nonzero training numbers. A scaled field carries on along its line and gets no further column, so a number just past the range can share a cell with one inside.
-- No other number encodes as zero does, even one that falls in the same bin or rounds alike.
+- An unseen number is one outside the training range. A binned field has a column for each side of its nonzero training numbers. A scaled field gets no further column. Unless it's clipped, it carries on along its line, where a number just past the range can still share a cell with one inside.
+- No other number encodes as zero does, even one that falls in the same bin, rounds alike or is clipped to the same end.
+- If zero is outside a clipped range, its cell is one step of an F64 outside that of the nearer end. If zero is an end, the numbers past it take that step instead.
+- The cell of a clipped range's end decodes as all the numbers that have it, with no bound on that side. That range may span zero, as a bin's may, though the number wasn't zero.
 - A variant's cases are never pooled. Only categories and the members of sets are.
 - `decode` refuses an indicator that isn't 0 or 1, even in a vector that a model made up, such as a cluster's center.
 - A standard scale uses the population's deviation. Missing values don't count toward a scale or a bin, and zeros don't count toward a bin.
@@ -35,8 +39,8 @@
 - A *stretch* ends wherever two neighboring numbers together have more values than the limit. It gets the bins that it needs to keep to the limit. Each spare bin goes to the stretch whose bins are fullest on average, of those that can use one, or to the later of two.
 - -0.0 is zero. A number that would round to zero's cell is moved by one step of an F64, so narrowing a vector to F32 can merge them again. That step can also put a `:min_max` training number just above 1.
 - A number keeps to its `places` if a decimal with that many would be read as it. So 0.1 + 0.2 is refused for 2 places, until it's rounded.
-- A number is refused if scaling it overflows a float, and so is training whose spread does, or that has a number whose distance from the center does.
-- A scaled cell that no number has decodes as the gap between the two nearest numbers. One beyond every number's is refused, and so is a bin that no number falls in.
+- A number that isn't clipped is refused if scaling it overflows a float. Clipped or not, so is training whose spread does, or that has a number whose distance from the center does.
+- A scaled cell that no number has decodes as the gap between the two nearest numbers. One beyond every number's is refused, as past a clipped range, and so is a bin that no number falls in.
 - A case that wasn't described is refused in training. In a later record it's unseen, and its fields are dropped unread.
 - An input with several faults is refused for one of them. Training that's too spread out names its field and no record.
 - The fields of the cases that a value isn't are all 0, even their `:missing` columns.
@@ -44,7 +48,9 @@
 - The cutoff of one in a million applies to each share as the profile gives it, and not to the product of the shares that lead to it.
 - `snap` compares the shares as the profile gives them, so cells that round to one share are equals. It reads the winning case's fields even if its share is below the cutoff, which takes over a million cases.
 - `snap` refuses a scaled number just where its mean is too large for a float. A mean that fits, but that `encode` would refuse as too large to scale, gets the nearest cell like any other. If a hand-edited field accepts no number at all, it's refused as too large.
+- `snap` gives a mean that's past a clipped range the cell of that end. It only gives the cell that's one step outside for exactly that cell, so an area just under a range of 40 to 120 doesn't snap to 0.
+- `snap` refuses an unseen count just where `decode` does, when an Int can't hold it. So a count such as 10^18 snaps and decodes, and is taken as some record's under rule 9, though no Set could hold so many.
 - A mean or a count is only refused where the call reads it, so `snap` can accept a vector that `profile` refuses. Of several NaNs and infinities, the first is named.
-- A layout that was edited by hand loads unless it contradicts itself, even if `learn` could never give it. A binned field with just one edge is refused, since that marks off no bin.
-- A layout holds the rare names, so a saved one shows them.
+- A layout that was edited by hand loads unless it contradicts itself, even if `learn` could never give it. A binned field with just one edge is refused, since that marks off no bin. So is a clipped range that's backward, isn't finite or is too large to scale.
+- A layout holds the rare names and each clipped field's smallest and largest training numbers, so a saved one shows them.
 - A layout with 64 or more levels of variants inside variants is too deep for JSON, and saving it fails.
