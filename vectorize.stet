@@ -40,6 +40,7 @@ pub type Value = records.Value
 pub type Column = columns.Column
 pub type Meaning = columns.Meaning
 pub type Scale = scales.Scale
+pub type Range = scales.Range
 pub type Candidates = vocabulary.Candidates
 
 // What decoding gives back.

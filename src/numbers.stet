@@ -9,6 +9,8 @@ import ./records { Value }
 import ./scales { Scale, keeps_order, unsigned_zero }
 
 pub data Number { scale: Scale, places: Places? }
+  where scale.range is none or scale.outer_cells().all(cell => cell.is_finite()),
+    "can't be clipped to a range that's too large to scale"
 
 // Decoding counts on the places, so a number that had more would come back as another one.
 pub fn checked(value: Value, places: Places?) -> F64 {
@@ -33,16 +35,37 @@ pub fn Number.decode(self, cell: F64) -> Decoded {
   if @only_number_in(sources) is some(number) { :exact(:number(number)) } else { :within(sources) }
 }
 
-// Returns the cell of an accepted number that's nearest to the mean cell, or the smaller of two.
+// Returns the cell of the accepted number that best stands for the mean.
 pub fn Number.snap(self, cell: F64, weight: Weight) -> F64 {
   claim if succeeds { @has_cell(result) }
   claim if weight.is_whole() and @has_cell(cell) { succeeds and result == cell }
+
+  // A clipped number's own cell stays as it is, even if that's a step outside the range.
+  mean_cell = weight.mean(cell)
+  if @scale.range is not none {
+    for outer in @scale.outer_cells() {
+      if outer == mean_cell { return outer }
+    }
+  }
 
   // A mean that's too large is refused, since no number that's accepted comes near it.
   _ = @scale.mean(cell, weight)
 
   // If the mean's own cell overflows, the same cell is nearest to the last float on that side.
-  target = weight.mean(cell).clamp(-F64.max_value(), F64.max_value())
+  target = mean_cell.clamp(-F64.max_value(), F64.max_value())
+
+  // Any other mean that's past the range gets its end. Zero's cell may be a step nearer, but a mean
+  // of 39 in a range from 40 is no sign of a zero.
+  if @scale.range is some(range) {
+    if target <= @scale.apply(range.low) { return @scale.apply(range.low) }
+    if target >= @scale.apply(range.high) { return @scale.apply(range.high) }
+  }
+
+  @nearest_cell(target)
+}
+
+// Returns the cell of an accepted number that's nearest to the target, or the smaller of two.
+fn Number.nearest_cell(self, target: F64) -> F64 {
   first = @scale.first_reaching(target)
   above = @cell_of(@first_from(first))
   prove every number: F64 {

@@ -33,6 +33,30 @@ test "a mean that's too large is refused, and so is any cell of a field that acc
   expect field(0.5, 5e-324, 0).nearest(0.0) fails Error { reason: :too_large, .. }
 }
 
+fn clipped(low: F64, high: F64) -> Number {
+  Number {
+    scale: Scale { center: low, spread: high - low, range: scales.Range { low, high } },
+    places: 0,
+  }
+}
+
+test "a cell past a clipped range snaps to that end, wherever zero is" {
+  low = each(-120.0, -80.0, -40.0, 0.0, 40.0)
+  expect [-1e300, -0.5, -1e-300, 0.501, 1.001, 1e300].map(
+    cell => clipped(low, low + 80.0).nearest(cell)
+  ) == [0.0, 0.0, 0.0, 0.5, 1.0, 1.0]
+}
+
+test "the cell that keeps zero apart from a clipped number stays as it is" {
+  expect clipped(each(0.0, 40.0), 120.0).nearest(-5e-324) == -5e-324
+  expect clipped(-120.0, each(0.0, -40.0)).nearest(1.0 + F64.epsilon()) == 1.0 + F64.epsilon()
+  expect clipped(-40.0, 40.0).nearest(-5e-324) == 0.0
+}
+
+test "a mean that's too large is refused, even in a clipped field" {
+  expect clipped(40.0, 120.0).nearest(each(1e308, -1e308)) fails Error { reason: :too_large, .. }
+}
+
 test "a number's own cell stays as it is" (scaled: Number, drawn: F64) {
   for near in [
     drawn,
@@ -55,12 +79,21 @@ test "no number's cell is nearer than the one that's chosen" (
 ) {
   if not target.is_finite() { return }
   chosen = scaled.nearest(target) catch Error { reason: :too_large, .. } { return }
-  expect scaled.decode(chosen) is :exact(_) | :within(Interval { low: :closed(_), .. })
+  if scaled.decode(chosen) is not :exact(_) | :within(Interval { low: :closed(_), .. }) {
+    expect scaled.scale.range is not none
+    expect [-F64.max_value(), F64.max_value()].any(far => scaled.encode(:number(far)) == chosen)
+  }
 
   guess = target.mul_add(scaled.scale.spread, scaled.scale.center)
   unit = if scaled.places is some(most) { 10.0.powi(-most) } else { 0.0 }
   for near in [drawn, guess, guess - unit, guess.nextafter(drawn)] {
-    other = scaled.encode(:number(scaled.first_from(near))) catch _ { continue }
+    var other = scaled.encode(:number(scaled.first_from(near))) catch _ { continue }
+
+    // A cell that's a step outside a clipped range counts as the end's, unless it's the target.
+    if scaled.scale.range is some(range) and other != target {
+      other = other.clamp(scaled.scale.encode(range.low), scaled.scale.encode(range.high))
+    }
+
     expect (other - target).abs() >= (chosen - target).abs()
   }
 }

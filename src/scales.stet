@@ -9,8 +9,13 @@ pub type Scaling =
   | min_max   // The training numbers run from 0 to 1.
   | unscaled
 
-// A number's cell is (number - center) / spread.
-pub data Scale { center: F64, spread: F64 }
+// The smallest and largest training numbers of a clipped field.
+pub data Range { low: F64, high: F64 }
+  where low.is_finite() and high.is_finite() and low <= high, "must have finite ends, in order"
+
+// A number's cell is (number - center) / spread. If there's a range, the number is clipped to that
+// first.
+pub data Scale { center: F64, spread: F64, range: Range? = none }
   where center.is_finite() and spread.is_finite() and spread > 0.0,
     "must be finite, with a spread above 0"
 
@@ -65,7 +70,7 @@ fn mean_and_deviation(numbers: [F64], largest: F64) -> (F64, F64) {
 }
 
 internal fn Scale.encode(self, number: F64) -> F64 {
-  claim if not ((number - @center) / @spread).is_finite() { fails }
+  claim if @range is none and not ((number - @center) / @spread).is_finite() { fails }
   claim if succeeds { result.is_finite() and result == @apply(number) }
   claim if succeeds and number != 0.0 { result != @apply(0.0) }
 
@@ -75,6 +80,27 @@ internal fn Scale.encode(self, number: F64) -> F64 {
 }
 
 internal fn Scale.apply(self, number: F64) -> F64 {
+  range = @range else return @unclipped(number)
+  if range.low <= number <= range.high { return @unclipped(number) }
+
+  // Zero shares its cell with no other number. So if it's clipped, or is the end that this number
+  // is clipped to, the cell moves to the next float outside the range.
+  (end, outward) = if number < range.low {
+    (range.low, -F64.infinity())
+  } else {
+    (range.high, F64.infinity())
+  }
+
+  cell = @unclipped(end)
+  if number == 0.0 or end == 0.0 { cell.nextafter(outward) } else { cell }
+}
+
+// Any number that's clipped gets one of these cells.
+internal fn Scale.outer_cells(self) -> [F64; 3] {
+  [@apply(-F64.max_value()), @apply(0.0), @apply(F64.max_value())]
+}
+
+internal fn Scale.unclipped(self, number: F64) -> F64 {
   cell = (number - @center) / @spread
   zero_cell = (0.0 - @center) / @spread
 
@@ -87,58 +113,78 @@ internal fn Scale.apply(self, number: F64) -> F64 {
   cell
 }
 
-// A larger number never gets a smaller cell, which the search in `sources` depends on.
+// Without clipping, a larger number never gets a smaller cell, which the searches depend on.
 pub proof fn keeps_order(scale: Scale, smaller: F64, larger: F64) {
   require smaller <= larger
 
-  claim scale.apply(smaller) <= scale.apply(larger)
+  claim scale.unclipped(smaller) <= scale.unclipped(larger)
 }
 
-// No other number gets zero's cell.
+// Without clipping, no other number gets zero's cell.
 pub proof fn zero_is_alone(scale: Scale, number: F64) {
-  require number != 0.0, scale.apply(number).is_finite()
+  require number != 0.0, scale.unclipped(number).is_finite()
 
-  claim scale.apply(number) != scale.apply(0.0)
+  claim scale.unclipped(number) != scale.unclipped(0.0)
 }
 
-// Returns the numbers that encode as this cell. Rounding can give a cell to several neighbors, so
-// undoing the formula would only give one that's close. If no number has the cell, as when a model
-// worked it out, this is the gap between the two that come nearest.
+// Returns the numbers that encode as this cell. If no number has it, as when a model worked it out,
+// this is the gap between the two that come nearest. The numbers that are clipped to one end may
+// lie on both sides of zero, which isn't one of them.
 internal fn Scale.sources(self, cell: F64) -> Interval {
+  range = @range else return @unclipped_sources(cell)
+  if cell == @apply(0.0) { return Interval { low: :closed(0.0), high: :closed(0.0) } }
+
+  has_lowest = cell == @apply(-F64.max_value())
+  has_highest = cell == @apply(F64.max_value())
+  if has_lowest and range.low == 0.0 { return Interval { low: :unbounded, high: :open(0.0) } }
+  if has_highest and range.high == 0.0 { return Interval { low: :open(0.0), high: :unbounded } }
+  if cell < @unclipped(range.low) or cell > @unclipped(range.high) {
+    fail Error { reason: :malformed }
+  }
+
+  var sources = @unclipped_sources(cell)
+  if has_lowest { sources.low = :unbounded }
+  if has_highest { sources.high = :unbounded }
+  sources
+}
+
+// Rounding can give a cell to several neighbors, so undoing the formula would only give one that's
+// close.
+fn Scale.unclipped_sources(self, cell: F64) -> Interval {
   claim every number: F64 {
-    if number.is_finite() and cell.is_finite() and @apply(number) == cell {
+    if number.is_finite() and cell.is_finite() and @unclipped(number) == cell {
       succeeds and result is Interval { low: :closed(_), high: :closed(_) } and result.has(number)
     }
   }
 
   claim if succeeds {
     every number: F64 {
-      if result.has(number) { @apply(number) == cell }
+      if result.has(number) { @unclipped(number) == cell }
     }
   }
 
-  claim if succeeds and cell == @apply(0.0) {
+  claim if succeeds and cell == @unclipped(0.0) {
     result == Interval { low: :closed(0.0), high: :closed(0.0) }
   }
 
-  // The search relies on these two facts about `apply`.
+  // The search relies on these two facts about `unclipped`.
   prove every number: F64 {
-    if number != 0.0 and @apply(number).is_finite() { @apply(number) != @apply(0.0) }
+    if number != 0.0 and @unclipped(number).is_finite() { @unclipped(number) != @unclipped(0.0) }
   } by {
     zero_is_alone(self, number)  // This is why zero decodes exactly.
   }
 
   prove every a: F64 {
     every b: F64 {
-      if a <= b { @apply(a) <= @apply(b) }
+      if a <= b { @unclipped(a) <= @unclipped(b) }
     }
   } by {
     keeps_order(self, a, b)
   }
 
   if not cell.is_finite() { fail Error { reason: :malformed } }
-  low = first_float(number => @apply(number) >= cell)
-  high = first_float(number => @apply(number) > cell).nextafter(-F64.infinity())
+  low = first_float(number => @unclipped(number) >= cell)
+  high = first_float(number => @unclipped(number) > cell).nextafter(-F64.infinity())
   if not low.is_finite() or not high.is_finite() { fail Error { reason: :malformed } }
 
   if low <= high {
@@ -148,27 +194,31 @@ internal fn Scale.sources(self, cell: F64) -> Interval {
   }
 }
 
-// Returns the smallest number whose cell isn't below this one, or infinity if there's none.
+// Returns the smallest number whose unclipped cell isn't below this one, or infinity if there's
+// none.
 internal fn Scale.first_reaching(self, cell: F64) -> F64 {
   claim every number: F64 {
-    if number.is_finite() { (@apply(number) >= cell) == (number >= result) }
+    if number.is_finite() { (@unclipped(number) >= cell) == (number >= result) }
   }
 
   prove every a: F64 {
     every b: F64 {
-      if a <= b { @apply(a) <= @apply(b) }
+      if a <= b { @unclipped(a) <= @unclipped(b) }
     }
   } by {
     keeps_order(self, a, b)
   }
 
-  first_float(number => @apply(number) >= cell)
+  first_float(number => @unclipped(number) >= cell)
 }
 
 // Returns the mean of the numbers whose cells were averaged into this one.
 internal fn Scale.mean(self, cell: F64, weight: Weight) -> F64 {
   claim every number: F64 {
-    if weight.is_whole() and number.is_finite() and cell.is_finite() and @apply(number) == cell {
+    if weight.is_whole()
+        and number.is_finite()
+        and cell.is_finite()
+        and @unclipped(number) == cell {
       succeeds
     }
   }
@@ -181,7 +231,7 @@ internal fn Scale.mean(self, cell: F64, weight: Weight) -> F64 {
   if (2.0 * half).is_finite() { return 2.0 * half }
 
   // Rounding can also carry the cell of a number that's near the largest float just past it.
-  sources = @sources(weight.mean(cell)) catch _ { fail Error { reason: :too_large } }
+  sources = @unclipped_sources(weight.mean(cell)) catch _ { fail Error { reason: :too_large } }
   :closed(number) = sources.low else fail Error { reason: :too_large }
   number
 }
