@@ -8,7 +8,7 @@ pub data Field { name: Text, kind: Kind, is_optional: Bool = false }
 
 pub type Kind =
   | flag
-  | number(Scaling, Places?)
+  | number(scaling: Scaling, places: Places?, is_clipped: Bool)
   | binned(BinCount)
   | category(MinCount)
   | set(MinCount)
@@ -20,9 +20,15 @@ pub data Case { name: Text, fields: List<Field> = [] }
 pub fn Field.flag(name: Str) -> Field { Field { name, kind: :flag } }
 
 // A number in one column. Scaling rounds, so it often decodes as a very narrow range. Give its
-// decimal `places`, such as 0 for a count or 2 for a price, to get it back exactly.
-pub fn Field.number(name: Str, scaling: Scaling = :standard, places: Places? = none) -> Field {
-  Field { name, kind: :number(scaling, places) }
+// decimal `places`, such as 0 for a count or 2 for a price, to get it back exactly. If it's
+// `clipped`, a later number that's outside the training range counts as the nearer end of that.
+pub fn Field.number(
+  name: Str,
+  scaling: Scaling = :standard,
+  places: Places? = none,
+  clipped: Bool = false,
+) -> Field {
+  Field { name, kind: :number(scaling, places, clipped) }
 }
 
 // A number as one of `bins` ranges, which hold about equal shares of the training numbers. There

@@ -23,7 +23,7 @@ pub spec fn is_slot_for(slot: Slot, field: Field, records: [Record]) -> Bool {
 pub spec fn is_codec_for(codec: Codec, kind: Kind, values: [Value]) -> Bool {
   match kind {
     :flag => codec is :flag
-    :number(_, places) => codec is :number(scaled) and scaled.places == places
+    :number(_, places, _) => codec is :number(scaled) and scaled.places == places
     :binned(count) => codec is :binned(bins) and bins.has_all_bins(count, numbers_of(values))
     :category(min_count) => codec is :category(names) and every name: Text {
       is_placed(names, name, categories_named(values, name), min_count)

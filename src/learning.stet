@@ -7,7 +7,7 @@ import ./learned
 import ./numbers { Number }
 import ./places { Places }
 import ./records { Record, Value }
-import ./scales { Scale }
+import ./scales { Range, Scale }
 import ./variants { Branch }
 import ./vocabulary { Vocabulary }
 
@@ -68,8 +68,10 @@ fn learn_codec(kind: Kind, samples: [Sample]) -> Codec {
       each_value(samples, value => { _ = value.as_flag() })
       :flag
     }
-    :number(scaling, places) => {
-      :number(Number { scale: Scale.learn(scaling, numbers_in(samples, places)), places })
+    :number(scaling, places, is_clipped) => {
+      found = numbers_in(samples, places)
+      range = if is_clipped { Range.spanning(found) } else { none }
+      :number(Number { scale: Scale { ..Scale.learn(scaling, found), range }, places })
     }
     :binned(count) => :binned(Bins.learn(count, numbers_in(samples, none)))
     :category(min_count) => :category(Vocabulary.learn(count_categories(samples), min_count))

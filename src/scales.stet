@@ -13,6 +13,11 @@ pub type Scaling =
 pub data Range { low: F64, high: F64 }
   where low.is_finite() and high.is_finite() and low <= high, "must have finite ends, in order"
 
+// The numbers are finite. Returns none if there are none.
+internal fn Range.spanning(numbers: [F64]) -> Range? {
+  Range { low: try numbers.min(), high: try numbers.max() }
+}
+
 // A number's cell is (number - center) / spread. If there's a range, the number is clipped to that
 // first.
 pub data Scale { center: F64, spread: F64, range: Range? = none }

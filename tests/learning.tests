@@ -13,7 +13,7 @@ fn expected_columns(fields: [Field], records: [Record], outer: [Text]) -> List<E
   for field in fields {
     path = outer + [field.name]
     values = records.filter_map(record => record.values.get(field.name))
-    slack = if field.kind is :number(:standard, _) { 1e-14 * largest_in(values) } else { 0.0 }
+    slack = if field.kind is :number(:standard, _, _) { 1e-14 * largest_in(values) } else { 0.0 }
     for meaning in meanings(field.kind, values) {
       all.push(Expected { column: Column { path, meaning }, slack })
     }
@@ -35,7 +35,7 @@ fn expected_columns(fields: [Field], records: [Record], outer: [Text]) -> List<E
 fn meanings(kind: Kind, values: [Value]) -> List<Meaning> {
   match kind {
     :flag => [:flag]
-    :number(scaling, _) => [:scaled(plain_scale(scaling, numbers_in(values)))]
+    :number(scaling, _, _) => [:scaled(plain_scale(scaling, numbers_in(values)))]
     :binned(count) => {
       [Meaning.zero] + plain_intervals(count, numbers_in(values)).map(bin => Meaning.bin(bin))
     }

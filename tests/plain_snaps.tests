@@ -35,7 +35,7 @@ fn example_value(decoded: Decoded, kind: Kind) -> Value? {
         :open(end) | :closed(end) => end
       }
 
-      nearby = if kind is :number(_, some(places)) {
+      nearby = if kind is :number(_, some(places), _) {
         [low, low + 10.0.powi(-places)].map(number => number.round_to(places))
       } else {
         [low, low.nextafter(F64.infinity())]
@@ -59,7 +59,7 @@ fn places_at(fields: [Field], path: [Text]) -> Places? {
   match field.kind {
     :variant(cases) =>
       places_at((try cases.first_where(each => each.name == path[1])).fields, path[2..])
-    :number(_, places) => places
+    :number(_, places, _) => places
     else => none
   }
 }

@@ -58,11 +58,12 @@ fn faults(fields: [Field], record: Record, outer: [Text]) -> List<Error> {
 
 fn value_faults(kind: Kind, value: Value, path: [Text]) -> List<Error> {
   reason: Reason = match (kind, value) {
-    (:number(_, _) | :binned(_), :number(number)) if not number.is_finite() => :not_finite
-    (:number(_, some(places)), :number(number)) if number.to_fixed(places).to_float() != number => {
+    (:number(_, _, _) | :binned(_), :number(number)) if not number.is_finite() => :not_finite
+    (:number(_, some(places), _), :number(number))
+        if number.to_fixed(places).to_float() != number => {
       :too_many_places
     }
-    (:number(_, _) | :binned(_), :number(_)) => return []
+    (:number(_, _, _) | :binned(_), :number(_)) => return []
     (:flag, :flag(_)) | (:category(_), :category(_)) | (:set(_), :set(_)) => return []
     (:variant(cases), :case(name, fields)) => {
       case = cases.first_where(each => each.name == name)

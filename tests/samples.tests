@@ -20,8 +20,8 @@ pub fn draw_fields(edit rng: Rng, depth: Int) -> List<Field> {
 fn draw_kind(edit rng: Rng, depth: Int) -> Kind {
   match rng.below(if depth > 0 { 7 } else { 6 }) {
     0 => :flag
-    1 => :number(Scaling.all[rng.below(3)], none)
-    2 => :number(Scaling.all[rng.below(3)], rng.below(4))
+    1 => :number(Scaling.all[rng.below(3)], none, false)
+    2 => :number(Scaling.all[rng.below(3)], rng.below(4), false)
     3 => :binned(1 + rng.below(5))
     4 => :category(1 + rng.below(4))
     5 => :set(1 + rng.below(6))
@@ -47,7 +47,7 @@ fn draw_value(edit rng: Rng, kind: Kind, is_later: Bool) -> Value {
   is_new = is_later and rng.below(4) == 0
   match kind {
     :flag => :flag(rng.below(2) == 0)
-    :number(_, places) => :number(draw_number(edit rng, places))
+    :number(_, places, _) => :number(draw_number(edit rng, places))
     :binned(_) => :number(draw_number(edit rng, none))
     :category(_) => :category(if is_new { later_word } else { words[rng.below(words.size)] })
     :set(_) => {

@@ -1,0 +1,170 @@
+import json
+import vectorize { Case, Decoded, Error, Field, Interval, Layout, Range, Record, Scale, Scaling }
+import ./homes { average }
+
+fn area(number: F64?) -> Record { Record.new().number("area", number) }
+
+fn areas(clipped: Bool = true) -> Layout {
+  field = Field.number("area", :min_max, 1, clipped).optional()
+  Layout.learn([field], [area(40.0), area(120.0), area(110.0), area(none)])
+}
+
+fn learn(field: Field, numbers: [F64]) -> Layout {
+  Layout.learn([field], numbers.map(number => Record.new().number(field.name, number)))
+}
+
+// Encodes the number of a layout's only field.
+fn cells(layout: Layout, number: F64) -> List<F64> {
+  layout.encode(Record.new().number(layout.names()[0], number))
+}
+
+fn round_trip(layout: Layout, number: F64) -> Decoded {
+  layout.decode(cells(layout, number)).values[layout.names()[0]]
+}
+
+test "a clipped number has the same columns, and its meaning gives the range" {
+  expect areas().names() == ["area", "area:missing"]
+  expect areas().columns()[0].meaning
+    == :scaled(Scale { center: 40.0, spread: 80.0, range: Range { low: 40.0, high: 120.0 } })
+}
+
+test "a number is only clipped if it's outside the range, and clipping was asked for" {
+  expect cells(areas(), 80.0) == [0.5, 0.0]
+  expect round_trip(areas(), 80.0) == :exact(:number(80.0))
+  expect cells(areas(), each(120.1, 9999.0)) == [1.0, 0.0]
+  expect areas().encode(area(none)) == [0.0, 1.0]
+  expect cells(areas(clipped: false), 9999.0) == [124.4875, 0.0]
+}
+
+test "a standard scale is clipped at both ends" {
+  layout = learn(Field.number("temp", places: 0, clipped: true), [-10.0, 30.0])
+  expect [20.0, 55.0, -40.0].map(temp => cells(layout, temp)) == [[0.5], [1.0], [-1.0]]
+}
+
+test "an unscaled number is clipped" {
+  layout = learn(Field.number("load", :unscaled, clipped: true), [2.0, 5.0])
+  expect [3.5, 7.0].map(load => cells(layout, load)) == [[3.5], [5.0]]
+}
+
+test "a number that would be too large to scale is just clipped" {
+  expect cells(learn(Field.number("rate", :min_max, clipped: true), [0.25, 0.5]), 1e308) == [1.0]
+  expect cells(learn(Field.number("rate", :min_max), [0.25, 0.5]), 1e308) fails Error {
+    reason: :too_large,
+    ..,
+  }
+}
+
+fn heat(case: Str, kw: F64) -> Record {
+  Record.new().variant("heat", case, Record.new().number("kw", kw))
+}
+
+test "each case's field has a range of its own" {
+  fields = [Field.number("kw", :min_max, places: 0, clipped: true)]
+  layout = Layout.learn(
+    [Field.variant("heat", [Case { name: "gas", fields }, Case { name: "pump", fields }])],
+    [heat("gas", 10.0), heat("gas", 30.0), heat("pump", 4.0), heat("pump", 8.0)],
+  )
+
+  expect layout.names() == ["heat=gas", "heat=pump", "heat:unseen", "heat.gas.kw", "heat.pump.kw"]
+  expect layout.encode(heat("gas", 20.0)) == [1.0, 0.0, 0.0, 0.5, 0.0]
+  expect layout.encode(heat("pump", 20.0)) == [0.0, 1.0, 0.0, 0.0, 1.0]
+}
+
+test "too many places, a NaN and an infinity are refused, and not clipped" {
+  expect cells(areas(), 9999.25) fails Error { reason: :too_many_places, path: ["area"], .. }
+  bad = each(F64.nan(), F64.infinity(), -F64.infinity())
+  expect cells(areas(), bad) fails Error { reason: :not_finite, path: ["area"], .. }
+}
+
+test "a profile counts a clipped number as its end, and doesn't clip the mean" {
+  center = average([cells(areas(), 80.0), cells(areas(), 9999.0)])
+  expect center == [0.75, 0.0]
+  expect areas().profile(center).fields["area"].present == :mean(100.0)
+  expect areas().profile(cells(areas(), 0.0)).fields["area"].present == :mean(40.0)
+  expect areas().profile([1.5, 0.0]).fields["area"].present == :mean(160.0)
+}
+
+test "a field with no training values clips nothing" {
+  field = Field.number("area", :min_max, places: 1, clipped: true).optional()
+  layout = Layout.learn([field], [area(none)])
+  expect layout.columns()[0].meaning is :scaled(Scale { range: none, .. })
+  expect cells(layout, 9999.0) == [9999.0, 0.0]
+}
+
+test "an end's cell decodes as every number that could have been clipped to it" {
+  expect round_trip(areas(), each(120.0, 9999.0))
+    == :within(Interval { low: :closed(120.0), high: :unbounded })
+  expect round_trip(areas(), each(40.0, 10.0, -5.0))
+    == :within(Interval { low: :unbounded, high: :closed(40.0) })
+}
+
+test "a cell past the range doesn't decode, and snaps to that end" {
+  (cell, end) = each((1.5, 1.0), (-0.01, 0.0), (-0.5, 0.0))
+  expect areas().decode([cell, 0.0]) fails Error { reason: :malformed, path: ["area"], .. }
+  expect areas().snap([cell, 0.0]) == [end, 0.0]
+}
+
+test "whatever the range, a number stays near it, apart from zero, and is read back truly" {
+  far = F64.max_value()
+  numbers = [-far, -1e300, -3.0, -5e-324, 0.0, 5e-324, 1e-20, 3.0, 1e300, far]
+  training = [each(numbers), each(numbers)]
+  scaling = each(Scaling.all)
+  field = Field.number("area", scaling, clipped: true)
+  plain = learn(Field.number("area", scaling), training) catch Error { reason: :too_large, .. } {
+    expect learn(field, training) fails Error { reason: :too_large, .. }
+    return
+  }
+
+  layout = learn(field, training)
+  for number in numbers {
+    end = number.clamp(min(training[0], training[1]), max(training[0], training[1]))
+    var expected = cells(plain, end)[0]
+    if (number == 0.0) != (end == 0.0) {
+      expected = expected.nextafter((number - end) * F64.infinity())
+    }
+
+    vector = cells(layout, number)
+    expect vector == [expected] and (vector == cells(layout, 0.0)) == (number == 0.0)
+    expect layout.snap(vector) == vector and layout.profile(vector) succeeds
+    decoded = round_trip(layout, number)
+    expect decoded == :exact(:number(number))
+      or (number != 0.0 and decoded is :within(interval) and interval.has(number))
+  }
+}
+
+// Users keep these in files, so a later version has to go on reading this one.
+const saved = `{"group":{"slots":[{"name":"area","is_optional":true,"codec":{"number":`
+  + `{"scale":{"center":40,"spread":80,"range":{"low":40,"high":120}},"places":1}}}],"width":2}}`
+
+test "a saved layout keeps its clipping" {
+  expect json.encode_deep(areas()) == saved
+  loaded = json.decode<Layout>(saved)
+  expect loaded == areas() and loaded != areas(clipped: false)
+  expect cells(loaded, 9999.0) == [1.0, 0.0]
+}
+
+test "a layout that was saved before there was clipping clips nothing" {
+  loaded = json.decode<Layout>(
+    `{"group":{"slots":[{"name":"area","is_optional":true,"codec":{"number":`
+      + `{"scale":{"center":40,"spread":80},"places":1}}}],"width":2}}`
+  )
+
+  expect loaded == areas(clipped: false)
+  expect cells(loaded, 9999.0) == [124.4875, 0.0]
+}
+
+test "a saved range that's backward, isn't finite or is too large to scale is refused" {
+  (before, after, complaint) = each(
+    (`"low":40`, `"low":121`, "in order"),
+    (`"low":40`, `"low":"NaN"`, "finite ends"),
+    (`"high":120`, `"high":"Infinity"`, "finite ends"),
+    (`"spread":80`, `"spread":1e-308`, "too large to scale"),
+  )
+
+  _ = json.decode<Layout>(saved.replace(before, after)) catch e {
+    expect "{e}".contains(complaint)
+    return
+  }
+
+  panic("the layout loaded")
+}
