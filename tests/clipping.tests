@@ -104,6 +104,12 @@ test "a cell past the range doesn't decode, and snaps to that end" {
   expect areas().snap([cell, 0.0]) == [end, 0.0]
 }
 
+test "a vector of zeros doesn't decode if its cell is past the range" {
+  layout = learn(Field.number("load", :unscaled, clipped: true).optional(), [2.0, 5.0])
+  expect layout.decode([0.0, 0.0]) fails Error { reason: :malformed, path: ["load"], .. }
+  expect layout.snap([0.0, 0.0]) == [2.0, 0.0]
+}
+
 test "whatever the range, a number stays near it, apart from zero, and is read back truly" {
   far = F64.max_value()
   numbers = [-far, -1e300, -3.0, -5e-324, 0.0, 5e-324, 1e-20, 3.0, 1e300, far]

@@ -1,7 +1,9 @@
 // Works out a layout's columns from the training records alone, slowly, and compares them with the
 // ones that were learned. model.tests then checks that vectors hold what those columns say.
 import random
-import vectorize { Column, Field, Interval, Kind, Layout, Meaning, Record, Scale, Scaling, Value }
+import vectorize {
+  Column, Field, Interval, Kind, Layout, Meaning, Range, Record, Scale, Scaling, Value,
+}
 import ./plain_bins
 import ./samples { draw_fields, draw_record }
 
@@ -35,7 +37,15 @@ fn expected_columns(fields: [Field], records: [Record], outer: [Text]) -> List<E
 fn meanings(kind: Kind, values: [Value]) -> List<Meaning> {
   match kind {
     :flag => [:flag]
-    :number(scaling, _, _) => [:scaled(plain_scale(scaling, numbers_in(values)))]
+    :number(scaling, _, is_clipped) => {
+      sorted = numbers_in(values)
+      var scale = plain_scale(scaling, sorted)
+      if is_clipped and not sorted.is_empty() {
+        scale.range = Range { low: sorted[0], high: sorted[sorted.size - 1] }
+      }
+
+      [:scaled(scale)]
+    }
     :binned(count) => {
       [Meaning.zero] + plain_intervals(count, numbers_in(values)).map(bin => Meaning.bin(bin))
     }
@@ -123,7 +133,7 @@ test "the columns, scales, bins and pools are those that the training records ca
   for position, column in learned {
     Expected { column: plain, slack } = expected[position]
     if column.meaning is :scaled(scale) and plain.meaning is :scaled(plain_one) {
-      expect column.path == plain.path
+      expect column.path == plain.path and scale.range == plain_one.range
       expect (scale.center - plain_one.center).abs() <= slack
       expect (scale.spread - plain_one.spread).abs() <= slack
     } else {

@@ -2,7 +2,7 @@
 import json
 import random { Rng }
 import vectorize { Column, Decoded, DecodedRecord, Error, Field, Layout, Record, Value }
-import ./samples { draw_fields, draw_record, holder, value_at }
+import ./samples { draw_fields, draw_record, holder, plain_cell, value_at }
 
 data World { fields: List<Field>, training: List<Record>, later: List<Record>, layout: Layout }
 
@@ -58,11 +58,7 @@ fn World.cell(self, column: Column, record: Record) -> F64 {
   match column.meaning {
     :missing => one_if(holder(record, path) is not none and value is none)
     :flag => one_if(value == :flag(true))
-    :scaled(scale) => if value is some(:number(x)) {
-      (x - scale.center) / scale.spread
-    } else {
-      0.0
-    }
+    :scaled(scale) => if value is some(:number(x)) { plain_cell(scale, x) } else { 0.0 }
     :zero => one_if(value == :number(0.0))
     :bin(interval) => one_if(value is some(:number(x)) and x != 0.0 and interval.has(x))
     :category(name) | :member(name) => one_if(names.has(name))
@@ -81,19 +77,7 @@ test "each position holds what its column says, under a name of its own" (seed: 
   for record in world.training + world.later {
     vector = world.layout.encode(record)
     expect vector.size == world.layout.width() and vector.size == columns.size
-    for position, column in columns {
-      expected = world.cell(column, record)
-
-      // A number that would round to zero's cell is moved to the next float.
-      if column.meaning is :scaled(scale)
-          and value_at(record, column.path) is some(:number(number))
-          and number != 0.0
-          and expected == -scale.center / scale.spread {
-        expect vector[position] == expected.nextafter(number * F64.infinity())
-      } else {
-        expect vector[position] == expected
-      }
-    }
+    for position, column in columns { expect vector[position] == world.cell(column, record) }
   }
 }
 

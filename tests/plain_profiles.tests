@@ -3,7 +3,7 @@
 import random { Rng }
 import vectorize { Column, Field, Layout, Meaning, Profile, Record, Summary }
 import ./homes { average }
-import ./samples { draw_fields, draw_record, holder, value_at }
+import ./samples { clip, draw_fields, draw_record, holder, value_at }
 
 pub fn draw_layout(edit rng: Rng, fields: [Field]) -> Layout {
   Layout.learn(fields, List.filled_by(rng.below(25), _ => draw_record(edit rng, fields, false)))
@@ -100,7 +100,7 @@ test "the profile of an average gives the shares and means of just the records t
     })
 
     numbers = counted.map(record => match (column.meaning, value_at(record, column.path)) {
-      (:scaled(_), some(:number(number))) => number
+      (:scaled(scale), some(:number(number))) => clip(scale, number)
       else => layout.encode(record)[at]
     })
 

@@ -2,7 +2,7 @@
 import random
 import vectorize { Column, Decoded, DecodedRecord, Error, Field, Kind, Places, Record, Value }
 import ./plain_profiles { alternatives, draw_layout, draw_vector, readings }
-import ./samples { draw_fields, draw_record, holder, value_at }
+import ./samples { clip, draw_fields, draw_record, holder, value_at }
 
 // No drawn field, case or training record has a name that starts with this.
 const stranger = "stranger"
@@ -98,8 +98,8 @@ test "a snapped vector is some record's, and that record follows the profile" (s
           0.0
         }
 
-        expect number.is_near(
-          reading,
+        expect clip(scale, number).is_near(
+          clip(scale, reading),
           half_unit + 1e-14 * (scale.center.abs() + reading.abs()) + 1e-300,
         )
       }

@@ -1,8 +1,8 @@
 // Spoils drawn descriptions, records and vectors, and checks each refusal's reason, path and record
 // against a plain list of what's wrong. What has nothing wrong has to be accepted.
 import random { Rng }
-import vectorize { Case, Column, Error, Field, Kind, Layout, Reason, Record, Scale, Value }
-import ./samples { draw_fields, draw_record, holder, value_at }
+import vectorize { Case, Column, Error, Field, Kind, Layout, Meaning, Reason, Record, Scale, Value }
+import ./samples { draw_fields, draw_record, holder, plain_cell, value_at }
 
 const odd_numbers: List<F64> = [F64.nan(), F64.infinity(), -F64.infinity(), 0.12345, 1.7e308]
 
@@ -76,8 +76,6 @@ fn value_faults(kind: Kind, value: Value, path: [Text]) -> List<Error> {
   [Error { reason, path }]
 }
 
-fn scaled(scale: Scale, number: F64) -> F64 { (number - scale.center) / scale.spread }
-
 // The scales come from the layout, and learning.tests checks them.
 fn overflows(layout: Layout, record: Record) -> List<Error> {
   layout.columns()
@@ -85,7 +83,7 @@ fn overflows(layout: Layout, record: Record) -> List<Error> {
       column => column.meaning is :scaled(scale)
         and value_at(record, column.path) is some(:number(number))
         and number.is_finite()
-        and not scaled(scale, number).is_finite()
+        and not plain_cell(scale, number).is_finite()
     )
     .map(column => Error { reason: :too_large, path: column.path })
 }
@@ -175,6 +173,18 @@ test "a name that's described twice is refused with its path" (seed: u64) {
   expect Layout.learn(fields, training) fails Error { reason: :duplicate_name, path, record: none }
 }
 
+// Says whether the cell is some number's, or lies between two numbers' cells.
+fn is_in_reach(scale: Scale, cell: F64) -> Bool {
+  outer = [-F64.max_value(), 0.0, F64.max_value()].map(number => plain_cell(scale, number))
+  cell.is_finite() and outer.any(low => low <= cell) and outer.any(high => cell <= high)
+}
+
+// Only a flag, a scaled number or a set can be all zeros when it's there.
+fn can_be_blank(meaning: Meaning) -> Bool {
+  if meaning is :scaled(scale) { return is_in_reach(scale, 0.0) }
+  meaning is :flag | :member(_) | :rare_count(_) | :unseen_count
+}
+
 // Says whether a record's vector is still well formed, now that one of its cells has changed.
 fn is_well_formed(columns: [Column], record: Record, vector: [F64], changed: Int) -> Bool {
   Column { path, meaning } = columns[changed]
@@ -187,16 +197,11 @@ fn is_well_formed(columns: [Column], record: Record, vector: [F64], changed: Int
     :flag | :member(_) => is_count and cell <= 1.0
     :rare_count(pool) => is_count and cell <= F64(pool.value.size)
     :unseen_count => is_count and cell < F64(Int.max_value())
-    :scaled(scale) =>
-      cell.is_finite() and scaled(scale, -F64.max_value()) <= cell <= scaled(scale, F64.max_value())
+    :scaled(scale) => is_in_reach(scale, cell)
     :zero | :bin(_) | :category(_) | :case(_) | :rare(_) | :unseen => false
 
-    // Only a flag, a scaled number or a set can be all zeros when it's there.
     :missing => is_count and cell <= 1.0 and every at, column in columns {
-      at == changed
-        or column.path != path
-        or (vector[at] == 0.0
-          and column.meaning is :flag | :scaled(_) | :member(_) | :rare_count(_) | :unseen_count)
+      at == changed or column.path != path or (vector[at] == 0.0 and can_be_blank(column.meaning))
     }
   }
 }

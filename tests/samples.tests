@@ -1,7 +1,7 @@
 // Draws descriptions, and records that fit them. There are few names, so that they repeat, and most
 // are awkward ones.
 import random { Rng }
-import vectorize { Case, Field, Kind, Places, Record, Scaling, Value }
+import vectorize { Case, Field, Kind, Places, Record, Scale, Scaling, Value }
 
 const words: List<Text> = ["a", "b", "", "0", "a.b", "a=b", "a:missing", `"a"`, "é"]
 const later_word = "later"
@@ -20,8 +20,8 @@ pub fn draw_fields(edit rng: Rng, depth: Int) -> List<Field> {
 fn draw_kind(edit rng: Rng, depth: Int) -> Kind {
   match rng.below(if depth > 0 { 7 } else { 6 }) {
     0 => :flag
-    1 => :number(Scaling.all[rng.below(3)], none, false)
-    2 => :number(Scaling.all[rng.below(3)], rng.below(4), false)
+    1 => :number(Scaling.all[rng.below(3)], none, rng.below(2) == 0)
+    2 => :number(Scaling.all[rng.below(3)], rng.below(4), rng.below(2) == 0)
     3 => :binned(1 + rng.below(5))
     4 => :category(1 + rng.below(4))
     5 => :set(1 + rng.below(6))
@@ -84,4 +84,24 @@ pub fn holder(record: Record, path: [Text]) -> Record? {
 pub fn value_at(record: Record, path: [Text]) -> Value? {
   own = try holder(record, path)
   try own.values.get(path[path.size - 1])
+}
+
+// Returns the number that this one counts as.
+pub fn clip(scale: Scale, number: F64) -> F64 {
+  if scale.range is some(range) { number.clamp(range.low, range.high) } else { number }
+}
+
+// Works out a scaled number's cell from the rules.
+pub fn plain_cell(scale: Scale, number: F64) -> F64 {
+  end = clip(scale, number)
+  var cell = (end - scale.center) / scale.spread
+
+  // A number that would round to zero's cell is moved to the next float.
+  if end != 0.0 and cell == -scale.center / scale.spread {
+    cell = cell.nextafter(end * F64.infinity())
+  }
+
+  // So is one that's clipped to zero, and a zero that's clipped.
+  if (number == 0.0) != (end == 0.0) { cell = cell.nextafter((number - end) * F64.infinity()) }
+  cell
 }
