@@ -2,13 +2,14 @@
 import ./codecs { Codec, Group, Slot }
 import ./indicators { is_blank }
 import ./records { Record, Value }
+import ./scales { clipping_leaves_zero_alone }
 import ./sets
 import ./vectors { branch_cells, holds, holds_codec, holds_slot, slot_cells }
 
 spec type Status = missing | unseen | zero | other
 
-// `false` and the empty set count as zeros, and a set is unseen if any member is. A scale doesn't
-// keep its training range, so an unseen scaled number counts as any other that isn't zero.
+// `false` and the empty set count as zeros, and a set is unseen if any member is. A scaled number
+// has no column for being unseen, so an unseen one counts as any other that isn't zero.
 spec fn status(codec: Codec, value: Value?) -> Status {
   match (codec, value) {
     (_, none) => :missing
@@ -118,6 +119,10 @@ proof fn cells_show_status(codec: Codec, value: Value, cells: [F64]) {
   require holds_codec(codec, value, cells)
 
   claim shown_status(codec, cells) == status(codec, value)
+
+  if codec is :number(scaled) and value is :number(number) and number != 0.0 {
+    clipping_leaves_zero_alone(scaled.scale, number)
+  }
 
   if codec is :set(names) and value is :set(members) { sets.cells_show(names, members, cells) }
 }

@@ -3,6 +3,7 @@
 import ./codecs { Codec, Group, Slot }
 import ./fields { Case, Field, Kind }
 import ./records { Record, Value }
+import ./scales { Range }
 import ./variants { Branch }
 import ./vocabulary { Vocabulary }
 
@@ -19,11 +20,13 @@ pub spec fn is_slot_for(slot: Slot, field: Field, records: [Record]) -> Bool {
     and is_codec_for(slot.codec, field.kind, values_of(records, field.name))
 }
 
-// This leaves out the choice of scales, and how full each bin is.
+// This leaves out the choice of centers and spreads, and how full each bin is.
 pub spec fn is_codec_for(codec: Codec, kind: Kind, values: [Value]) -> Bool {
   match kind {
     :flag => codec is :flag
-    :number(_, places, _) => codec is :number(scaled) and scaled.places == places
+    :number(_, places, is_clipped) => codec is :number(scaled)
+      and scaled.places == places
+      and is_range_for(scaled.scale.range, is_clipped, numbers_of(values))
     :binned(count) => codec is :binned(bins) and bins.has_all_bins(count, numbers_of(values))
     :category(min_count) => codec is :category(names) and every name: Text {
       is_placed(names, name, categories_named(values, name), min_count)
@@ -40,6 +43,16 @@ pub spec fn are_branches_for(branches: [Branch], cases: [Case], values: [Value])
     branches[at].name == case.name
       and is_group_for(branches[at].group, case.fields, records_of(values, case.name))
   }
+}
+
+// Only a clipped field that has numbers has a range, which runs from their smallest to their
+// largest.
+spec fn is_range_for(range: Range?, is_clipped: Bool, numbers: [F64]) -> Bool {
+  ends = range else return not is_clipped or numbers.size == 0
+  is_clipped
+    and numbers.has(ends.low)
+    and numbers.has(ends.high)
+    and every number in numbers { ends.low <= number <= ends.high }
 }
 
 // A name is pooled if it's below the minimum, has its own column if it reaches that, and is unseen

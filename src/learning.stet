@@ -124,6 +124,12 @@ fn numbers_in(samples: [Sample], places: Places?) -> List<F64> {
     every number in learned.numbers_of(values_in(samples)) { result.has(number) }
   }
 
+  claim if succeeds {
+    every number in result {
+      number.is_finite() and learned.numbers_of(values_in(samples)).has(number)
+    }
+  }
+
   var found = List<F64>()
   each_value(samples, value => found.push(numbers.checked(value, places)))
   found

@@ -32,6 +32,12 @@ pub fn Number.decode(self, cell: F64) -> Decoded {
   claim if @has_cell(cell) { succeeds }
 
   sources = @scale.sources(cell)
+  prove if cell.is_finite() and cell != @scale.apply(0.0) and sources.has(0.0) {
+    @has_several_in(sources)
+  } by {
+    has_several_past_zero(self, sources, cell)
+  }
+
   if @only_number_in(sources) is some(number) { :exact(:number(number)) } else { :within(sources) }
 }
 
@@ -43,6 +49,7 @@ pub fn Number.snap(self, cell: F64, weight: Weight) -> F64 {
   // A clipped number's own cell stays as it is, even if that's a step outside the range.
   mean_cell = weight.mean(cell)
   if @scale.range is not none {
+    proof has_outer_cells(self)
     for outer in @scale.outer_cells() {
       if outer == mean_cell { return outer }
     }
@@ -57,6 +64,15 @@ pub fn Number.snap(self, cell: F64, weight: Weight) -> F64 {
   // Any other mean that's past the range gets its end. Zero's cell may be a step nearer, but a mean
   // of 39 in a range from 40 is no sign of a zero.
   if @scale.range is some(range) {
+    prove every number: F64 {
+      if range.low <= number <= range.high {
+        @scale.apply(range.low) <= @scale.apply(number) <= @scale.apply(range.high)
+      }
+    } by {
+      keeps_order(@scale, range.low, number)
+      keeps_order(@scale, number, range.high)
+    }
+
     if target <= @scale.apply(range.low) { return @scale.apply(range.low) }
     if target >= @scale.apply(range.high) { return @scale.apply(range.high) }
   }
@@ -66,10 +82,15 @@ pub fn Number.snap(self, cell: F64, weight: Weight) -> F64 {
 
 // Returns the cell of an accepted number that's nearest to the target, or the smaller of two.
 fn Number.nearest_cell(self, target: F64) -> F64 {
+  claim if succeeds { @has_cell(result) }
+  claim if @has_cell(target) and @is_inside(target) { succeeds and result == target }
+
   first = @scale.first_reaching(target)
   above = @cell_of(@first_from(first))
   prove every number: F64 {
-    if @accepts(number) and @scale.apply(number) == target { above == target }
+    if @is_inside(target) and @accepts(number) and @scale.apply(number) == target {
+      above == target
+    }
   } by {
     keeps_order(@scale, unsigned_zero(@first_from(first)), number)
   }
@@ -105,8 +126,63 @@ spec fn Number.keeps_places(self, number: F64) -> Bool {
   if @places is some(most) { has_places(number, most) } else { true }
 }
 
+// The cell is strictly between those of the range's ends, if there's a range.
+spec fn Number.is_inside(self, cell: F64) -> Bool {
+  range = @scale.range else return true
+  @scale.apply(range.low) < cell < @scale.apply(range.high)
+}
+
 pub spec fn Number.has_cell(self, cell: F64) -> Bool {
   any number: F64 { @accepts(number) and @scale.apply(number) == cell }
+}
+
+// With a range, no number is too large to scale.
+pub proof fn clipping_accepts_any_size(scaled: Number, number: F64) {
+  require scaled.scale.range is not none, number.is_finite(), scaled.keeps_places(number)
+
+  claim scaled.accepts(number)
+
+  if scaled.scale.range is some(range) and range.low <= number <= range.high {
+    keeps_order(scaled.scale, range.low, number)
+    keeps_order(scaled.scale, number, range.high)
+  }
+}
+
+// Zero and the largest floats keep to any places, so these cells are always some number's.
+proof fn has_outer_cells(scaled: Number) {
+  require scaled.scale.range is not none
+
+  claim every cell in scaled.scale.outer_cells() { scaled.has_cell(cell) }
+  claim if scaled.scale.range is some(range) {
+    scaled.has_cell(scaled.scale.apply(range.low))
+      and scaled.has_cell(scaled.scale.apply(range.high))
+  }
+
+  prove scaled.accepts(-F64.max_value()) and scaled.accepts(0.0) and scaled.accepts(F64.max_value())
+
+  scale = scaled.scale
+  if scale.range is some(range) {
+    prove scale.apply(range.low)
+      == if range.low == 0.0 { scale.apply(0.0) } else { scale.apply(-F64.max_value()) }
+    prove scale.apply(range.high)
+      == if range.high == 0.0 { scale.apply(0.0) } else { scale.apply(F64.max_value()) }
+  }
+}
+
+// A zero that's clipped doesn't count as one of a cell's several numbers, but those far past it do.
+proof fn has_several_past_zero(scaled: Number, sources: Interval, cell: F64) {
+  require cell.is_finite(), sources.has(0.0)
+  require sources.low is :unbounded or sources.high is :unbounded
+  require every number: F64 {
+    if sources.has(number) and number != 0.0 { scaled.scale.apply(number) == cell }
+  }
+
+  claim scaled.has_several_in(sources)
+
+  (first, second) = if sources.low is :unbounded { (-1e300, -1e299) } else { (1e299, 1e300) }
+  prove sources.has(first) and sources.has(second)
+  prove scaled.keeps_places(first) and scaled.keeps_places(second)
+  prove scaled.are_alike_in(sources, first, second)
 }
 
 // What's decoded is true of the number, and says all that its cell does. Zero comes back exactly.
@@ -117,7 +193,9 @@ pub spec fn Number.tells(self, decoded: Decoded, number: F64) -> Bool {
       and interval.has(number)
       and @has_several_in(interval)
       and every other: F64 {
-        if interval.has(other) { @scale.apply(other) == @scale.apply(number) }
+        if interval.has(other) {
+          @scale.apply(other) == @scale.apply(number) or (other == 0.0 and @scale.clips(0.0))
+        }
       }
     else => false
   }
@@ -125,14 +203,17 @@ pub spec fn Number.tells(self, decoded: Decoded, number: F64) -> Bool {
 
 spec fn Number.has_several_in(self, interval: Interval) -> Bool {
   any first: F64 {
-    any second: F64 {
-      first < second
-        and interval.has(first)
-        and interval.has(second)
-        and @accepts(first)
-        and @accepts(second)
-    }
+    any second: F64 { @are_alike_in(interval, first, second) }
   }
+}
+
+spec fn Number.are_alike_in(self, interval: Interval, first: F64, second: F64) -> Bool {
+  first < second
+    and @scale.apply(first) == @scale.apply(second)
+    and interval.has(first)
+    and interval.has(second)
+    and @accepts(first)
+    and @accepts(second)
 }
 
 fn Number.only_number_in(self, interval: Interval) -> F64? {

@@ -100,6 +100,10 @@ internal fn Scale.apply(self, number: F64) -> F64 {
   if number == 0.0 or end == 0.0 { cell.nextafter(outward) } else { cell }
 }
 
+pub spec fn Scale.clips(self, number: F64) -> Bool {
+  @range is some(range) and (number < range.low or number > range.high)
+}
+
 // Any number that's clipped gets one of these cells.
 internal fn Scale.outer_cells(self) -> [F64; 3] {
   [@apply(-F64.max_value()), @apply(0.0), @apply(F64.max_value())]
@@ -132,11 +136,116 @@ pub proof fn zero_is_alone(scale: Scale, number: F64) {
   claim scale.unclipped(number) != scale.unclipped(0.0)
 }
 
+// Nor does clipping give any other number zero's cell.
+pub proof fn clipping_leaves_zero_alone(scale: Scale, number: F64) {
+  require number != 0.0, number.is_finite(), scale.apply(number).is_finite()
+
+  claim scale.apply(number) != scale.apply(0.0)
+
+  if scale.range is some(range) {
+    keeps_order(scale, range.low, range.high)
+    if range.low <= number <= range.high {
+      keeps_order(scale, range.low, number)
+      keeps_order(scale, number, range.high)
+    }
+
+    if range.low != 0.0 and scale.unclipped(range.low).is_finite() {
+      zero_is_alone(scale, range.low)
+    }
+
+    if range.high != 0.0 and scale.unclipped(range.high).is_finite() {
+      zero_is_alone(scale, range.high)
+    }
+  }
+
+  if not scale.clips(number) { zero_is_alone(scale, number) }
+}
+
+// Only a zero that's clipped can be out of order, since the numbers past it get the end's own cell.
+pub proof fn clipping_keeps_order(scale: Scale, smaller: F64, larger: F64) {
+  require smaller <= larger
+  require not scale.clips(0.0) or (smaller != 0.0 and larger != 0.0)
+
+  claim scale.apply(smaller) <= scale.apply(larger)
+
+  keeps_order(scale, smaller, larger)
+  if scale.range is some(range) {
+    keeps_order(scale, range.low, range.high)
+    if range.low <= larger { keeps_order(scale, range.low, larger) }
+    if smaller <= range.high { keeps_order(scale, smaller, range.high) }
+  }
+}
+
+// However far out a number is, its cell is no more than one float outside those of the ends.
+pub proof fn clipping_bounds_every_cell(scale: Scale, number: F64) {
+  require number.is_finite()
+
+  claim if scale.range is some(range) {
+    scale.apply(range.low).nextafter(-F64.infinity())
+      <= scale.apply(number)
+      <= scale.apply(range.high).nextafter(F64.infinity())
+  }
+
+  if scale.range is some(range) {
+    keeps_order(scale, range.low, range.high)
+    if range.low <= number <= range.high {
+      keeps_order(scale, range.low, number)
+      keeps_order(scale, number, range.high)
+    }
+  }
+}
+
+pub proof fn clipping_gives_the_nearer_end(scale: Scale, number: F64) {
+  require number != 0.0
+
+  claim if scale.range is some(range) and number < range.low and range.low != 0.0 {
+    scale.apply(number) == scale.apply(range.low)
+  }
+
+  claim if scale.range is some(range) and number > range.high and range.high != 0.0 {
+    scale.apply(number) == scale.apply(range.high)
+  }
+}
+
+pub proof fn clipping_changes_nothing_inside(scale: Scale, number: F64) {
+  require scale.range is some(range) and range.low <= number <= range.high
+
+  claim scale.apply(number) == Scale { ..scale, range: none }.apply(number)
+}
+
 // Returns the numbers that encode as this cell. If no number has it, as when a model worked it out,
 // this is the gap between the two that come nearest. The numbers that are clipped to one end may
 // lie on both sides of zero, which isn't one of them.
 internal fn Scale.sources(self, cell: F64) -> Interval {
+  claim every number: F64 {
+    if number.is_finite() and cell.is_finite() and @apply(number) == cell {
+      succeeds and result.has(number)
+    }
+  }
+
+  claim if succeeds {
+    every number: F64 {
+      if result.has(number) { @apply(number) == cell or (number == 0.0 and @clips(0.0)) }
+    }
+  }
+
+  claim if succeeds and cell == @apply(0.0) {
+    result == Interval { low: :closed(0.0), high: :closed(0.0) }
+  }
+
+  claim if succeeds and cell != @apply(0.0) and result.has(0.0) {
+    result.low is :unbounded or result.high is :unbounded
+  }
+
   range = @range else return @unclipped_sources(cell)
+  prove every a: F64 {
+    every b: F64 {
+      if a <= b { @unclipped(a) <= @unclipped(b) }
+    }
+  } by {
+    keeps_order(self, a, b)
+  }
+
   if cell == @apply(0.0) { return Interval { low: :closed(0.0), high: :closed(0.0) } }
 
   has_lowest = cell == @apply(-F64.max_value())
