@@ -70,7 +70,6 @@ pub fn Number.snap(self, cell: F64, weight: Weight) -> F64 {
       }
     } by {
       keeps_order(@scale, range.low, number)
-      keeps_order(@scale, number, range.high)
     }
 
     if target <= @scale.apply(range.low) { return @scale.apply(range.low) }
@@ -144,7 +143,6 @@ pub proof fn clipping_accepts_any_size(scaled: Number, number: F64) {
 
   if scaled.scale.range is some(range) and range.low <= number <= range.high {
     keeps_order(scaled.scale, range.low, number)
-    keeps_order(scaled.scale, number, range.high)
   }
 }
 
@@ -180,9 +178,7 @@ proof fn has_several_past_zero(scaled: Number, sources: Interval, cell: F64) {
   claim scaled.has_several_in(sources)
 
   (first, second) = if sources.low is :unbounded { (-1e300, -1e299) } else { (1e299, 1e300) }
-  prove sources.has(first) and sources.has(second)
   prove scaled.keeps_places(first) and scaled.keeps_places(second)
-  prove scaled.are_alike_in(sources, first, second)
 }
 
 // What's decoded is true of the number, and says all that its cell does. Zero comes back exactly.

@@ -142,23 +142,7 @@ pub proof fn clipping_leaves_zero_alone(scale: Scale, number: F64) {
 
   claim scale.apply(number) != scale.apply(0.0)
 
-  if scale.range is some(range) {
-    keeps_order(scale, range.low, range.high)
-    if range.low <= number <= range.high {
-      keeps_order(scale, range.low, number)
-      keeps_order(scale, number, range.high)
-    }
-
-    if range.low != 0.0 and scale.unclipped(range.low).is_finite() {
-      zero_is_alone(scale, range.low)
-    }
-
-    if range.high != 0.0 and scale.unclipped(range.high).is_finite() {
-      zero_is_alone(scale, range.high)
-    }
-  }
-
-  if not scale.clips(number) { zero_is_alone(scale, number) }
+  if scale.range is some(range) { keeps_order(scale, range.low, range.high) }
 }
 
 // Only a zero that's clipped can be out of order, since the numbers past it get the end's own cell.
@@ -171,7 +155,6 @@ pub proof fn clipping_keeps_order(scale: Scale, smaller: F64, larger: F64) {
   keeps_order(scale, smaller, larger)
   if scale.range is some(range) {
     keeps_order(scale, range.low, range.high)
-    if range.low <= larger { keeps_order(scale, range.low, larger) }
     if smaller <= range.high { keeps_order(scale, smaller, range.high) }
   }
 }
@@ -186,13 +169,7 @@ pub proof fn clipping_bounds_every_cell(scale: Scale, number: F64) {
       <= scale.apply(range.high).nextafter(F64.infinity())
   }
 
-  if scale.range is some(range) {
-    keeps_order(scale, range.low, range.high)
-    if range.low <= number <= range.high {
-      keeps_order(scale, range.low, number)
-      keeps_order(scale, number, range.high)
-    }
-  }
+  if scale.range is some(range) { keeps_order(scale, range.low, range.high) }
 }
 
 pub proof fn clipping_gives_the_nearer_end(scale: Scale, number: F64) {
