@@ -58,3 +58,63 @@ These look deliberate, but could hurt a user. Each was seen.
   took under a second.
 - Sparse records. Learning takes time in fields times records, even if each record has two values:
   15 s for 10,000 optional fields and 100,000 records. Encoding those takes 10 s.
+
+## 2027-01-09, at e92e16e
+One more way to get a wrong 0 from a clipped field, and no other bug. The code hasn't changed since
+the review above, so its bug is still open. Everything was tried from a separate program that adds
+the package, and isn't committed.
+
+### Bug: a clipped field's smallest price, stored as a 32-bit float, comes back as 0
+- **Input.** `Field.number("price", places: 2, clipped: true)` trains on 4.99 and 29.99, as many of
+  each. A price of 4.99 encodes as [-0.9999999999999999]. Narrow that to a 32-bit float, which gives
+  [-1]. Snap it, and decode the answer.
+- **Right answer.** [-0.9999999999999999], the record's own vector. Bringing back such rows is one
+  of the jobs that `snap` is for, and this is a training record with three digits. With clipping
+  off, it comes back as exactly 4.99.
+- **What it did.** It gave [-1], which decodes as **exactly 0**, with no warning.
+
+It's close to the bug above, but nothing is averaged, so a fix for averages alone would miss it. As
+in two of that bug's rows, the vector equals that of a price of 0, so it has to be settled with rule
+9 and the open question in NOTES.md. README.md promises 32-bit floats only "between the range's
+ends", but doesn't warn that an end can turn into 0.
+
+It's narrow. It hit 15% of 20,000 fields with two equally common prices, and none of 15,979 with
+three.
+
+### For the owner to decide
+These follow the written rules, but could hurt a user. Each was seen.
+
+- **`decode` doesn't refuse a scaled cell that no record has.** An area of 92.4 (`:min_max`, 1 place,
+  trained on 40 to 120), stored as a 32-bit float, decodes as within
+  [92.39999771118164,92.39999771118164]. That leaves out 92.4, and holds no number that the field
+  accepts. A count's cell of 2.5 (`:unscaled`, 0 places) decodes as within [2.5,2.5]. So a caller who
+  forgets `snap` may get no refusal, despite rule 7.
+- **A 32-bit center can make up a mean.** An optional `heat` has the case `gas`, with an optional
+  `kw` (`:min_max`, trained on 10 and 30). Of 42 homes, one has gas with no `kw`, and the rest have
+  no `heat`. Their average rightly has nothing to read for `kw`. Narrowed to 32 bits, it has a mean
+  of 10, since its missing share of 0.9999988 just clears the cutoff.
+- **Rounding noise is stretched like real spread.** A `:standard` field that trains on 0.3 and
+  0.1 + 0.2 gives them the cells -2 and 0, and gives 0.31 the cell 3.6e14. Trained on two 0.3s, it
+  gives 0.31 the cell 0.01. A computed field that's meant to be constant can swamp a model.
+- **A case with no training records isn't protected.** It gets its own column and not the unseen
+  one, and its clipped `kw` encodes 9999 as 9999. `learn` gives no warning.
+- **A binned number between zero and the smallest nonzero one is unseen.** Trained on 0, 5 and 10,
+  both 3 and -500 get one column, though 3 is inside the training range.
+- **An exact tie can snap upward.** Five true, five false and three missing flags give a share of
+  0.5000000000000001, and snap to true. So did 75 of 841 such ties.
+- **A minimum count hides no name.** A saved layout spells out a category that just one record had,
+  such as an e-mail address.
+
+### Tried, with nothing found
+- 30,000 unclipped scales against exact fractions, from the smallest floats to the largest, with
+  timestamps and outliers, and with shuffled training. Also the mean and the nearest cell of 178,000
+  made-up cells in them.
+- 3,000 binned fields with up to 40 different numbers and heavy ties, against the best possible cuts.
+- 60,000 random edits of a saved layout. None panicked, and the 1,899 that loaded still name, snap,
+  decode and save soundly.
+- All three of those in JavaScript and WebAssembly builds, whose answers equal the native ones.
+- Saving 60 to 65 levels of variants around five kinds of field, and a layout inside a user's own
+  saved type. Whatever was saved loaded again.
+- Pools of a thousand and of a million names. Each call on a layout takes about as long with either.
+  A thousand tasks can share one layout.
+- README.md's examples print what it says, and a program that imports the package can be released.
