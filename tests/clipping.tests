@@ -1,6 +1,6 @@
 import json
 import vectorize { Case, Decoded, Error, Field, Interval, Layout, Range, Record, Scale, Scaling }
-import ./homes { average }
+import ./homes { average, narrowed }
 
 fn area(number: F64?) -> Record { Record.new().number("area", number) }
 
@@ -14,7 +14,7 @@ fn learn(field: Field, numbers: [F64]) -> Layout {
 }
 
 // Encodes the number of a layout's only field.
-fn cells(layout: Layout, number: F64) -> List<F64> {
+fn cells(layout: Layout, number: F64?) -> List<F64> {
   layout.encode(Record.new().number(layout.names()[0], number))
 }
 
@@ -110,6 +110,58 @@ test "a vector of zeros doesn't decode if its cell is past the range" {
   expect layout.snap([0.0, 0.0]) == [2.0, 0.0]
 }
 
+// Averages the vectors of records that all have this number, and then of some that have none.
+fn cluster(layout: Layout, number: F64, count: Int, missing: Int = 0) -> List<F64> {
+  average(
+    List.filled(count, cells(layout, number)) + List.filled_by(missing, _ => cells(layout, none))
+  )
+}
+
+test "a cluster at a range's end snaps to that end, and not to zero" {
+  sizes = learn(Field.number("area", places: 1, clipped: true), [40.0, 120.0, 110.0])
+  expect sizes.snap(cluster(sizes, 40.0, 7)) == cells(sizes, 40.0)
+
+  loads = learn(Field.number("load", :unscaled, clipped: true).optional(), [2.0, 5.0])
+  expect loads.snap(cluster(loads, 2.0, 2, missing: 1)) == [2.0, 0.0]
+
+  temps = learn(Field.number("temp", :min_max, places: 0, clipped: true).optional(), [-30.0, -18.0])
+  expect temps.snap(cluster(temps, -18.0, 9, missing: 2)) == [1.0, 0.0]
+}
+
+test "a cluster of zeros at a range's end doesn't snap past it" {
+  layout = learn(Field.number("count", places: 0, clipped: true), [0.0, 1.0, 2.0])
+  snapped = layout.snap(cluster(layout, 0.0, 6))
+  expect snapped == cells(layout, 0.0)
+  expect layout.decode(snapped).values["count"] == :exact(:number(0.0))
+}
+
+test "a range's end comes back from 32-bit floats" {
+  layout = learn(Field.number("price", places: 2, clipped: true), [4.99, 29.99])
+  vector = cells(layout, 4.99)
+  expect vector == [-0.9999999999999999] and narrowed(vector) == [-1.0]
+  expect layout.snap([-1.0]) == vector
+  expect layout.decode(vector).values["price"]
+    == :within(Interval { low: :unbounded, high: :closed(4.99) })
+}
+
+test "a record that took a step outside the range decodes as itself, and snaps as the end" {
+  sizes = learn(Field.number("area", :min_max, places: 1, clipped: true), [40.0, 120.0])
+  expect cells(sizes, 0.0) == [-5e-324] and round_trip(sizes, 0.0) == :exact(:number(0.0))
+  expect sizes.snap([-5e-324]) == [0.0]
+
+  counts = learn(Field.number("count", :min_max, places: 0, clipped: true), [0.0, 4.0])
+  expect cells(counts, -999.0) == [-5e-324]
+  expect round_trip(counts, -999.0) == :within(Interval { low: :unbounded, high: :open(0.0) })
+  expect counts.snap([-5e-324]) == [0.0]
+}
+
+test "a mean that's too large for a float snaps to that end, though it has no profile" {
+  layout = learn(Field.number("area", :min_max, places: 1, clipped: true), [40.0, 120.0])
+  (cell, end) = each((1e308, 1.0), (-1e308, 0.0))
+  expect layout.snap([cell]) == [end]
+  expect layout.profile([cell]) fails Error { reason: :too_large, path: ["area"], .. }
+}
+
 test "whatever the range, a number stays near it, apart from zero, and is read back truly" {
   far = F64.max_value()
   numbers = [-far, -1e300, -3.0, -5e-324, 0.0, 5e-324, 1e-20, 3.0, 1e300, far]
@@ -147,6 +199,12 @@ test "a saved layout keeps its clipping" {
   loaded = json.decode<Layout>(saved)
   expect loaded == areas() and loaded != areas(clipped: false)
   expect cells(loaded, 9999.0) == [1.0, 0.0]
+}
+
+test "a mean inside a hand-edited range doesn't snap to a zero that's just outside it" {
+  // With one place, the nearest numbers to 0.03 are 0 and 0.1.
+  loaded = json.decode<Layout>(saved.replace(`"low":40`, `"low":0.02`))
+  expect loaded.snap([(0.03 - 40.0) / 80.0, 0.0]) == cells(loaded, -5.0)
 }
 
 test "a layout that was saved before there was clipping clips nothing" {

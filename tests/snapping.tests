@@ -2,8 +2,8 @@ import json
 import random
 import vectorize { Error, Field, Layout, Record }
 import ./homes {
-  age_layout, average_home, boiler_layout, home, home_layout, homes, noisy_home, noisy_with,
-  with_gas,
+  age_layout, average_home, boiler_layout, home, home_layout, homes, narrowed, noisy_home,
+  noisy_with, with_gas,
 }
 
 test "a model's vector snaps to a typical record's" {
@@ -26,8 +26,6 @@ test "zeros snap to each field's earliest alternative" {
   expect home_layout().snap(List.filled(14, 0.0))
     == [0.0, 0.0, 0.0, 1.0, 0.0, 0.0, 0.0, 0.0, 0.0, 1.0, 0.0, 0.0, 0.0, 0.0]
 }
-
-fn narrowed(vector: [F64]) -> List<F64> { vector.map(cell => F64(F32(cell))) }
 
 test "a row that was stored as 32-bit floats comes back exactly" {
   layout = home_layout()
