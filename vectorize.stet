@@ -11,6 +11,7 @@ import ./src/decoded
 import ./src/distinctness
 import ./src/errors
 import ./src/fields
+import ./src/holding
 import ./src/intervals
 import ./src/learned
 import ./src/learning
@@ -130,7 +131,10 @@ pub fn Layout.profile(self, vector: [F64]) -> Profile fails Error {
 pub fn Layout.snap(self, vector: [F64]) -> List<F64> fails Error {
   claim if vector.size != @width() or vector.any(cell => not cell.is_finite()) { fails }
   claim if succeeds { soundness.is_sound(@group, result) }
-  claim if soundness.is_sound(@group, vector) { succeeds and result == vector }
+  claim if succeeds { holding.is_held(@group, result, result) }
+  claim if soundness.is_sound(@group, vector) {
+    succeeds and holding.is_held(@group, vector, result)
+  }
 
   prove if soundness.is_sound(@group, vector) {
     every cell in vector { cell.is_finite() }
@@ -187,10 +191,21 @@ pub proof fn a_snapped_vector_decodes(layout: Layout, vector: [F64]) {
   claim layout.decode(layout.snap(vector)) succeeds
 }
 
-pub proof fn a_records_own_vector_snaps_to_itself(layout: Layout, record: Record) {
+pub proof fn a_snapped_vector_snaps_to_itself(layout: Layout, vector: [F64]) {
+  require layout.snap(vector) succeeds
+
+  claim layout.snap(layout.snap(vector)) == layout.snap(vector)
+
+  once = layout.snap(vector)
+  holding.fields_agree(layout.group, layout.group.slots.size, once, layout.snap(once), once)
+}
+
+// A record's own vector snaps to itself, except that a cell which took a step outside a clipped
+// range goes back to that end's.
+pub proof fn snapping_only_holds_a_records_clipped_cells(layout: Layout, record: Record) {
   require layout.encode(record) succeeds
 
-  claim layout.snap(layout.encode(record)) == layout.encode(record)
+  claim holding.is_held(layout.group, layout.encode(record), layout.snap(layout.encode(record)))
 
   soundness.records_are_sound(layout.group, record, layout.encode(record))
 }

@@ -5,6 +5,7 @@ import ./categories
 import ./columns { Column, Meaning }
 import ./decoded { Decoded, DecodedRecord }
 import ./errors { Error }
+import ./holding
 import ./indicators { is_blank, is_on, require_zeros }
 import ./numbers { Number }
 import ./profiles { FieldProfile, Profile, Share, Summary, is_readable }
@@ -312,22 +313,31 @@ fn shares_with(meanings: [Meaning], cells: [F64]) -> List<Share> {
 pub fn Group.snap(self, cells: [F64], weight: Weight, edit snapped: [F64]) {
   require cells.size == @width, snapped.size == @width
 
-  claim if succeeds and is_blank(old snapped) { soundness.is_sound(self, snapped) }
+  claim if succeeds and is_blank(old snapped) {
+    soundness.is_sound(self, snapped) and holding.is_held(self, snapped, snapped)
+  }
 
   claim if weight.is_whole() and is_blank(old snapped) and soundness.is_sound(self, cells) {
-    succeeds and snapped == cells
+    succeeds and holding.is_held(self, cells, snapped)
   }
 
   var start = 0
   for at, slot in @slots {
     invariant start == vectors.slot_start(self, at)
     invariant if weight.is_whole() and is_blank(old snapped) and soundness.is_sound(self, cells) {
-      snapped[..start] == cells[..start]
+      every done in 0..at {
+        holding.is_held_slot(
+          @slots[done],
+          vectors.slot_cells(self, done, cells),
+          vectors.slot_cells(self, done, snapped),
+        )
+      }
     }
 
     invariant if is_blank(old snapped) {
       is_blank(snapped[start..]) and every done in 0..at {
-        soundness.is_sound_slot(@slots[done], vectors.slot_cells(self, done, snapped))
+        own = vectors.slot_cells(self, done, snapped)
+        soundness.is_sound_slot(@slots[done], own) and holding.is_held_slot(@slots[done], own, own)
       }
     }
 
@@ -351,10 +361,12 @@ pub fn Group.snap(self, cells: [F64], weight: Weight, edit snapped: [F64]) {
 fn Slot.snap(self, cells: [F64], weight: Weight, edit snapped: [F64]) {
   require cells.size == @width(), snapped.size == @width()
 
-  claim if succeeds and is_blank(old snapped) { soundness.is_sound_slot(self, snapped) }
+  claim if succeeds and is_blank(old snapped) {
+    soundness.is_sound_slot(self, snapped) and holding.is_held_slot(self, snapped, snapped)
+  }
 
   claim if weight.is_whole() and is_blank(old snapped) and soundness.is_sound_slot(self, cells) {
-    succeeds and snapped == cells
+    succeeds and holding.is_held_slot(self, cells, snapped)
   }
 
   missing = @missing_share(cells, weight)
@@ -369,10 +381,12 @@ fn Slot.snap(self, cells: [F64], weight: Weight, edit snapped: [F64]) {
 fn Codec.snap(self, cells: [F64], weight: Weight, edit snapped: [F64]) {
   require cells.size == @width(), snapped.size == @width()
 
-  claim if succeeds and is_blank(old snapped) { soundness.is_sound_codec(self, snapped) }
+  claim if succeeds and is_blank(old snapped) {
+    soundness.is_sound_codec(self, snapped) and holding.is_held_codec(self, snapped, snapped)
+  }
 
   claim if weight.is_whole() and is_blank(old snapped) and soundness.is_sound_codec(self, cells) {
-    succeeds and snapped == cells
+    succeeds and holding.is_held_codec(self, cells, snapped)
   }
 
   match self {

@@ -43,8 +43,17 @@ pub fn Number.decode(self, cell: F64) -> Decoded {
 
 // Returns the cell of the accepted number that best stands for the mean.
 pub fn Number.snap(self, cell: F64, weight: Weight) -> F64 {
-  claim if succeeds { @has_cell(result) }
-  claim if weight.is_whole() and @has_cell(cell) { succeeds and result == cell }
+  claim if succeeds { @has_cell(result) and @scale.held(result) == result }
+  claim if weight.is_whole() and @has_cell(cell) { succeeds and result == @scale.held(cell) }
+
+  // A mean at or past an end gets that end's own cell, however large it is.
+  claim if @scale.range is some(range) and weight.mean(cell) <= @scale.apply(range.low) {
+    succeeds and result == @scale.apply(range.low)
+  }
+
+  claim if @scale.range is some(range) and weight.mean(cell) >= @scale.apply(range.high) {
+    succeeds and result == @scale.apply(range.high)
+  }
 
   // A clipped number's own cell stays as it is, even if that's a step outside the range.
   mean_cell = weight.mean(cell)

@@ -104,6 +104,13 @@ pub spec fn Scale.clips(self, number: F64) -> Bool {
   @range is some(range) and (number < range.low or number > range.high)
 }
 
+// The cell, held between those of the range's ends if there's a range.
+pub spec fn Scale.held(self, cell: F64) -> F64 {
+  range = @range else return cell
+  if cell < @apply(range.low) { return @apply(range.low) }
+  if cell > @apply(range.high) { @apply(range.high) } else { cell }
+}
+
 // Any number that's clipped gets one of these cells.
 internal fn Scale.outer_cells(self) -> [F64; 3] {
   [@apply(-F64.max_value()), @apply(0.0), @apply(F64.max_value())]
@@ -188,6 +195,32 @@ pub proof fn clipping_changes_nothing_inside(scale: Scale, number: F64) {
   require scale.range is some(range) and range.low <= number <= range.high
 
   claim scale.apply(number) == Scale { ..scale, range: none }.apply(number)
+}
+
+// Holding only moves the cell that took a step outside the range, and gives it that of its end.
+pub proof fn holding_only_takes_back_the_step(scale: Scale, number: F64) {
+  require number.is_finite()
+
+  claim if scale.range is some(range) {
+    end = if number < range.low {
+      range.low
+    } else if number > range.high {
+      range.high
+    } else {
+      number
+    }
+
+    took_step = (number == 0.0) != (end == 0.0)
+    scale.held(scale.apply(number)) == scale.apply(if took_step { end } else { number })
+  }
+
+  if scale.range is some(range) {
+    keeps_order(scale, range.low, range.high)
+    if range.low <= number <= range.high {
+      keeps_order(scale, range.low, number)
+      keeps_order(scale, number, range.high)
+    }
+  }
 }
 
 // Returns the numbers that encode as this cell. If no number has it, as when a model worked it out,

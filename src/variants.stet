@@ -4,6 +4,7 @@ import ./averages { Weight, earliest_largest, shares_of }
 import ./codecs { Group }
 import ./columns { Column }
 import ./decoded { Decoded }
+import ./holding
 import ./indicators { hot_position, is_blank, require_zeros }
 import ./profiles { CaseSummary, Profile, VariantSummary, is_readable }
 import ./records { Record }
@@ -136,11 +137,13 @@ pub fn snap(branches: Branches, cells: [F64], weight: Weight, edit snapped: [F64
     any at in 0..=branches.size { soundness.is_sound_case(branches, at, snapped) }
   }
 
+  claim if succeeds and is_blank(old snapped) { holding.is_held_case(branches, snapped, snapped) }
+
   claim every at in 0..=branches.size {
     if weight.is_whole()
         and is_blank(old snapped)
         and soundness.is_sound_case(branches, at, cells) {
-      succeeds and snapped == cells
+      succeeds and holding.is_held_case(branches, cells, snapped)
     }
   }
 

@@ -1,8 +1,11 @@
 // Checks snapped vectors against their profiles, and against records that encode as them.
 import random
-import vectorize { Column, Decoded, DecodedRecord, Error, Field, Kind, Places, Record, Value }
+import vectorize {
+  Column, Decoded, DecodedRecord, Error, Field, Kind, Layout, Places, Record, Scaling, Value,
+}
+import ./homes { average, narrowed }
 import ./plain_profiles { alternatives, draw_layout, draw_vector, readings }
-import ./samples { clip, draw_fields, draw_record, holder, value_at }
+import ./samples { clip, draw_fields, draw_record, holder, plain_cell, value_at }
 
 // No drawn field, case or training record has a name that starts with this.
 const stranger = "stranger"
@@ -98,6 +101,7 @@ test "a snapped vector is some record's, and that record follows the profile" (s
           0.0
         }
 
+        expect snapped[at] == plain_cell(scale, clip(scale, number))
         expect clip(scale, number).is_near(
           clip(scale, reading),
           half_unit + 1e-14 * (scale.center.abs() + reading.abs()) + 1e-300,
@@ -114,13 +118,43 @@ test "a snapped vector is some record's, and that record follows the profile" (s
   }
 }
 
-test "any record's own vector snaps to itself" (seed: u64) {
+// Returns the record's vector, with the cell of each clipped number worked out from its end.
+fn as_clipped(layout: Layout, record: Record) -> List<F64> {
+  var vector = layout.encode(record)
+  for at, column in layout.columns() {
+    if column.meaning is :scaled(scale) and value_at(record, column.path) is some(:number(number)) {
+      vector[at] = plain_cell(scale, clip(scale, number + 0.0))  // The sum makes -0.0 zero.
+    }
+  }
+
+  vector
+}
+
+test "any record's own vector snaps to itself, but for a step outside a clipped range" (seed: u64) {
   var rng = random.new(seed)
   fields = draw_fields(edit rng, 3)
   layout = draw_layout(edit rng, fields)
   for _ in 0..8 {
-    vector = layout.encode(draw_record(edit rng, fields, true))
-    expect layout.snap(vector).map(cell => cell.bits()) == vector.map(cell => cell.bits())
+    record = draw_record(edit rng, fields, true)
+    expect layout.snap(layout.encode(record)).map(cell => cell.bits())
+      == as_clipped(layout, record).map(cell => cell.bits())
+  }
+}
+
+test "a cluster of one clipped number snaps to that number, even from 32-bit floats" (seed: u64) {
+  var rng = random.new(seed)
+  places = rng.below(3)
+  start = [0, -30, rng.below(200) - 100][rng.below(3)]
+  units = [start, start + 30] + List.filled_by(rng.below(4), _ => start + rng.below(30))
+  records = units.map(count => Record.new().number("x", F64.from_decimal(count, -places)))
+  field = Field.number("x", Scaling.all[rng.below(3)], places, clipped: true).optional()
+  layout = Layout.learn([field], records)
+  for record in records {
+    own = layout.encode(record)
+    count = 1 + rng.below(30)
+    missing = List.filled(rng.below(count), layout.encode(Record.new()))
+    center = average(List.filled(count, own) + missing)
+    expect layout.snap(center) == own and layout.snap(narrowed(center)) == own
   }
 }
 
