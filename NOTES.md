@@ -1,7 +1,7 @@
 # Notes
 
 ## Open questions about the spec
-- **Should clipping keep zero apart by more than one step of a float?** Clipping to the letter would give zero and an unseen number one cell, against rule 4. We keep them one step of an F64 apart, which is within floating-point error of the range's end. `decode` can tell them apart, but a model can't. The alternative is never to clip zero, whose cell could then be far outside the range.
+None.
 
 ## Rules that must always hold
 1. Every vector from one layout has the same length, and encoding never changes the layout.
@@ -9,14 +9,15 @@
 3. A category is pooled only when its training count is below the minimum that I chose.
 4. Missing, unseen and zero values never encode alike.
 5. Decoding never lies: an exact value is the one that I encoded, and a range or a set of candidates holds it.
-6. A layout that I save and load again is the same layout. One that an earlier version learned and saved loads, encodes and decodes as it did, and so clips nothing.
+6. A layout that I save and load again is the same layout. One that an earlier version learned and saved loads, keeps its scales and encodes as it did, so one from before clipping clips nothing. It's decoded, profiled and snapped by today's rules.
 7. A record or a vector that doesn't fit the layout is refused, with the field and the reason.
 8. Ties never cost me a bin while some bin still holds two different training numbers.
-9. A snapped vector is always one that some record encodes as, so it decodes. A record's own vector snaps to itself, exactly.
+9. A snapped vector is always one that some record encodes as, so it decodes. It snaps to itself, and its clipped cells are never outside those of the range's ends. A record's own vector snaps to itself, exactly, except that a cell which is one step outside a clipped range snaps to that end's.
 10. The profile of the average of records' vectors gives those records' shares and means, within floating-point error and the cutoff of one in a million. A missing value, or a record of another case, never counts as a zero. A clipped number counts as the end that it was clipped to.
 11. Neither `profile` nor `snap` changes the layout, or what `encode` and `decode` answer.
 12. However far out a number is, a clipped field that has a range gives it a cell between those of the range's ends, to within floating-point error.
 13. A number inside the range gets the same cell as it would without clipping.
+14. One step of an F64 is enough to keep a clipped zero apart, under rule 4. `decode` can see that step, though a model can't.
 
 ## Other rules that a user would notice
 - Columns follow the order of the described fields and cases. Within a field, names are in byte order, and are compared exactly, with no trimming or folding of case.
@@ -47,8 +48,7 @@
 - In a profile, a required field's missing share is 0, and a set with no pool has a rare count of 0. A bin that no number falls in has its share like any other.
 - The cutoff of one in a million applies to each share as the profile gives it, and not to the product of the shares that lead to it.
 - `snap` compares the shares as the profile gives them, so cells that round to one share are equals. It reads the winning case's fields even if its share is below the cutoff, which takes over a million cases.
-- `snap` refuses a scaled number just where its mean is too large for a float. A mean that fits, but that `encode` would refuse as too large to scale, gets the nearest cell like any other. If a hand-edited field accepts no number at all, it's refused as too large.
-- `snap` gives a mean that's past a clipped range the cell of that end. It only gives the cell that's one step outside for exactly that cell, so an area just under a range of 40 to 120 doesn't snap to 0.
+- `snap` refuses a scaled number just where its mean is too large for a float and the field has no clipped range. A mean that fits, but that `encode` would refuse as too large to scale, gets the nearest cell like any other. If a hand-edited field accepts no number at all, it's refused as too large.
 - `snap` refuses an unseen count just where `decode` does, when an Int can't hold it. So a count such as 10^18 snaps and decodes, and is taken as some record's under rule 9, though no Set could hold so many.
 - A mean or a count is only refused where the call reads it, so `snap` can accept a vector that `profile` refuses. Of several NaNs and infinities, the first is named.
 - A layout that was edited by hand loads unless it contradicts itself, even if `learn` could never give it. A binned field with just one edge is refused, since that marks off no bin. So is a clipped range that's backward, isn't finite or is too large to scale.

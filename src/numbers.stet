@@ -55,34 +55,19 @@ pub fn Number.snap(self, cell: F64, weight: Weight) -> F64 {
     succeeds and result == @scale.apply(range.high)
   }
 
-  // A clipped number's own cell stays as it is, even if that's a step outside the range.
-  mean_cell = weight.mean(cell)
-  if @scale.range is not none {
-    proof has_outer_cells(self)
-    for outer in @scale.outer_cells() {
-      if outer == mean_cell { return outer }
-    }
-  }
-
-  // A mean that's too large is refused, since no number that's accepted comes near it.
-  _ = @scale.mean(cell, weight)
-
   // If the mean's own cell overflows, the same cell is nearest to the last float on that side.
-  target = mean_cell.clamp(-F64.max_value(), F64.max_value())
+  target = weight.mean(cell).clamp(-F64.max_value(), F64.max_value())
 
-  // Any other mean that's past the range gets its end. Zero's cell may be a step nearer, but a mean
-  // of 39 in a range from 40 is no sign of a zero.
   if @scale.range is some(range) {
-    prove every number: F64 {
-      if range.low <= number <= range.high {
-        @scale.apply(range.low) <= @scale.apply(number) <= @scale.apply(range.high)
-      }
-    } by {
-      keeps_order(@scale, range.low, number)
-    }
+    proof has_end_cells(self)
 
+    // The cell that's a step outside may be nearer, but rounding can carry an end's mean onto it,
+    // so it's no sign of a zero, or of a number past one.
     if target <= @scale.apply(range.low) { return @scale.apply(range.low) }
     if target >= @scale.apply(range.high) { return @scale.apply(range.high) }
+  } else {
+    // A mean that's too large is refused, since no number that's accepted comes near it.
+    _ = @scale.mean(cell, weight)
   }
 
   @nearest_cell(target)
@@ -90,7 +75,7 @@ pub fn Number.snap(self, cell: F64, weight: Weight) -> F64 {
 
 // Returns the cell of an accepted number that's nearest to the target, or the smaller of two.
 fn Number.nearest_cell(self, target: F64) -> F64 {
-  claim if succeeds { @has_cell(result) }
+  claim if succeeds { @has_cell(result) and @scale.held(result) == result }
   claim if @has_cell(target) and @is_inside(target) { succeeds and result == target }
 
   first = @scale.first_reaching(target)
@@ -118,12 +103,23 @@ fn Number.nearest_cell(self, target: F64) -> F64 {
   }
 }
 
-// Returns none if the number or its cell is too large for a float.
+// A number that's clipped counts as its end, even if it's zero. Returns none if the number or its
+// cell is too large for a float.
 fn Number.cell_of(self, number: F64) -> F64? {
   claim if result is some(cell) and @keeps_places(number) { @has_cell(cell) }
+  claim if result is some(cell) { @scale.held(cell) == cell }
+
+  if not number.is_finite() { return none }
+  if @scale.range is some(range) {
+    proof has_end_cells(self)
+    if number < range.low { return @scale.apply(range.low) }
+    if number > range.high { return @scale.apply(range.high) }
+    proof keeps_order(@scale, range.low, unsigned_zero(number))
+    proof keeps_order(@scale, unsigned_zero(number), range.high)
+  }
 
   cell = @scale.apply(unsigned_zero(number))
-  if number.is_finite() and cell.is_finite() { cell } else { none }
+  if cell.is_finite() { cell } else { none }
 }
 
 pub spec fn Number.accepts(self, number: F64) -> Bool {
@@ -155,20 +151,21 @@ pub proof fn clipping_accepts_any_size(scaled: Number, number: F64) {
   }
 }
 
-// Zero and the largest floats keep to any places, so these cells are always some number's.
-proof fn has_outer_cells(scaled: Number) {
+// Zero and the largest floats keep to any places, so the ends' cells are always some number's.
+proof fn has_end_cells(scaled: Number) {
   require scaled.scale.range is not none
 
-  claim every cell in scaled.scale.outer_cells() { scaled.has_cell(cell) }
   claim if scaled.scale.range is some(range) {
     scaled.has_cell(scaled.scale.apply(range.low))
       and scaled.has_cell(scaled.scale.apply(range.high))
+      and scaled.scale.apply(range.low) <= scaled.scale.apply(range.high)
   }
 
   prove scaled.accepts(-F64.max_value()) and scaled.accepts(0.0) and scaled.accepts(F64.max_value())
 
   scale = scaled.scale
   if scale.range is some(range) {
+    keeps_order(scale, range.low, range.high)
     prove scale.apply(range.low)
       == if range.low == 0.0 { scale.apply(0.0) } else { scale.apply(-F64.max_value()) }
     prove scale.apply(range.high)

@@ -47,17 +47,27 @@ test "a cell past a clipped range snaps to that end, wherever zero is" {
   ) == [0.0, 0.0, 0.0, 0.5, 1.0, 1.0]
 }
 
-test "the cell that keeps zero apart from a clipped number stays as it is" {
-  expect clipped(each(0.0, 40.0), 120.0).nearest(-5e-324) == -5e-324
-  expect clipped(-120.0, each(0.0, -40.0)).nearest(1.0 + F64.epsilon()) == 1.0 + F64.epsilon()
+test "the cell that keeps zero apart from a clipped number snaps to that end's" {
+  expect clipped(each(0.0, 40.0), 120.0).nearest(-5e-324) == 0.0
+  expect clipped(-120.0, each(0.0, -40.0)).nearest(1.0 + F64.epsilon()) == 1.0
   expect clipped(-40.0, 40.0).nearest(-5e-324) == 0.0
 }
 
-test "a mean that's too large is refused, even in a clipped field" {
-  expect clipped(40.0, 120.0).nearest(each(1e308, -1e308)) fails Error { reason: :too_large, .. }
+test "a mean that's too large isn't refused in a clipped field, even if its cell overflows too" {
+  weight = Weight.whole().times(each(1.0, 0.5))
+  expect [-1e308, 1e308].map(cell => clipped(40.0, 120.0).snap(cell, weight)) == [0.0, 1.0]
 }
 
-test "a number's own cell stays as it is" (scaled: Number, drawn: F64) {
+// A cell that's a step outside a clipped range counts as the end's.
+fn Number.without_step(self, cell: F64) -> F64 {
+  range = @scale.range else return cell
+  cell.clamp(@scale.encode(range.low), @scale.encode(range.high))
+}
+
+test "a number's own cell stays as it is, but for a step outside the range" (
+  scaled: Number,
+  drawn: F64,
+) {
   for near in [
     drawn,
     0.0,
@@ -68,7 +78,7 @@ test "a number's own cell stays as it is" (scaled: Number, drawn: F64) {
     -F64.max_value(),
   ] {
     cell = scaled.encode(:number(scaled.first_from(near))) catch _ { continue }
-    expect scaled.nearest(cell) == cell
+    expect scaled.nearest(cell) == scaled.without_step(cell)
   }
 }
 
@@ -87,13 +97,7 @@ test "no number's cell is nearer than the one that's chosen" (
   guess = target.mul_add(scaled.scale.spread, scaled.scale.center)
   unit = if scaled.places is some(most) { 10.0.powi(-most) } else { 0.0 }
   for near in [drawn, guess, guess - unit, guess.nextafter(drawn)] {
-    var other = scaled.encode(:number(scaled.first_from(near))) catch _ { continue }
-
-    // A cell that's a step outside a clipped range counts as the end's, unless it's the target.
-    if scaled.scale.range is some(range) and other != target {
-      other = other.clamp(scaled.scale.encode(range.low), scaled.scale.encode(range.high))
-    }
-
-    expect (other - target).abs() >= (chosen - target).abs()
+    other = scaled.encode(:number(scaled.first_from(near))) catch _ { continue }
+    expect (scaled.without_step(other) - target).abs() >= (chosen - target).abs()
   }
 }

@@ -183,7 +183,7 @@ test "whatever the range, a number stays near it, apart from zero, and is read b
 
     vector = cells(layout, number)
     expect vector == [expected] and (vector == cells(layout, 0.0)) == (number == 0.0)
-    expect layout.snap(vector) == vector and layout.profile(vector) succeeds
+    expect layout.snap(vector) == cells(layout, end) and layout.profile(vector) succeeds
     decoded = round_trip(layout, number)
     expect decoded == :exact(:number(number))
       or (number != 0.0 and decoded is :within(interval) and interval.has(number))
