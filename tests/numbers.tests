@@ -1,5 +1,5 @@
 import random
-import vectorize { Decoded, Error, Field, Layout, Record, Scale }
+import vectorize { Decoded, Error, Field, Layout, Record, Scale, Scaling }
 
 fn size(number: F64?) -> Record { Record.new().number("size", number) }
 
@@ -35,6 +35,25 @@ test "a missing number is neither zero nor the mean" {
 test "missing numbers don't pull the mean toward zero" {
   layout = Layout.learn([Field.number("size").optional()], [size(4.0), size(none), size(6.0)])
   expect layout.columns()[0].meaning == :scaled(Scale { center: 5.0, spread: 1.0 })
+}
+
+fn trained(scaling: Scaling, numbers: [F64]) -> Layout {
+  Layout.learn([Field.number("size", scaling)], numbers.map(number => size(number)))
+}
+
+test "rounding noise in the training numbers isn't stretched" {
+  layout = trained(each(Scaling.standard, :min_max), [0.3, 0.1 + 0.2])
+  expect layout.encode(size(0.3)) == [0.0]
+  expect layout.encode(size(0.31))[0].is_near(0.01, 1e-15)
+  expect trained(:standard, List.filled(100, 3.3) + [1.1 * 3.0])
+    .encode(size(3.4))[0]
+    .is_near(0.1, 1e-15)
+}
+
+test "numbers that differ by more than noise are stretched, however close or small they are" {
+  (low, high) = each((1.0, 1.000000001), (1e-20, 2e-20), (1e15, 1e15 + 4.0), (0.0, 0.1 + 0.2 - 0.3))
+  layout = trained(:min_max, [low, high])
+  expect [low, high].map(number => layout.encode(size(number))) == [[0.0], [1.0]]
 }
 
 test "zero decodes exactly, whatever its sign" {

@@ -50,6 +50,16 @@ test "a saved layout reads a model's vector, and is the same afterward" {
   expect json.encode_deep(loaded) == saved
 }
 
+test "a saved layout keeps its scale, even where learning would now take its spread for noise" {
+  // An earlier version saved this for 0.3 and 0.1 + 0.2.
+  loaded = json.decode<Layout>(
+    `{"group":{"slots":[{"name":"ratio","is_optional":false,"codec":{"number":{"scale":`
+      + `{"center":0.30000000000000004,"spread":2.7755575615628914e-17}}}}],"width":1}}`
+  )
+
+  expect loaded.encode(Record.new().number("ratio", 0.31)) == [360287970189638.0]
+}
+
 test "a saved layout that contradicts itself is refused" {
   (before, after, complaint) = each(
     (`"spread":2.5`, `"spread":0`, "spread above 0"),
