@@ -92,7 +92,10 @@ fn plain_scale(scaling: Scaling, sorted: [F64]) -> Scale {
   if scaling == :unscaled or sorted.is_empty() { return Scale { center: 0.0, spread: 1.0 } }
   low = sorted[0]
   high = sorted[sorted.size - 1]
-  if low == high { return Scale { center: low, spread: 1.0 } }
+  if high - low < 1.0 and high - low <= max(low.abs(), high.abs()) / 1e12 {
+    return Scale { center: low, spread: 1.0 }
+  }
+
   if scaling == :min_max { return Scale { center: low, spread: high - low } }
 
   mean = sorted.sum() / F64(sorted.size)

@@ -56,6 +56,32 @@ test "numbers that differ by more than noise are stretched, however close or sma
   expect [low, high].map(number => layout.encode(size(number))) == [[0.0], [1.0]]
 }
 
+// The numbers are whole steps of a float apart, so integers say exactly whether that's noise.
+test "training numbers are stretched exactly when they differ by more than noise" (seed: u64) {
+  var rng = random.new(seed)
+  scaling = each(Scaling.standard, :min_max)
+  for _ in 0..20 {
+    // The largest is often just at one of the limits, or just past it.
+    parts = 4504 + rng.below(4500)
+    largest = parts * 1_000_000_000_000 + [-1, 0, rng.below(1_000_000_000_000)][rng.below(3)]
+    gap = [parts, parts + 1, 1 << rng.below(13), 1 + rng.below(1 << rng.below(40))][rng.below(4)]
+    power = if rng.below(2) == 0 { -rng.below(14) } else { rng.below(1900) - 1000 }
+    step = [1.0, -1.0][rng.below(2)].ldexp(power)
+    offsets = [0, gap] + List.filled_by(rng.below(50), _ => [0, rng.below(gap)][rng.below(2)])
+    numbers = offsets.map(offset => F64(largest - offset) * step)
+
+    :scaled(scale) = trained(scaling, numbers).columns()[0].meaning else panic("not scaled")
+    distance = F64(gap) * step.abs()
+    if distance < 1.0 and i128(gap) * 1_000_000_000_000 <= largest {
+      expect scale == Scale { center: min(numbers[0], numbers[1]), spread: 1.0 }
+    } else if scaling == :min_max {
+      expect scale == Scale { center: min(numbers[0], numbers[1]), spread: distance }
+    } else {
+      expect distance / 11.0 <= scale.spread <= distance / 2.0
+    }
+  }
+}
+
 test "zero decodes exactly, whatever its sign" {
   expect round_trip(learn(Field.number("size")), each(0.0, -0.0)) == :exact(:number(0.0))
 }
