@@ -29,7 +29,7 @@ None.
 - A variant's cases are never pooled. Only categories and the members of sets are.
 - `decode` refuses an indicator that isn't 0 or 1, even in a vector that a model made up, such as a cluster's center.
 - A standard scale uses the population's deviation. Missing values don't count toward a scale or a bin, and zeros don't count toward a bin.
-- If a scaled field's training numbers are all equal, they are shifted to 0 and not stretched.
+- A clipped field whose training numbers count as equal still has the range from their smallest to their largest.
 - A field may have no training values. Then every name is unseen, numbers are unscaled, and all nonzero numbers share one bin.
 - Equal numbers are never parted, and each bin starts at its smallest training number. A bin includes its start, and the last one includes its end too.
 - A field gets as many bins as were asked for, or one for each different number if that's fewer.

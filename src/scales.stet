@@ -43,10 +43,13 @@ internal fn Scale.learn(scaling: Scaling, numbers: [F64]) -> Scale {
     high = max(high, number)
   }
 
-  (center, spread) = if scaling == :min_max or low == high {
+  largest = max(low.abs(), high.abs())
+  (center, spread) = if is_noise(high - low, largest) {
+    (low, 1.0)
+  } else if scaling == :min_max {
     (low, high - low)
   } else {
-    mean_and_deviation(numbers, max(low.abs(), high.abs()))
+    mean_and_deviation(numbers, largest)
   }
 
   // Otherwise the layout couldn't encode its own training records.
@@ -56,6 +59,10 @@ internal fn Scale.learn(scaling: Scaling, numbers: [F64]) -> Scale {
 
   Scale { center, spread: if spread > 0.0 { spread } else { 1.0 } }
 }
+
+// Numbers that are this close count as equal, since stretching their rounding would swamp a model.
+// Near the limit the product is exact, where a quotient would round.
+fn is_noise(distance: F64, largest: F64) -> Bool { distance < 1.0 and distance * 1e12 <= largest }
 
 // The numbers are brought near 1 by a power of two, so that their squares can't overflow or vanish.
 // The sums are exact, so their order makes no difference.

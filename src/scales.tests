@@ -26,9 +26,9 @@ test "a deviation is right even where it's tiny beside the mean" {
 }
 
 test "a mean isn't below all of its numbers, even where they only differ by rounding" {
-  scale = Scale.learn(:standard, List.filled(100, 3.3) + [1.1 * 3.0])
-  expect scale.center == 3.3
-  expect 4.39e-17 < scale.spread < 4.40e-17
+  (mean, deviation) = mean_and_deviation(List.filled(100, 3.3) + [1.1 * 3.0], 1.1 * 3.0)
+  expect mean == 3.3
+  expect 4.39e-17 < deviation < 4.40e-17
 }
 
 // The numbers are whole steps of a float from a base, so integers give the exact answer.
@@ -41,15 +41,16 @@ test "a center is the float nearest the mean, and a spread is the deviation, at 
   reach = 2 << rng.below(50)
   steps =
     List.filled(rng.below(200), 0) + List.filled_by(rng.below(20), _ => rng.below(reach)) + [0, 1]
-  scale = Scale.learn(:standard, steps.map(each => F64(base + each) * step))
+  numbers = steps.map(each => F64(base + each) * step)
+  (mean, spread) = mean_and_deviation(numbers, F64(base + (steps.max() else 0)) * step.abs())
 
   count = i128(steps.size)
   total = steps.sum(each => i128(each))
-  center = (scale.center / step).to_int() else panic("the center isn't near the numbers")
+  center = (mean / step).to_int() else panic("the center isn't near the numbers")
   expect (2 * (count * (center - base) - total)).abs() <= count
 
   deviation = F64(count * steps.sum(each => i128(each) * each) - total * total).sqrt() / F64(count)
-  expect (scale.spread / step.abs() - deviation).abs() <= 1e-14 * deviation
+  expect (spread / step.abs() - deviation).abs() <= 1e-14 * deviation
 }
 
 test "a spread or a cell that no float can hold is refused" {
