@@ -1,5 +1,5 @@
 import random
-import vectorize { Decoded, Error, Field, Layout, Record, Scale, Scaling }
+import vectorize { Decoded, Error, Field, Interval, Layout, Record, Scale, Scaling }
 
 fn size(number: F64?) -> Record { Record.new().number("size", number) }
 
@@ -120,6 +120,30 @@ test "places don't make a number exact when scaling has merged it with others" {
 test "a cell that a model worked out isn't rounded to the places" {
   decoded = learn(Field.number("size", places: 0)).decode([0.25]).values["size"]
   expect decoded is :within(range) and range.has(5.5) and not range.has(each(5.0, 6.0))
+}
+
+test "a cell that was stored in 32 bits is refused until it's snapped" {
+  layout = Layout.learn([Field.number("size", :min_max, places: 1)], [size(40.0), size(120.0)])
+  expect layout.decode([0.655]).exact() == size(92.4)
+  expect layout.decode([0.6549999713897705]) fails Error { reason: :malformed, path: ["size"], .. }
+  expect layout.snap([0.6549999713897705]) == [0.655]
+}
+
+test "a cell between two counts is refused, unless the field has no places" {
+  counts = learn(Field.number("size", :unscaled, places: 0))
+  expect counts.decode([2.5]) fails Error { reason: :malformed, path: ["size"], .. }
+  expect counts.snap([2.5]) == [2.0]
+  expect learn(Field.number("size", :unscaled)).decode([2.5]).exact() == size(2.5)
+}
+
+test "a cell that no float has is refused, unless the field has no places" {
+  expect learn(Field.number("size", places: 15)).decode([1e-20]) fails Error {
+    reason: :malformed,
+    ..,
+  }
+
+  expect learn(Field.number("size")).decode([1e-20]).values["size"]
+    == :within(Interval { low: :open(5.0), high: :open(5.0.nextafter(6.0)) })
 }
 
 test "a number with too many places is refused" {
