@@ -30,6 +30,7 @@ pub fn Number.decode(self, cell: F64) -> Decoded {
   }
 
   claim if @has_cell(cell) { succeeds }
+  claim if succeeds and @places is not none { @has_cell(cell) }
 
   sources = @scale.sources(cell)
   prove if cell.is_finite() and cell != @scale.apply(0.0) and sources.has(0.0) {

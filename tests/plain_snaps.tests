@@ -1,11 +1,11 @@
 // Checks snapped vectors against their profiles, and against records that encode as them.
 import random
 import vectorize {
-  Column, Decoded, DecodedRecord, Error, Field, Kind, Layout, Places, Record, Scaling, Value,
+  Column, Decoded, DecodedRecord, Error, Field, Kind, Layout, Record, Scaling, Value,
 }
 import ./homes { average, narrowed }
 import ./plain_profiles { alternatives, draw_layout, draw_vector, readings }
-import ./samples { clip, draw_fields, draw_record, holder, plain_cell, value_at }
+import ./samples { clip, draw_fields, draw_record, holder, places_at, plain_cell, value_at }
 
 // No drawn field, case or training record has a name that starts with this.
 const stranger = "stranger"
@@ -54,16 +54,6 @@ fn example_value(decoded: Decoded, kind: Kind) -> Value? {
       case = cases.first_where(each => each.name == name) else panic("no such case")
       :case(name, example_record(inside, case.fields))
     }
-  }
-}
-
-fn places_at(fields: [Field], path: [Text]) -> Places? {
-  field = fields.first_where(each => each.name == path[0]) else panic("no such field")
-  match field.kind {
-    :variant(cases) =>
-      places_at((try cases.first_where(each => each.name == path[1])).fields, path[2..])
-    :number(_, places, _) => places
-    else => none
   }
 }
 

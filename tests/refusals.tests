@@ -1,8 +1,10 @@
 // Spoils drawn descriptions, records and vectors, and checks each refusal's reason, path and record
 // against a plain list of what's wrong. What has nothing wrong has to be accepted.
 import random { Rng }
-import vectorize { Case, Column, Error, Field, Kind, Layout, Meaning, Reason, Record, Scale, Value }
-import ./samples { draw_fields, draw_record, holder, plain_cell, value_at }
+import vectorize {
+  Case, Column, Error, Field, Kind, Layout, Meaning, Places, Reason, Record, Scale, Value,
+}
+import ./samples { clip, draw_fields, draw_record, holder, places_at, plain_cell, value_at }
 
 const odd_numbers: List<F64> = [F64.nan(), F64.infinity(), -F64.infinity(), 0.12345, 1.7e308]
 
@@ -173,35 +175,60 @@ test "a name that's described twice is refused with its path" (seed: u64) {
   expect Layout.learn(fields, training) fails Error { reason: :duplicate_name, path, record: none }
 }
 
-// Says whether the cell is some number's, or lies between two numbers' cells.
-fn is_in_reach(scale: Scale, cell: F64) -> Bool {
+// Says whether the cell is some number's. Without places, it may also lie between two numbers'
+// cells.
+fn is_in_reach(scale: Scale, places: Places?, cell: F64) -> Bool {
   outer = [-F64.max_value(), 0.0, F64.max_value()].map(number => plain_cell(scale, number))
-  cell.is_finite() and outer.any(low => low <= cell) and outer.any(high => cell <= high)
+  if not cell.is_finite() { return false }
+  most = places else return outer.any(low => low <= cell) and outer.any(high => cell <= high)
+
+  // Bisects the floats for the first that, once it's rounded, reaches the cell.
+  var low = clip(scale, -F64.max_value()).ordered_bits()
+  var high = clip(scale, F64.max_value()).ordered_bits()
+  while low < high {
+    middle = low + (high - low) / 2
+    if plain_cell(scale, F64.from_ordered_bits(middle).round_to(most)) < cell {
+      low = middle + 1
+    } else {
+      high = middle
+    }
+  }
+
+  outer.has(cell) or plain_cell(scale, F64.from_ordered_bits(low).round_to(most)) == cell
 }
 
 // Only a flag, a scaled number or a set can be all zeros when it's there.
-fn can_be_blank(meaning: Meaning) -> Bool {
-  if meaning is :scaled(scale) { return is_in_reach(scale, 0.0) }
+fn can_be_blank(meaning: Meaning, places: Places?) -> Bool {
+  if meaning is :scaled(scale) { return is_in_reach(scale, places, 0.0) }
   meaning is :flag | :member(_) | :rare_count(_) | :unseen_count
 }
 
 // Says whether a record's vector is still well formed, now that one of its cells has changed.
-fn is_well_formed(columns: [Column], record: Record, vector: [F64], changed: Int) -> Bool {
+fn is_well_formed(
+  fields: [Field],
+  columns: [Column],
+  record: Record,
+  vector: [F64],
+  changed: Int,
+) -> Bool {
   Column { path, meaning } = columns[changed]
   cell = vector[changed]
   if holder(record, path) is none { return false }
   if meaning is not :missing and value_at(record, path) is none { return false }
 
+  places = places_at(fields, path)
   is_count = cell >= 0.0 and cell.floor() == cell
   match meaning {
     :flag | :member(_) => is_count and cell <= 1.0
     :rare_count(pool) => is_count and cell <= F64(pool.value.size)
     :unseen_count => is_count and cell < F64(Int.max_value())
-    :scaled(scale) => is_in_reach(scale, cell)
+    :scaled(scale) => is_in_reach(scale, places, cell)
     :zero | :bin(_) | :category(_) | :case(_) | :rare(_) | :unseen => false
 
     :missing => is_count and cell <= 1.0 and every at, column in columns {
-      at == changed or column.path != path or (vector[at] == 0.0 and can_be_blank(column.meaning))
+      at == changed
+        or column.path != path
+        or (vector[at] == 0.0 and can_be_blank(column.meaning, places))
     }
   }
 }
@@ -225,7 +252,7 @@ test "a vector with one cell changed is refused exactly when it's malformed, wit
   for changed, column in columns {
     var vector = copy sound
     vector[changed] = cells[rng.below(cells.size)]
-    if vector == sound or is_well_formed(columns, record, vector, changed) {
+    if vector == sound or is_well_formed(fields, columns, record, vector, changed) {
       expect layout.decode(vector) succeeds
     } else {
       expect layout.decode(vector) fails Error {

@@ -86,6 +86,16 @@ pub fn value_at(record: Record, path: [Text]) -> Value? {
   try own.values.get(path[path.size - 1])
 }
 
+pub fn places_at(fields: [Field], path: [Text]) -> Places? {
+  field = fields.first_where(each => each.name == path[0]) else panic("no such field")
+  match field.kind {
+    :variant(cases) if path.size > 1 =>
+      places_at((try cases.first_where(each => each.name == path[1])).fields, path[2..])
+    :number(_, places, _) => places
+    else => none
+  }
+}
+
 // Returns the number that this one counts as.
 pub fn clip(scale: Scale, number: F64) -> F64 {
   if scale.range is some(range) { number.clamp(range.low, range.high) } else { number }
