@@ -8,7 +8,7 @@ None.
 2. Each position has a name of its own, whatever my fields, cases and categories are called, and always means what that name says.
 3. A category is pooled only when its training count is below the minimum that I chose.
 4. Missing, unseen and zero values never encode alike.
-5. Decoding never lies: an exact value is the one that I encoded, and a range or a set of candidates holds it.
+5. Decoding never lies: an exact value is the one that I encoded, and a range or a set of candidates holds it. A record's vector always decodes, and in a scaled field with places, no other cell does.
 6. A layout that I save and load again is the same layout. One that an earlier version learned and saved loads, keeps its scales and encodes as it did, so one from before clipping clips nothing. It's decoded, profiled and snapped by today's rules.
 7. A record or a vector that doesn't fit the layout is refused, with the field and the reason.
 8. Ties never cost me a bin while some bin still holds two different training numbers.
@@ -41,7 +41,7 @@ None.
 - -0.0 is zero. A number that would round to zero's cell is moved by one step of an F64, so narrowing a vector to F32 can merge them again. That step can also put a `:min_max` training number just above 1.
 - A number keeps to its `places` if a decimal with that many would be read as it. So 0.1 + 0.2 is refused for 2 places, until it's rounded.
 - A number that isn't clipped is refused if scaling it overflows a float. Clipped or not, so is training whose spread does, or that has a number whose distance from the center does.
-- A scaled cell that no number has decodes as the gap between the two nearest numbers. One beyond every number's is refused, as past a clipped range, and so is a bin that no number falls in.
+- In a scaled field without places, a cell that no number has decodes as the gap between the two nearest numbers. One beyond every number's is refused, as past a clipped range, and so is a bin that no number falls in.
 - A case that wasn't described is refused in training. In a later record it's unseen, and its fields are dropped unread.
 - An input with several faults is refused for one of them. Training that's too spread out names its field and no record.
 - The fields of the cases that a value isn't are all 0, even their `:missing` columns.

@@ -39,7 +39,12 @@ pub fn Number.decode(self, cell: F64) -> Decoded {
     has_several_past_zero(self, sources, cell)
   }
 
-  if @only_number_in(sources) is some(number) { :exact(:number(number)) } else { :within(sources) }
+  (least, greatest) = sources.ends()
+  first = @first_from(least)
+  if @places is not none and first > greatest { fail Error { reason: :malformed } }
+
+  second = @first_from(first.nextafter(F64.infinity()))
+  if first <= greatest < second { :exact(:number(first)) } else { :within(sources) }
 }
 
 // Returns the cell of the accepted number that best stands for the mean.
@@ -217,13 +222,6 @@ spec fn Number.are_alike_in(self, interval: Interval, first: F64, second: F64) -
     and interval.has(second)
     and @accepts(first)
     and @accepts(second)
-}
-
-fn Number.only_number_in(self, interval: Interval) -> F64? {
-  (least, greatest) = interval.ends()
-  first = @first_from(least)
-  second = @first_from(first.nextafter(F64.infinity()))
-  if first <= greatest < second { first } else { none }
 }
 
 // Returns the smallest number that isn't below this one, and keeps to the places if there are any.

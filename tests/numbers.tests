@@ -117,9 +117,11 @@ test "places don't make a number exact when scaling has merged it with others" {
   expect round_trip(layout, 7.0) is :within(range) and range.has(7.0) and range.has(8.0)
 }
 
-test "a cell that a model worked out isn't rounded to the places" {
-  decoded = learn(Field.number("size", places: 0)).decode([0.25]).values["size"]
-  expect decoded is :within(range) and range.has(5.5) and not range.has(each(5.0, 6.0))
+test "a cell that a model worked out is refused, and isn't rounded to the places" {
+  expect learn(Field.number("size", places: 0)).decode([0.25]) fails Error {
+    reason: :malformed,
+    ..,
+  }
 }
 
 test "a cell that was stored in 32 bits is refused until it's snapped" {
