@@ -1,6 +1,7 @@
-import vectorize { Error, Field, Layout, Meaning, Profile, Record, Summary }
+import vectorize { Case, Error, Field, Layout, Meaning, Profile, Record, Summary }
 import ./homes {
-  age_layout, average, average_home, boiler_layout, home_layout, homes, noisy_home, noisy_with,
+  age_layout, average, average_home, boiler_layout, home_layout, homes, narrowed, noisy_home,
+  noisy_with,
 }
 
 // Words a whole profile, with a line for each field. Rounding hides floating-point error.
@@ -115,6 +116,35 @@ test "a share is read from one in a million up" {
   expect boiler([1.0, 0.0, 0.0, 0.0, 0.9999991]) == "heat: 0.9999991 missing, nothing"
   expect boiler([1.0, 0.0, 0.0, 0.0, 0.999999])
     == "heat: 0.999999 missing, 1 gas (kw: 0 missing, mean 0), 0 unseen"
+}
+
+fn with_gas(kw: F64?) -> Record {
+  Record.new().variant("heat", "gas", Record.new().number("kw", kw))
+}
+
+// Its columns are those of the boiler's layout.
+fn gas_layout() -> Layout {
+  gas = Case { name: "gas", fields: [Field.number("kw", :min_max, places: 0).optional()] }
+  Layout.learn([Field.variant("heat", [gas]).optional()], [with_gas(10.0), with_gas(30.0)])
+}
+
+test "an average that was stored in 32 bits gives no mean for a field that no record has" {
+  layout = gas_layout()
+  records = [with_gas(none)] + List.filled(41, Record.new())
+  center = narrowed(average(records.map(record => layout.encode(record))))
+  expect center == [0.02380952425301075, 0.0, 0.0, 0.02380952425301075, 0.976190447807312]
+  expect lines(layout.profile(center))
+    == ["heat: 0.9761904478 missing, 1 gas (kw: 0.9999988265 missing, nothing), 0 unseen"]
+}
+
+test "the cutoff is one in a million of all the records" {
+  layout = gas_layout()
+  expect lines(layout.profile([0.001, 0.0, 0.000001, 0.000998, 0.999]))
+    == ["heat: 0.999 missing, 1 gas (kw: 0.998 missing, mean 20), 0 unseen"]
+  expect lines(layout.profile([0.001, 0.0, 0.00000025, 0.0009995, 0.999]))
+    == ["heat: 0.999 missing, 1 gas (kw: 0.9995 missing, nothing), 0 unseen"]
+  expect lines(layout.profile([0.0000005, 0.0009995, 0.00000025, 0.0, 0.999]))
+    == ["heat: 0.999 missing, 0.0005 gas (nothing), 0.9995 unseen"]
 }
 
 test "a profile refuses the wrong length, and a NaN or an infinity even where it reads nothing" {
