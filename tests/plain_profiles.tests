@@ -2,7 +2,7 @@
 // reading of the rules for vectors that are no average at all.
 import random { Rng }
 import vectorize { Column, Field, Layout, Meaning, Profile, Record, Summary }
-import ./homes { average }
+import ./homes { average, narrowed }
 import ./samples { clip, draw_fields, draw_record, holder, value_at }
 
 pub fn draw_layout(edit rng: Rng, fields: [Field]) -> Layout {
@@ -82,6 +82,15 @@ fn expect_near(found: F64?, expected: F64?, meaning: Meaning, size: F64) {
   expect actual.is_near(wanted, 1e-12 * (reach + size))
 }
 
+// A missing share is of the records that could have the field, and the rest are of those that do.
+fn counts_toward(record: Record, column: Column) -> Bool {
+  if column.meaning is :missing {
+    holder(record, column.path) is not none
+  } else {
+    value_at(record, column.path) is not none
+  }
+}
+
 test "the profile of an average gives the shares and means of just the records that have a field" (
   seed: u64,
 ) {
@@ -91,14 +100,7 @@ test "the profile of an average gives the shares and means of just the records t
   records = List.filled_by(1 + rng.below(30), _ => draw_record(edit rng, fields, true))
   found = readings(layout, average(records.map(record => layout.encode(record))))
   for at, column in layout.columns() {
-    counted = records.filter(record => {
-      if column.meaning is :missing {
-        holder(record, column.path) is not none
-      } else {
-        value_at(record, column.path) is not none
-      }
-    })
-
+    counted = records.filter(record => counts_toward(record, column))
     numbers = counted.map(record => match (column.meaning, value_at(record, column.path)) {
       (:scaled(scale), some(:number(number))) => clip(scale, number)
       else => layout.encode(record)[at]
@@ -106,6 +108,29 @@ test "the profile of an average gives the shares and means of just the records t
 
     mean: F64? = if numbers.is_empty() { none } else { numbers.sum() / F64(numbers.size) }
     expect_near(found[at], mean, column.meaning, numbers.sum(number => number.abs()))
+  }
+}
+
+test "a 32-bit average has something to read in just the fields that some record has" (seed: u64) {
+  var rng = random.new(seed)
+  fields = draw_fields(edit rng, 3)
+  layout = draw_layout(edit rng, fields)
+  for _ in 0..10 {
+    // Each record stands for up to 100,000 alike, so that some are rare, but above the cutoff.
+    records = List.filled_by(1 + rng.below(6), _ => draw_record(edit rng, fields, true))
+    copies =
+      records.map(record => (layout.encode(record), F64(1 + rng.below(10.pow(rng.below(6))))))
+    total = copies.sum(((_, count)) => count)
+    center = narrowed(List.filled_by(layout.width(), at => {
+      copies.sum(((vector, count)) => vector[at] * count) / total
+    }))
+
+    // A number that 32 bits can't hold is stored as the largest that they can.
+    most = F64(F32.max_value())
+    found = readings(layout, center.map(cell => cell.clamp(-most, most)))
+    for at, column in layout.columns() {
+      expect (found[at] is not none) == records.any(record => counts_toward(record, column))
+    }
   }
 }
 
@@ -122,27 +147,29 @@ pub fn alternatives(columns: [Column], path: [Text]) -> List<Int> {
 
 data Plain { columns: List<Column>, vector: List<F64> }
 
-// Divides a cell by each share that leads to its field, unless one of them is too small.
-fn Plain.in_case(self, path: [Text], cell: F64) -> F64? {
-  if path.size == 1 { return cell }
+// Returns the share of all the records that have the case which this field is in, unless that's too
+// small.
+fn Plain.in_case(self, path: [Text]) -> F64? {
+  if path.size == 1 { return 1.0 }
   variant = path[..path.size - 2]
   case = @columns.find(Column { path: variant, meaning: :case(path[path.size - 2]) })
     else panic("no such case")
-  share = try @reading(case)
-  if share < 1e-6 { none } else { (try @if_present(variant, cell)) / share }
+  share = (try @with_field(variant)) * (try @reading(case))
+  if share < 1e-6 { none } else { share }
 }
 
-fn Plain.if_present(self, path: [Text], cell: F64) -> F64? {
-  missing = @columns.find(Column { path, meaning: :missing }) else return @in_case(path, cell)
-  present = 1.0 - try @reading(missing)
-  if present < 1e-6 { none } else { (try @in_case(path, cell)) / present }
+// Returns the share of all the records that have this field, unless that's too small.
+fn Plain.with_field(self, path: [Text]) -> F64? {
+  missing = @columns.find(Column { path, meaning: :missing }) else return @in_case(path)
+  share = (try @in_case(path)) * (1.0 - try @reading(missing))
+  if share < 1e-6 { none } else { share }
 }
 
 fn Plain.reading(self, at: Int) -> F64? {
   Column { path, meaning } = @columns[at]
-  if meaning is :missing { return (try @in_case(path, @vector[at])).clamp(0.0, 1.0) }
+  if meaning is :missing { return (@vector[at] / (try @in_case(path))).clamp(0.0, 1.0) }
 
-  cell = try @if_present(path, @vector[at])
+  cell = @vector[at] / (try @with_field(path))
   match meaning {
     :flag | :member(_) => cell.clamp(0.0, 1.0)
     :scaled(scale) => cell * scale.spread + scale.center
