@@ -13,11 +13,12 @@ None.
 7. A record or a vector that doesn't fit the layout is refused, with the field and the reason.
 8. Ties never cost me a bin while some bin still holds two different training numbers.
 9. A snapped vector is always one that some record encodes as, so it decodes. It snaps to itself, and its clipped cells are never outside those of the range's ends. A record's own vector snaps to itself, exactly, except that a cell which is one step outside a clipped range snaps to that end's.
-10. The profile of the average of records' vectors gives those records' shares and means, within floating-point error and the cutoff of one in a million. A missing value, or a record of another case, never counts as a zero. A clipped number counts as the end that it was clipped to.
+10. The profile of the average of records' vectors gives those records' shares and means, within floating-point error and the cutoff of one in a million of all the records. A missing value, or a record of another case, never counts as a zero. A clipped number counts as the end that it was clipped to.
 11. Neither `profile` nor `snap` changes the layout, or what `encode` and `decode` answer.
 12. However far out a number is, a clipped field that has a range gives it a cell between those of the range's ends, to within floating-point error.
 13. A number inside the range gets the same cell as it would without clipping.
 14. One step of an F64 is enough to keep a clipped zero apart, under rule 4. `decode` can see that step, though a model can't.
+15. A profile gives no value for a field that none of the averaged records has, even if their average was stored in 32 bits.
 
 ## Other rules that a user would notice
 - Columns follow the order of the described fields and cases. Within a field, names are in byte order, and are compared exactly, with no trimming or folding of case.
@@ -46,8 +47,7 @@ None.
 - An input with several faults is refused for one of them. Training that's too spread out names its field and no record.
 - The fields of the cases that a value isn't are all 0, even their `:missing` columns.
 - In a profile, a required field's missing share is 0, and a set with no pool has a rare count of 0. A bin that no number falls in has its share like any other.
-- The cutoff of one in a million applies to each share as the profile gives it, and not to the product of the shares that lead to it.
-- `snap` compares the shares as the profile gives them, so cells that round to one share are equals. It reads the winning case's fields even if its share is below the cutoff, which takes over a million cases.
+- `snap` compares the shares as the profile gives them, so cells that round to one share are equals.
 - `snap` refuses a scaled number just where its mean is too large for a float and the field has no clipped range. A mean that fits, but that `encode` would refuse as too large to scale, gets the nearest cell like any other. If a hand-edited field accepts no number at all, it's refused as too large.
 - `snap` refuses an unseen count just where `decode` does, when an Int can't hold it. So a count such as 10^18 snaps and decodes, and is taken as some record's under rule 9, though no Set could hold so many.
 - A mean or a count is only refused where the call reads it, so `snap` can accept a vector that `profile` refuses. Of several NaNs and infinities, the first is named.

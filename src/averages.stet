@@ -11,12 +11,16 @@ pub fn Weight.whole() -> Weight { Weight { fraction: 1.0, exponent: 0 } }
 // A whole weight divides nothing, as for a required field of the record itself.
 pub fn Weight.is_whole(self) -> Bool { @fraction == 1.0 and @exponent == 0 }
 
-// The share is above 0.
+// The share is from 0 to 1. Nothing may be divided by the weight that a share of 0 gives.
 pub fn Weight.times(self, share: F64) -> Weight {
   if share == 1.0 { return self }
   (fraction, exponent) = (@fraction * share).frexp()
   Weight { fraction, exponent: @exponent + exponent }
 }
+
+// A profile needs one in a million of all the records. Dividing by less would make a value out of a
+// model's noise, or out of the rounding of 32-bit floats.
+pub fn Weight.is_readable(self) -> Bool { @fraction.ldexp(@exponent) >= 1e-6 }
 
 // Returns cell / weight * factor, which is only infinite if no float can hold the answer.
 pub fn Weight.mean(self, cell: F64, factor: F64 = 1.0) -> F64 {

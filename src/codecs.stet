@@ -8,7 +8,7 @@ import ./errors { Error }
 import ./holding
 import ./indicators { is_blank, is_on, require_zeros }
 import ./numbers { Number }
-import ./profiles { FieldProfile, Profile, Share, Summary, is_readable }
+import ./profiles { FieldProfile, Profile, Share, Summary }
 import ./records { Record, Value }
 import ./sets
 import ./soundness
@@ -278,8 +278,9 @@ fn Slot.profile(self, cells: [F64], weight: Weight) -> FieldProfile {
   require cells.size == @width()
 
   missing = @missing_share(cells, weight)
-  if not is_readable(1.0 - missing) { return FieldProfile { missing, present: :nothing_to_read } }
-  present = @codec.profile(cells[..Int(@codec.width())], weight.times(1.0 - missing))
+  own = weight.times(1.0 - missing)
+  if not own.is_readable() { return FieldProfile { missing, present: :nothing_to_read } }
+  present = @codec.profile(cells[..Int(@codec.width())], own)
   FieldProfile { missing, present }
 }
 

@@ -9,7 +9,7 @@ pub data Profile { fields: Map<Text, FieldProfile> }
 pub data FieldProfile { missing: F64, present: Summary }
 
 pub type Summary =
-  | nothing_to_read      // Fewer than one record in a million has the field.
+  | nothing_to_read      // Fewer than one in a million of all the records have the field.
   | flag(F64)            // The share that's true.
   | mean(F64)            // A scaled number's mean, in its own units.
   | shares(List<Share>)  // A category's or a binned number's alternatives, in their columns' order.
@@ -33,8 +33,5 @@ pub data SetSummary {
 pub data VariantSummary { cases: Map<Text, CaseSummary>, unseen: F64 }
 
 // `profile` is about just the records that have this case. It's none if there's nothing to read,
-// because they're fewer than one in a million.
+// because they're fewer than one in a million of all the records.
 pub data CaseSummary { share: F64, profile: Profile? }
-
-// Dividing by a smaller share would make a value out of a model's noise.
-internal fn is_readable(share: F64) -> Bool { share >= 1e-6 }

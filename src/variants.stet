@@ -6,7 +6,7 @@ import ./columns { Column }
 import ./decoded { Decoded }
 import ./holding
 import ./indicators { hot_position, is_blank, require_zeros }
-import ./profiles { CaseSummary, Profile, VariantSummary, is_readable }
+import ./profiles { CaseSummary, Profile, VariantSummary }
 import ./records { Record }
 import ./soundness
 import ./truth
@@ -117,8 +117,9 @@ pub fn profile(branches: Branches, cells: [F64], weight: Weight) -> VariantSumma
   for index, branch in branches {
     share = shares[index]
     own_cells = cells[start..start + branch.group.width]
-    inside: Profile? = if is_readable(share) {
-      branch.group.profile(own_cells, weight.times(share)) catch e { fail e.under(branch.name) }
+    own_weight = weight.times(share)
+    inside: Profile? = if own_weight.is_readable() {
+      branch.group.profile(own_cells, own_weight) catch e { fail e.under(branch.name) }
     } else {
       none
     }

@@ -1,6 +1,6 @@
 // These are so large that work which grows with the square of a size runs out of a test's steps.
 import json
-import vectorize { Case, Error, Field, Layout, Reason, Record, Value }
+import vectorize { Case, CaseSummary, Error, Field, Layout, Reason, Record, Value }
 
 const many = 200_000
 
@@ -102,7 +102,7 @@ test "a case that wins is snapped, though it has too many rivals for the profile
     == Record.new().variant("x", "first", Record.new().flag("on", true))
 }
 
-test "a field is read under so many cases that the product of their shares is below any float" {
+test "a field is snapped under so many cases that the product of their shares is below any float" {
   levels = 700
   var field = Field.number("x", :unscaled)
   for _ in 0..levels {
@@ -120,11 +120,13 @@ test "a field is read under so many cases that the product of their shares is be
   mean = 1.0.ldexp(2 * levels - 1000)
   expect layout.snap(vector).last() == mean
 
+  // A profile stops at the tenth level, whose cases each have fewer than one record in a million.
   var profile = layout.profile(vector)
-  for _ in 0..levels {
+  for _ in 0..9 {
     :variant(variant) = profile.fields["x"].present else panic("not a variant")
     profile = variant.cases["a"].profile else panic("nothing to read")
   }
 
-  expect profile.fields["x"].present == :mean(mean)
+  expect profile.fields["x"].present is :variant(variant)
+    and variant.cases["a"] == CaseSummary { share: 0.25, profile: none }
 }
