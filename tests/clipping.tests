@@ -98,6 +98,13 @@ test "an end's cell decodes as every number that could have been clipped to it" 
     == :within(Interval { low: :unbounded, high: :closed(40.0) })
 }
 
+test "an end's cell decodes as a range that ends at a number with the field's places" {
+  layout = learn(Field.number("temp", places: 0, clipped: true), [-10.0, 30.0])
+  expect cells(layout, -40.0) == [-1.0] and cells(layout, 55.0) == [1.0]
+  expect round_trip(layout, -40.0) == :within(Interval { low: :unbounded, high: :closed(-10.0) })
+  expect round_trip(layout, 55.0) == :within(Interval { low: :closed(30.0), high: :unbounded })
+}
+
 test "a cell past the range doesn't decode, and snaps to that end" {
   (cell, end) = each((1.5, 1.0), (-0.01, 0.0), (-0.5, 0.0))
   expect areas().decode([cell, 0.0]) fails Error { reason: :malformed, path: ["area"], .. }
@@ -199,6 +206,16 @@ test "a saved layout keeps its clipping" {
   loaded = json.decode<Layout>(saved)
   expect loaded == areas() and loaded != areas(clipped: false)
   expect cells(loaded, 9999.0) == [1.0, 0.0]
+}
+
+test "a layout that an earlier version saved decodes a range to its places too" {
+  loaded = json.decode<Layout>(
+    `{"group":{"slots":[{"name":"temp","is_optional":false,"codec":{"number":{"scale":`
+      + `{"center":10,"spread":20,"range":{"low":-10,"high":30}},"places":0}}}],"width":1}}`
+  )
+
+  expect loaded.decode([-1.0]).values["temp"]
+    == :within(Interval { low: :unbounded, high: :closed(-10.0) })
 }
 
 test "a mean inside a hand-edited range doesn't snap to a zero that's just outside it" {

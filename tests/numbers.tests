@@ -117,6 +117,14 @@ test "places don't make a number exact when scaling has merged it with others" {
   expect round_trip(layout, 7.0) is :within(range) and range.has(7.0) and range.has(8.0)
 }
 
+test "a range that scaling merged ends at numbers with the field's places" {
+  layout = Layout.learn([Field.number("size", places: 0)], [size(1e20), size(3e20)])
+  expect round_trip(layout, 7.0) is :within(Interval { low: :closed(low), high: :closed(high) })
+    and low == 1.0
+    and layout.encode(size(high)) == layout.encode(size(7.0))
+    and layout.encode(size(high + 1.0)) != layout.encode(size(7.0))
+}
+
 test "a cell that a model worked out is refused, and isn't rounded to the places" {
   expect learn(Field.number("size", places: 0)).decode([0.25]) fails Error {
     reason: :malformed,
