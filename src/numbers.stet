@@ -3,7 +3,7 @@ import math
 import ./averages { Weight }
 import ./decoded { Decoded }
 import ./errors { Error }
-import ./intervals { Interval }
+import ./intervals { Bound, Interval }
 import ./places { Places, has_places, round_down, round_up }
 import ./records { Value }
 import ./scales { Scale, keeps_order, unsigned_zero }
@@ -200,6 +200,8 @@ pub spec fn Number.tells(self, decoded: Decoded, number: F64) -> Bool {
     :within(interval) => number != 0.0
       and interval.has(number)
       and @has_several_in(interval)
+      and @is_fit_end(interval.low)
+      and @is_fit_end(interval.high)
       and every other: F64 {
         if interval.has(other) {
           @scale.apply(other) == @scale.apply(number) or (other == 0.0 and @scale.clips(0.0))
@@ -207,6 +209,11 @@ pub spec fn Number.tells(self, decoded: Decoded, number: F64) -> Bool {
       }
     else => false
   }
+}
+
+// An end that a range includes keeps to the places.
+spec fn Number.is_fit_end(self, bound: Bound) -> Bool {
+  if bound is :closed(end) { @keeps_places(end) } else { true }
 }
 
 spec fn Number.has_several_in(self, interval: Interval) -> Bool {

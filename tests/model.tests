@@ -2,7 +2,7 @@
 import json
 import random { Rng }
 import vectorize { Column, Decoded, DecodedRecord, Error, Field, Layout, Record, Value }
-import ./samples { draw_fields, draw_record, holder, plain_cell, value_at }
+import ./samples { draw_fields, draw_record, holder, places_at, plain_cell, value_at }
 
 data World { fields: List<Field>, training: List<Record>, later: List<Record>, layout: Layout }
 
@@ -99,7 +99,14 @@ fn World.check_value(self, path: [Text], decoded: Decoded, value: Value?) {
   match decoded {
     :missing | :unseen => {}
     :exact(exact) => expect value == exact
-    :within(interval) => expect value is some(:number(number)) and interval.has(number)
+    :within(interval) => {
+      expect value is some(:number(number)) and interval.has(number)
+      if places_at(@fields, path) is some(places) {
+        for bound in [interval.low, interval.high] {
+          if bound is :closed(end) { expect end.to_fixed(places).to_float() == end }
+        }
+      }
+    }
     :one_of(candidates) => {
       expect candidates.value == pool and pool.size > 1
       expect value is some(:category(name)) and pool.has(name)
