@@ -26,7 +26,7 @@ None.
 - An unseen number is one outside the training range. A binned field has a column for each side of its nonzero training numbers. A scaled field gets no further column. Unless it's clipped, it carries on along its line, where a number just past the range can still share a cell with one inside.
 - No other number encodes as zero does, even one that falls in the same bin, rounds alike or is clipped to the same end.
 - If zero is outside a clipped range, its cell is one step of an F64 outside that of the nearer end. If zero is an end, the numbers past it take that step instead.
-- The cell of a clipped range's end decodes as all the numbers that have it, with no bound on that side. That range may span zero, as a bin's may, though the number wasn't zero.
+- The cell of a clipped range's end decodes as a range that holds all the accepted numbers that have it, with no bound on that side. That range may span zero, as a bin's may, though the number wasn't zero.
 - A variant's cases are never pooled. Only categories and the members of sets are.
 - `decode` refuses an indicator that isn't 0 or 1, even in a vector that a model made up, such as a cluster's center.
 - A standard scale uses the population's deviation. Missing values don't count toward a scale or a bin, and zeros don't count toward a bin.

@@ -33,18 +33,33 @@ pub fn Number.decode(self, cell: F64) -> Decoded {
   claim if succeeds and @places is not none { @has_cell(cell) }
 
   sources = @scale.sources(cell)
-  prove if cell.is_finite() and cell != @scale.apply(0.0) and sources.has(0.0) {
-    @has_several_in(sources)
-  } by {
-    has_several_past_zero(self, sources, cell)
+  (least, greatest) = sources.ends()
+  (first, last) = (@first_from(least), @last_up_to(greatest))
+  prove if first == last and @places is not none { @has_cell(cell) } by {
+    prove sources.has(first) and @keeps_places(first)
+    prove @keeps_places(-F64.max_value()) and @keeps_places(F64.max_value())
+    prove @scale.apply(first) == cell
+    prove @accepts(first)
   }
 
-  (least, greatest) = sources.ends()
-  first = @first_from(least)
-  if @places is not none and first > greatest { fail Error { reason: :malformed } }
+  if first == last { return :exact(:number(first)) }
+  if @places is not none and first > last { fail Error { reason: :malformed } }
 
-  second = @first_from(first.nextafter(F64.infinity()))
-  if first <= greatest < second { :exact(:number(first)) } else { :within(sources) }
+  interval = Interval {
+    low: if sources.low is :closed(_) { :closed(first) } else { sources.low },
+    high: if sources.high is :closed(_) { :closed(last) } else { sources.high },
+  }
+
+  prove if cell.is_finite() and first < last { @has_several_in(interval) } by {
+    prove interval.has(first) and interval.has(last)
+    if interval.has(0.0) {
+      has_several_past_zero(self, interval, cell)
+    } else {
+      prove @are_alike_in(interval, first, last)
+    }
+  }
+
+  :within(interval)
 }
 
 // Returns the cell of the accepted number that best stands for the mean.
@@ -96,7 +111,7 @@ fn Number.nearest_cell(self, target: F64) -> F64 {
 
   if above is some(exact) and exact == target { return exact }
 
-  below = @cell_of(@last_before(first))
+  below = @cell_of(@last_up_to(first.nextafter(-F64.infinity())))
   match (below, above) {
     // The two distances could round to a tie, so they're compared exactly.
     (some(low), some(high)) => if math.exact_sum([low, high, -target, -target]) < 0.0 {
@@ -236,8 +251,7 @@ fn Number.first_from(self, number: F64) -> F64 {
   if @places is some(most) { round_up(number, most) } else { number }
 }
 
-// Returns the largest number that's below this one, and keeps to the places if there are any.
-fn Number.last_before(self, number: F64) -> F64 {
-  previous = number.nextafter(-F64.infinity())
-  if @places is some(most) { round_down(previous, most) } else { previous }
+// Returns the largest number that isn't above this one, and keeps to the places if there are any.
+fn Number.last_up_to(self, number: F64) -> F64 {
+  if @places is some(most) { round_down(number, most) } else { number }
 }

@@ -61,7 +61,11 @@ pub fn round_up(number: F64, places: Places) -> F64 {
 
 // Returns the largest number with these places that isn't above this one.
 pub fn round_down(number: F64, places: Places) -> F64 {
-  claim number.is_nan() or has_places(result, places)
+  claim number.is_nan() or (result <= number and has_places(result, places))
+  claim result.is_finite() == number.is_finite()
+  claim every other: F64 {
+    if other <= number and has_places(other, places) { other <= result }
+  }
 
   prove every units in -most_units..=most_units {
     decimal(-units, places) == -decimal(units, places)
@@ -70,7 +74,8 @@ pub fn round_down(number: F64, places: Places) -> F64 {
     prove F64(-units) == -F64(units)
   }
 
-  -round_up(-number, places)
+  // Negating a zero would give -0.0, which prints with its sign.
+  0.0 - round_up(-number, places)
 }
 
 proof fn decimals_keep_order(fewer: Int, more: Int, places: Places) {

@@ -224,6 +224,11 @@ test "a mean inside a hand-edited range doesn't snap to a zero that's just outsi
   expect loaded.snap([(0.03 - 40.0) / 80.0, 0.0]) == cells(loaded, -5.0)
 }
 
+test "a hand-edited end that doesn't keep to the places decodes as the nearest that does" {
+  loaded = json.decode<Layout>(saved.replace(`"low":40`, `"low":0.02`))
+  expect round_trip(loaded, -5.0) is :within(interval) and "{interval}" == "(-inf,0]"
+}
+
 test "a layout that was saved before there was clipping clips nothing" {
   loaded = json.decode<Layout>(
     `{"group":{"slots":[{"name":"area","is_optional":true,"codec":{"number":`
