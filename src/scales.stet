@@ -166,11 +166,7 @@ pub proof fn clipping_keeps_order(scale: Scale, smaller: F64, larger: F64) {
 
   claim scale.apply(smaller) <= scale.apply(larger)
 
-  keeps_order(scale, smaller, larger)
-  if scale.range is some(range) {
-    keeps_order(scale, range.low, range.high)
-    if smaller <= range.high { keeps_order(scale, smaller, range.high) }
-  }
+  if scale.range is some(range) { keeps_order(scale, range.low, range.high) }
 }
 
 // However far out a number is, its cell is no more than one float outside those of the ends.
@@ -221,13 +217,7 @@ pub proof fn holding_only_takes_back_the_step(scale: Scale, number: F64) {
     scale.held(scale.apply(number)) == scale.apply(if took_step { end } else { number })
   }
 
-  if scale.range is some(range) {
-    keeps_order(scale, range.low, range.high)
-    if range.low <= number <= range.high {
-      keeps_order(scale, range.low, number)
-      keeps_order(scale, number, range.high)
-    }
-  }
+  if scale.range is some(range) { keeps_order(scale, range.low, range.high) }
 }
 
 // Returns the numbers that encode as this cell. If no number has it, as when a model worked it out,

@@ -178,7 +178,6 @@ pub fn snap(branches: Branches, cells: [F64], weight: Weight, edit snapped: [F64
         is_blank(vectors.branch_cells(branches, at, snapped))
       }
     } by {
-      if at < chosen { vectors.branches_follow(branches, at + 1, chosen) }
       if at > chosen { vectors.branches_follow(branches, chosen + 1, at) }
     }
   }
