@@ -2,8 +2,8 @@
 import ./indicators { is_one_hot }
 
 // The part of all the records that a field's cells were averaged over: those that have its cases,
-// and aren't missing it. Each level of variants can shrink that a million million times, so it has
-// an exponent of its own, where a float would soon round to 0.
+// and aren't missing it. Snapping follows variants to any depth, and each level can shrink that, so
+// it has an exponent of its own, where a float would round to 0.
 pub type Weight { fraction: F64, exponent: Int }
 
 pub fn Weight.whole() -> Weight { Weight { fraction: 1.0, exponent: 0 } }
