@@ -4,32 +4,26 @@
 None.
 
 ## Rules that must always hold
-1. Every vector from one layout has the same length, and encoding never changes the layout.
+1. Every vector from one layout has the same length. No call changes a layout, or what it answers later.
 2. Each position has a name of its own, whatever my fields, cases and categories are called, and always means what that name says.
 3. A category is pooled only when its training count is below the minimum that I chose.
-4. Missing, unseen and zero values never encode alike.
+4. Missing, unseen and zero values never encode alike, and no other number encodes as zero does. One *step*, to the next F64, is enough to keep them apart. A number that would round to zero's cell takes that step away from it. A zero outside a clipped range takes it outward from the nearer end's cell, and if zero is an end, the numbers past it do.
 5. Decoding never lies: an exact value is the one that I encoded, and a range or a set of candidates holds it. A record's vector always decodes, and in a scaled field with places, no other cell does.
-6. A layout that I save and load again is the same layout. One that an earlier version learned and saved loads, keeps its scales and encodes as it did, so one from before clipping clips nothing. It's decoded, profiled and snapped by today's rules.
+6. A layout that I save and load again is the same layout. One that an earlier version saved loads, keeps its scales and encodes as it did. It's decoded, profiled and snapped by today's rules.
 7. A record or a vector that doesn't fit the layout is refused, with the field and the reason.
 8. Ties never cost me a bin while some bin still holds two different training numbers.
-9. A snapped vector is always one that some record encodes as, so it decodes. It snaps to itself, and its clipped cells are never outside those of the range's ends. A record's own vector snaps to itself, exactly, except that a cell which is one step outside a clipped range snaps to that end's.
-10. The profile of the average of records' vectors gives those records' shares and means, within floating-point error and the cutoff of one in a million of all the records. A missing value, or a record of another case, never counts as a zero. A clipped number counts as the end that it was clipped to.
-11. Neither `profile` nor `snap` changes the layout, or what `encode` and `decode` answer.
-12. However far out a number is, a clipped field that has a range gives it a cell between those of the range's ends, to within floating-point error.
-13. A number inside the range gets the same cell as it would without clipping.
-14. One step of an F64 is enough to keep a clipped zero apart, under rule 4. `decode` can see that step, though a model can't.
-15. A profile gives no value for a field that none of the averaged records has, even if their average was stored in 32 bits.
+9. A snapped vector is always one that some record encodes as, so it decodes. It snaps to itself, and its clipped cells are never outside those of the range's ends. A record's own vector snaps to itself, exactly, except that a cell which is a step outside a clipped range snaps to that end's.
+10. The profile of the average of records' vectors gives those records' shares and means, within floating-point error and the cutoff of one in a million of all the records. It gives no value for a field that none of them has, even if their average was stored in 32 bits. A missing value, or a record of another case, never counts as a zero. A clipped number counts as the end that it was clipped to.
+11. In a clipped field that has a range, a number inside the range gets the same cell as it would without clipping. However far out any other is, its cell is between those of the range's ends, to within floating-point error.
 
 ## Other rules that a user would notice
 - Columns follow the order of the described fields and cases. Within a field, names are in byte order, and are compared exactly, with no trimming or folding of case.
 - In a column's name, anything but ASCII letters, digits, `_` and `-` is quoted as in JSON.
 - An unseen number is one outside the training range. A binned field has a column for each side of its nonzero training numbers. A scaled field gets no further column. Unless it's clipped, it carries on along its line, where a number just past the range can still share a cell with one inside.
-- No other number encodes as zero does, even one that falls in the same bin, rounds alike or is clipped to the same end.
-- If zero is outside a clipped range, its cell is one step of an F64 outside that of the nearer end. If zero is an end, the numbers past it take that step instead.
 - The cell of a clipped range's end decodes as a range that holds all the accepted numbers that have it, with no bound on that side. That range may span zero, as a bin's may, though the number wasn't zero.
 - A variant's cases are never pooled. Only categories and the members of sets are.
-- `decode` refuses an indicator that isn't 0 or 1, even in a vector that a model made up, such as a cluster's center.
-- A standard scale uses the population's deviation. Missing values don't count toward a scale or a bin, and zeros don't count toward a bin.
+- A standard scale uses the population's deviation. The step of rule 4 can put a `:min_max` training number just above 1.
+- Missing values don't count toward a scale or a bin, and zeros don't count toward a bin.
 - A clipped field whose training numbers count as equal still has the range from their smallest to their largest.
 - A field may have no training values. Then every name is unseen, numbers are unscaled, and all nonzero numbers share one bin.
 - Equal numbers are never parted, and each bin starts at its smallest training number. A bin includes its start, and the last one includes its end too.
@@ -39,7 +33,7 @@ None.
 - If the only tied number is the smallest or the largest, and its count is above an equal share (all the values, divided by the bins asked for), it gets a bin of its own. The others are binned as they would be alone, with one bin fewer.
 - Where all this leaves a choice, each bin in turn, from the smallest number up, ends as near as it can to an equal share of what's left of its stretch. The share is rounded up, and of two places that are as near, the later wins.
 - A *stretch* ends wherever two neighboring numbers together have more values than the limit. It gets the bins that it needs to keep to the limit. Each spare bin goes to the stretch whose bins are fullest on average, of those that can use one, or to the later of two.
-- -0.0 is zero. A number that would round to zero's cell is moved by one step of an F64, so narrowing a vector to F32 can merge them again. That step can also put a `:min_max` training number just above 1.
+- -0.0 is zero.
 - A number keeps to its `places` if a decimal with that many would be read as it. So 0.1 + 0.2 is refused for 2 places, until it's rounded.
 - A number that isn't clipped is refused if scaling it overflows a float. Clipped or not, so is training whose spread does, or that has a number whose distance from the center does.
 - In a scaled field without places, a cell that no number has decodes as the gap between the two nearest numbers. One beyond every number's is refused, as past a clipped range, and so is a bin that no number falls in.
