@@ -62,6 +62,15 @@ test "zeros don't use up the bins" {
   expect learn(2, List.filled(50, 0.0) + one_to(4)) == learn(2, one_to(4))
 }
 
+test "a number between zero and the smallest nonzero training number is unseen" {
+  layout = learn(2, [0.0, 5.0, 10.0])
+  expect layout.names()
+    == ["age=0", "age in (-inf,5) except 0", "age in [5,10)", "age in [10,10]", "age in (10,inf)"]
+  number = each(3.0, -500.0)
+  expect layout.encode(age(number)) == [0.0, 1.0, 0.0, 0.0, 0.0]
+  expect round_trip(layout, number) == :within(Interval { low: :unbounded, high: :open(5.0) })
+}
+
 test "a long run of ties gets its own bin, and at either end leaves the others for the rest" {
   expect bin_names(learn(3, List.filled(90, 0.5) + one_to(10)))
     == ["age in [0.5,1)", "age in [1,6)", "age in [6,10]"]

@@ -70,6 +70,50 @@ test "each case's field has a range of its own" {
   expect layout.encode(heat("pump", 20.0)) == [0.0, 1.0, 0.0, 0.0, 1.0]
 }
 
+// It trains on gas with 10 and 30, and on no pump.
+fn untrained_pump_layout() -> Layout {
+  fields = [Field.number("kw", :min_max, places: 0, clipped: true)]
+  Layout.learn(
+    [Field.variant("heat", [Case { name: "gas", fields }, Case { name: "pump", fields }])],
+    [heat("gas", 10.0), heat("gas", 30.0)],
+  )
+}
+
+test "a case with no training records clips nothing, and a misspelled one is unseen" {
+  layout = untrained_pump_layout()
+  expect layout.encode(heat("gas", 9999.0)) == [1.0, 0.0, 0.0, 1.0, 0.0]
+  expect layout.encode(heat("pump", 9999.0)) == [0.0, 1.0, 0.0, 0.0, 9999.0]
+
+  misspelled = layout.encode(heat("Gas", F64.nan()))
+  expect misspelled == [0.0, 0.0, 1.0, 0.0, 0.0]
+  expect layout.decode(misspelled).values["heat"] == :unseen
+}
+
+test "a case's clipped cell that no number has is refused until it's snapped" {
+  layout = untrained_pump_layout()
+  vector = [1.0, 0.0, 0.0, 0.51, 0.0]
+  error = Error { reason: :malformed, path: ["heat", "gas", "kw"] }
+  expect layout.decode(vector) fails error
+  expect "{error}" == "heat.gas.kw has columns that no value encodes as"
+  expect layout.snap(vector) == [1.0, 0.0, 0.0, 0.5, 0.0]
+  expect layout.decode(layout.snap(vector)).exact() == heat("gas", 20.0)
+}
+
+test "a case's mean can be past its range, and snaps to that end" {
+  layout = untrained_pump_layout()
+  vector = [0.6, 0.4, 0.0, 0.9, 2.0]
+  :variant(variant) = layout.profile(vector).fields["heat"].present else panic("not a variant")
+  for (name, share, kw) in [("gas", 0.6, 40.0), ("pump", 0.4, 5.0)] {
+    case = variant.cases[name]
+    expect case.share.is_near(share, 1e-12)
+    expect case.profile is some(own)
+      and own.fields["kw"].present is :mean(mean)
+      and mean.is_near(kw, 1e-12)
+  }
+
+  expect layout.snap(vector) == [1.0, 0.0, 0.0, 1.0, 0.0]
+}
+
 test "too many places, a NaN and an infinity are refused, and not clipped" {
   expect cells(areas(), 9999.25) fails Error { reason: :too_many_places, path: ["area"], .. }
   bad = each(F64.nan(), F64.infinity(), -F64.infinity())
@@ -89,6 +133,26 @@ test "a field with no training values clips nothing" {
   layout = Layout.learn([field], [area(none)])
   expect layout.columns()[0].meaning is :scaled(Scale { range: none, .. })
   expect cells(layout, 9999.0) == [9999.0, 0.0]
+}
+
+test "training numbers that count as equal still give a range" {
+  layout = learn(Field.number("ratio", clipped: true), [0.3, 0.1 + 0.2])
+  expect cells(layout, 0.3) == [0.0] and cells(layout, 0.29) == [0.0]
+  expect round_trip(layout, 0.29) == :within(Interval { low: :unbounded, high: :closed(0.3) })
+  expect cells(layout, 0.31) == [5.551115123125783e-17]
+  expect round_trip(layout, 0.31)
+    == :within(Interval { low: :closed(0.30000000000000004), high: :unbounded })
+}
+
+test "a range of one number gives its cell to every number but zero" {
+  layout = learn(Field.number("count", places: 0, clipped: true), [5.0, 5.0])
+  expect cells(layout, each(5.0, -3.0, 9999.0)) == [0.0]
+  expect round_trip(layout, 5.0) == :within(Interval { low: :unbounded, high: :unbounded })
+  expect cells(layout, 0.0) == [-5e-324] and round_trip(layout, 0.0) == :exact(:number(0.0))
+
+  expect layout.decode([7.0]) fails Error { reason: :malformed, path: ["count"], .. }
+  expect layout.profile([7.0]).fields["count"].present == :mean(12.0)
+  expect layout.snap([7.0]) == [0.0]
 }
 
 test "an end's cell decodes as every number that could have been clipped to it" {
@@ -160,6 +224,14 @@ test "a record that took a step outside the range decodes as itself, and snaps a
   expect cells(counts, -999.0) == [-5e-324]
   expect round_trip(counts, -999.0) == :within(Interval { low: :unbounded, high: :open(0.0) })
   expect counts.snap([-5e-324]) == [0.0]
+}
+
+test "a number past a range that ends at zero takes a step, and snaps to zero" {
+  layout = learn(Field.number("depth", :min_max, places: 0, clipped: true), [-10.0, 0.0])
+  expect cells(layout, 7.0) == [1.0000000000000002]
+  expect round_trip(layout, 7.0) == :within(Interval { low: :open(0.0), high: :unbounded })
+  expect layout.snap(cells(layout, 7.0)) == [1.0]
+  expect layout.decode([1.0]).values["depth"] == :exact(:number(0.0))
 }
 
 test "a mean that's too large for a float snaps to that end, though it has no profile" {

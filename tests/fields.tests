@@ -19,6 +19,26 @@ test "with no training records, every category is unseen" {
   expect Layout.learn(fields(), []).encode(oak()) == [1.0, 0.0, 1.0]
 }
 
+test "a layout with no fields has no columns, and takes the empty record and vector" {
+  layout = Layout.learn([], [])
+  expect layout.columns() == [] and layout.encode(Record.new()) == []
+  expect layout.decode([]).values.is_empty() and layout.profile([]).fields.is_empty()
+  expect layout.snap([]) == []
+}
+
+test "a layout with no fields refuses any other record or vector" {
+  layout = Layout.learn([], [])
+  stray = Error { reason: :unknown_field, path: ["x"] }
+  expect layout.encode(Record.new().flag("x", true)) fails stray
+  expect "{stray}" == "x isn't one of the described fields"
+
+  too_long = Error { reason: :wrong_length(0, 1) }
+  expect layout.decode([0.0]) fails too_long
+  expect layout.profile([0.0]) fails too_long
+  expect layout.snap([0.0]) fails too_long
+  expect "{too_long}" == "the vector has a length of 1, and the layout's is 0"
+}
+
 test "a field can't be described twice" {
   expect Layout.learn(fields() + [Field.category("tree")], []) fails Error {
     reason: :duplicate_name,
@@ -82,6 +102,15 @@ test "a vector of another length is refused" {
     path: [],
     ..,
   }
+}
+
+test "of several cells that aren't finite, the first is named" {
+  layout = Layout.learn([Field.flag("a"), Field.flag("b"), Field.flag("c")], [])
+  vector = [0.5, F64.infinity(), F64.nan()]
+  error = Error { reason: :not_finite, path: ["b"] }
+  expect layout.profile(vector) fails error
+  expect layout.snap(vector) fails error
+  expect "{error}" == "b isn't a finite number"
 }
 
 test "a value of the wrong kind is refused" {
