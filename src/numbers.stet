@@ -3,10 +3,11 @@ import math
 import ./averages { Weight }
 import ./decoded { Decoded }
 import ./errors { Error }
+import ./floats { unsigned_zero }
 import ./intervals { Bound, Interval }
 import ./places { Places, has_places, round_down, round_up }
 import ./records { Value }
-import ./scales { Scale, keeps_order, unsigned_zero }
+import ./scales { Scale, keeps_order }
 
 pub data Number { scale: Scale, places: Places? }
   where scale.range is none or scale.outer_cells().all(cell => cell.is_finite()),

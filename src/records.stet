@@ -1,6 +1,6 @@
 // The records that a layout learns from and encodes.
 import ./errors { Error }
-import ./scales { unsigned_zero }
+import ./floats { unsigned_zero }
 
 pub type Value = flag(Bool) | number(F64) | category(Text) | set(Set<Text>) | case(Text, Record)
 

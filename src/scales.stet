@@ -2,6 +2,7 @@
 import math
 import ./averages { Weight }
 import ./errors { Error }
+import ./floats { first_float, unsigned_zero }
 import ./intervals { Interval }
 
 pub type Scaling =
@@ -355,40 +356,4 @@ internal fn Scale.mean(self, cell: F64, weight: Weight) -> F64 {
   sources = @unclipped_sources(weight.mean(cell)) catch _ { fail Error { reason: :too_large } }
   :closed(number) = sources.low else fail Error { reason: :too_large }
   number
-}
-
-// Bisects the floats for the first that passes a test, which -inf has to fail and inf has to pass.
-fn first_float(passes: fn(F64) -> Bool) -> F64 {
-  spec stays_passed = every smaller: F64 {
-    every larger: F64 {
-      if smaller <= larger and passes(smaller) { passes(larger) }
-    }
-  }
-
-  claim result > -F64.infinity()
-  claim if stays_passed {
-    every number: F64 {
-      if number.is_finite() { passes(number) == (number >= result) }
-    }
-  }
-
-  var failing = (-F64.infinity()).ordered_bits(), passing = F64.infinity().ordered_bits()
-  while failing + 1 < passing {
-    invariant (-F64.infinity()).ordered_bits() <= failing < passing <= F64.infinity().ordered_bits()
-    invariant failing == (-F64.infinity()).ordered_bits()
-      or not passes(F64.from_ordered_bits(failing))
-    invariant passing == F64.infinity().ordered_bits() or passes(F64.from_ordered_bits(passing))
-    decreases passing - failing
-
-    middle = failing + (passing - failing) / 2
-    if passes(F64.from_ordered_bits(middle)) { passing = middle } else { failing = middle }
-  }
-
-  F64.from_ordered_bits(passing)
-}
-
-pub fn unsigned_zero(number: F64) -> F64 {
-  claim result == number or (result.is_nan() and number.is_nan())
-
-  if number == 0.0 { 0.0 } else { number }
 }

@@ -3,7 +3,6 @@
 import ./codecs { Codec, Group, Slot }
 import ./indicators { is_blank, is_one_hot }
 import ./records { Record, Value }
-import ./scales { unsigned_zero }
 import ./sets
 import ./variants { Branch }
 import ./vectors {

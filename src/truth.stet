@@ -3,8 +3,8 @@
 import ./categories
 import ./codecs { Codec, Group }
 import ./decoded { Decoded, DecodedRecord }
+import ./floats { unsigned_zero }
 import ./records { Record, Value }
-import ./scales { unsigned_zero }
 import ./sets
 import ./variants { Branch }
 

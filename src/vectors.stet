@@ -1,9 +1,9 @@
 // Says which records a layout accepts, and what their vectors hold. Only claims use this.
 import ./categories
 import ./codecs { Codec, Group, Slot }
+import ./floats { unsigned_zero }
 import ./indicators { is_blank, is_one_hot }
 import ./records { Record, Value }
-import ./scales { unsigned_zero }
 import ./sets
 import ./variants { Branch }
 
