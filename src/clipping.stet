@@ -58,14 +58,7 @@ internal fn Scale.sources(self, cell: F64) -> Interval {
   }
 
   range = @range else return @unclipped_sources(cell)
-  prove every a: F64 {
-    every b: F64 {
-      if a <= b { @unclipped(a) <= @unclipped(b) }
-    }
-  } by {
-    keeps_order(self, a, b)
-  }
-
+  proof all_keep_order(self)
   if cell == @apply(0.0) { return Interval { low: :closed(0.0), high: :closed(0.0) } }
 
   has_lowest = cell == @apply(-F64.max_value())

@@ -68,13 +68,7 @@ fn Scale.unclipped_sources(self, cell: F64) -> Interval {
     zero_is_alone(self, number)  // This is why zero decodes exactly.
   }
 
-  prove every a: F64 {
-    every b: F64 {
-      if a <= b { @unclipped(a) <= @unclipped(b) }
-    }
-  } by {
-    keeps_order(self, a, b)
-  }
+  proof all_keep_order(self)
 
   if not cell.is_finite() { fail Error { reason: :malformed } }
   low = first_float(number => @unclipped(number) >= cell)
@@ -95,14 +89,7 @@ internal fn Scale.first_reaching(self, cell: F64) -> F64 {
     if number.is_finite() { (@unclipped(number) >= cell) == (number >= result) }
   }
 
-  prove every a: F64 {
-    every b: F64 {
-      if a <= b { @unclipped(a) <= @unclipped(b) }
-    }
-  } by {
-    keeps_order(self, a, b)
-  }
-
+  proof all_keep_order(self)
   first_float(number => @unclipped(number) >= cell)
 }
 
@@ -130,11 +117,22 @@ internal fn Scale.mean(self, cell: F64, weight: Weight) -> F64 {
   number
 }
 
-// Without clipping, a larger number never gets a smaller cell, which the searches depend on.
+// Without clipping, a larger number never gets a smaller cell.
 pub proof fn keeps_order(scale: Scale, smaller: F64, larger: F64) {
   require smaller <= larger
 
   claim scale.unclipped(smaller) <= scale.unclipped(larger)
+}
+
+// The same for all numbers at once, as a search needs.
+proof fn all_keep_order(scale: Scale) {
+  claim every a: F64 {
+    every b: F64 {
+      if a <= b { scale.unclipped(a) <= scale.unclipped(b) }
+    }
+  } by {
+    keeps_order(scale, a, b)
+  }
 }
 
 // Without clipping, no other number gets zero's cell.
