@@ -75,6 +75,32 @@ internal fn Scale.sources(self, cell: F64) -> Interval {
   sources
 }
 
+// A field with a range has a cell for a mean of any size.
+internal fn Scale.has_range(self) -> Bool { @range is not none }
+
+// Returns the cell of the end that a mean's cell is at or past, or none if there's no such end. The
+// cell that's a step outside may be nearer, but rounding can carry an end's mean onto it, so it's
+// no sign of a zero, or of a number past one.
+internal fn Scale.end_reached_by(self, cell: F64) -> F64? {
+  range = try @range
+  if cell <= @apply(range.low) { return @apply(range.low) }
+  if cell >= @apply(range.high) { @apply(range.high) } else { none }
+}
+
+// Like `apply`, but a number that's clipped always gets its end's own cell, even if one of the two
+// is zero. So snapping never gives a cell outside the range.
+internal fn Scale.apply_without_step(self, number: F64) -> F64 {
+  claim if number.is_finite() { @held(result) == result }
+
+  proof all_keep_order(self)
+  if @range is some(range) {
+    if number < range.low { return @apply(range.low) }
+    if number > range.high { return @apply(range.high) }
+  }
+
+  @apply(number)
+}
+
 pub spec fn Scale.clips(self, number: F64) -> Bool {
   @range is some(range) and (number < range.low or number > range.high)
 }

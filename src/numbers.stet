@@ -80,18 +80,11 @@ pub fn Number.snap(self, cell: F64, weight: Weight) -> F64 {
   // If the mean's own cell overflows, the same cell is nearest to the last float on that side.
   target = weight.mean(cell).clamp(-F64.max_value(), F64.max_value())
 
-  if @scale.range is some(range) {
-    proof has_end_cells(self)
+  proof has_end_cells(self)
+  if @scale.end_reached_by(target) is some(end) { return end }
 
-    // The cell that's a step outside may be nearer, but rounding can carry an end's mean onto it,
-    // so it's no sign of a zero, or of a number past one.
-    if target <= @scale.apply(range.low) { return @scale.apply(range.low) }
-    if target >= @scale.apply(range.high) { return @scale.apply(range.high) }
-  } else {
-    // A mean that's too large is refused, since no number that's accepted comes near it.
-    _ = @scale.mean(cell, weight)
-  }
-
+  // A mean that's too large is refused, since no number that's accepted comes near it.
+  if not @scale.has_range() { _ = @scale.mean(cell, weight) }
   @nearest_cell(target)
 }
 
@@ -125,23 +118,25 @@ fn Number.nearest_cell(self, target: F64) -> F64 {
   }
 }
 
-// A number that's clipped counts as its end, even if it's zero. Returns none if the number or its
-// cell is too large for a float.
+// Returns the cell that snapping gives this number, or none if either is too large for a float.
 fn Number.cell_of(self, number: F64) -> F64? {
   claim if result is some(cell) and @keeps_places(number) { @has_cell(cell) }
   claim if result is some(cell) { @scale.held(cell) == cell }
 
   if not number.is_finite() { return none }
-  if @scale.range is some(range) {
-    proof has_end_cells(self)
-    if number < range.low { return @scale.apply(range.low) }
-    if number > range.high { return @scale.apply(range.high) }
-    proof keeps_order(@scale, range.low, unsigned_zero(number))
-    proof keeps_order(@scale, unsigned_zero(number), range.high)
-  }
-
-  cell = @scale.apply(unsigned_zero(number))
+  proof has_end_cells(self)
+  cell = @scale.apply_without_step(unsigned_zero(number))
   if cell.is_finite() { cell } else { none }
+}
+
+// Returns the smallest number that isn't below this one, and keeps to the places if there are any.
+fn Number.first_from(self, number: F64) -> F64 {
+  if @places is some(most) { round_up(number, most) } else { number }
+}
+
+// Returns the largest number that isn't above this one, and keeps to the places if there are any.
+fn Number.last_up_to(self, number: F64) -> F64 {
+  if @places is some(most) { round_down(number, most) } else { number }
 }
 
 pub spec fn Number.accepts(self, number: F64) -> Bool {
@@ -160,53 +155,6 @@ spec fn Number.is_inside(self, cell: F64) -> Bool {
 
 pub spec fn Number.has_cell(self, cell: F64) -> Bool {
   any number: F64 { @accepts(number) and @scale.apply(number) == cell }
-}
-
-// With a range, no number is too large to scale.
-pub proof fn clipping_accepts_any_size(scaled: Number, number: F64) {
-  require scaled.scale.range is not none, number.is_finite(), scaled.keeps_places(number)
-
-  claim scaled.accepts(number)
-
-  if scaled.scale.range is some(range) and range.low <= number <= range.high {
-    keeps_order(scaled.scale, range.low, number)
-  }
-}
-
-// Zero and the largest floats keep to any places, so the ends' cells are always some number's.
-proof fn has_end_cells(scaled: Number) {
-  require scaled.scale.range is not none
-
-  claim if scaled.scale.range is some(range) {
-    scaled.has_cell(scaled.scale.apply(range.low))
-      and scaled.has_cell(scaled.scale.apply(range.high))
-      and scaled.scale.apply(range.low) <= scaled.scale.apply(range.high)
-  }
-
-  prove scaled.accepts(-F64.max_value()) and scaled.accepts(0.0) and scaled.accepts(F64.max_value())
-
-  scale = scaled.scale
-  if scale.range is some(range) {
-    keeps_order(scale, range.low, range.high)
-    prove scale.apply(range.low)
-      == if range.low == 0.0 { scale.apply(0.0) } else { scale.apply(-F64.max_value()) }
-    prove scale.apply(range.high)
-      == if range.high == 0.0 { scale.apply(0.0) } else { scale.apply(F64.max_value()) }
-  }
-}
-
-// A zero that's clipped doesn't count as one of a cell's several numbers, but those far past it do.
-proof fn has_several_past_zero(scaled: Number, sources: Interval, cell: F64) {
-  require cell.is_finite(), sources.has(0.0)
-  require sources.low is :unbounded or sources.high is :unbounded
-  require every number: F64 {
-    if sources.has(number) and number != 0.0 { scaled.scale.apply(number) == cell }
-  }
-
-  claim scaled.has_several_in(sources)
-
-  (first, second) = if sources.low is :unbounded { (-1e300, -1e299) } else { (1e299, 1e300) }
-  prove scaled.keeps_places(first) and scaled.keeps_places(second)
 }
 
 // What's decoded is true of the number, and says all that its cell does. Zero comes back exactly.
@@ -247,12 +195,48 @@ spec fn Number.are_alike_in(self, interval: Interval, first: F64, second: F64) -
     and @accepts(second)
 }
 
-// Returns the smallest number that isn't below this one, and keeps to the places if there are any.
-fn Number.first_from(self, number: F64) -> F64 {
-  if @places is some(most) { round_up(number, most) } else { number }
+// With a range, no number is too large to scale.
+pub proof fn clipping_accepts_any_size(scaled: Number, number: F64) {
+  require scaled.scale.range is not none, number.is_finite(), scaled.keeps_places(number)
+
+  claim scaled.accepts(number)
+
+  if scaled.scale.range is some(range) and range.low <= number <= range.high {
+    keeps_order(scaled.scale, range.low, number)
+  }
 }
 
-// Returns the largest number that isn't above this one, and keeps to the places if there are any.
-fn Number.last_up_to(self, number: F64) -> F64 {
-  if @places is some(most) { round_down(number, most) } else { number }
+// Zero and the largest floats keep to any places, so the ends' cells are always some number's.
+proof fn has_end_cells(scaled: Number) {
+  claim if scaled.scale.range is some(range) {
+    scaled.has_cell(scaled.scale.apply(range.low))
+      and scaled.has_cell(scaled.scale.apply(range.high))
+      and scaled.scale.apply(range.low) <= scaled.scale.apply(range.high)
+  }
+
+  scale = scaled.scale
+  if scale.range is some(range) {
+    prove scaled.accepts(-F64.max_value())
+      and scaled.accepts(0.0)
+      and scaled.accepts(F64.max_value())
+    keeps_order(scale, range.low, range.high)
+    prove scale.apply(range.low)
+      == if range.low == 0.0 { scale.apply(0.0) } else { scale.apply(-F64.max_value()) }
+    prove scale.apply(range.high)
+      == if range.high == 0.0 { scale.apply(0.0) } else { scale.apply(F64.max_value()) }
+  }
+}
+
+// A zero that's clipped doesn't count as one of a cell's several numbers, but those far past it do.
+proof fn has_several_past_zero(scaled: Number, sources: Interval, cell: F64) {
+  require cell.is_finite(), sources.has(0.0)
+  require sources.low is :unbounded or sources.high is :unbounded
+  require every number: F64 {
+    if sources.has(number) and number != 0.0 { scaled.scale.apply(number) == cell }
+  }
+
+  claim scaled.has_several_in(sources)
+
+  (first, second) = if sources.low is :unbounded { (-1e300, -1e299) } else { (1e299, 1e300) }
+  prove scaled.keeps_places(first) and scaled.keeps_places(second)
 }
