@@ -57,6 +57,11 @@ internal fn Scale.sources(self, cell: F64) -> Interval {
     result.low is :unbounded or result.high is :unbounded
   }
 
+  // An end is only open in a gap, or where the numbers past a range's end start from zero.
+  claim if succeeds and (result.low is :open(_) or result.high is :open(_)) {
+    result.is_gap() or result.is_one_side_of_zero()
+  }
+
   range = @range else return @unclipped_sources(cell)
   proof all_keep_order(self)
   if cell == @apply(0.0) { return Interval { low: :closed(0.0), high: :closed(0.0) } }

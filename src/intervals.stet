@@ -58,3 +58,15 @@ pub Interval is Shown {
     "{start},{end}"
   }
 }
+
+// It lies between two neighboring floats, and so has no numbers.
+internal spec fn Interval.is_gap(self) -> Bool {
+  @low is :open(low) and @high is :open(high) and low.nextafter(F64.infinity()) >= high
+}
+
+internal spec fn Interval.is_one_side_of_zero(self) -> Bool {
+  match (@low, @high) {
+    (:unbounded, :open(end)) | (:open(end), :unbounded) => end == 0.0
+    else => false
+  }
+}

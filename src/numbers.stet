@@ -33,27 +33,29 @@ pub fn Number.decode(self, cell: F64) -> Decoded {
   claim if @has_cell(cell) { succeeds }
   claim if succeeds and @places is not none { @has_cell(cell) }
 
-  sources = @scale.sources(cell)
-  (least, greatest) = sources.ends()
-  (first, last) = (@first_from(least), @last_up_to(greatest))
+  interval = @rounded_inward(@scale.sources(cell))
+  (first, last) = interval.ends()
+  prove @keeps_places(-F64.max_value()) and @keeps_places(F64.max_value())
+  prove if first <= last and not interval.is_one_side_of_zero() {
+    @keeps_places(first) and @keeps_places(last)
+  }
+
   prove if first == last and @places is not none { @has_cell(cell) } by {
-    prove sources.has(first) and @keeps_places(first)
-    prove @keeps_places(-F64.max_value()) and @keeps_places(F64.max_value())
+    prove interval.has(first) and @keeps_places(first)
     prove @scale.apply(first) == cell
     prove @accepts(first)
   }
 
   if first == last { return :exact(:number(first)) }
-  if @places is not none and first > last { fail Error { reason: :malformed } }
 
-  interval = Interval {
-    low: if sources.low is :closed(_) { :closed(first) } else { sources.low },
-    high: if sources.high is :closed(_) { :closed(last) } else { sources.high },
-  }
+  // If the ends are out of order, no number that the field accepts has this cell, as when a model
+  // worked it out. With places that's refused. Without, the interval is the open gap between the
+  // two floats that come nearest, and is given as it is.
+  if first > last and @places is not none { fail Error { reason: :malformed } }
 
   prove if cell.is_finite() and first < last { @has_several_in(interval) } by {
     prove interval.has(first) and interval.has(last)
-    if interval.has(0.0) {
+    if interval.has(0.0) or interval.is_one_side_of_zero() {
       has_several_past_zero(self, interval, cell)
     } else {
       prove @are_alike_in(interval, first, last)
@@ -61,6 +63,14 @@ pub fn Number.decode(self, cell: F64) -> Decoded {
   }
 
   :within(interval)
+}
+
+// Moves each end that the interval includes inward, to a number that keeps to the places.
+fn Number.rounded_inward(self, interval: Interval) -> Interval {
+  Interval {
+    low: if interval.low is :closed(low) { :closed(@first_from(low)) } else { interval.low },
+    high: if interval.high is :closed(high) { :closed(@last_up_to(high)) } else { interval.high },
+  }
 }
 
 // Returns the cell of the accepted number that best stands for the mean.
@@ -229,7 +239,7 @@ proof fn has_end_cells(scaled: Number) {
 
 // A zero that's clipped doesn't count as one of a cell's several numbers, but those far past it do.
 proof fn has_several_past_zero(scaled: Number, sources: Interval, cell: F64) {
-  require cell.is_finite(), sources.has(0.0)
+  require cell.is_finite(), sources.has(0.0) or sources.is_one_side_of_zero()
   require sources.low is :unbounded or sources.high is :unbounded
   require every number: F64 {
     if sources.has(number) and number != 0.0 { scaled.scale.apply(number) == cell }

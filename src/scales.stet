@@ -61,6 +61,10 @@ fn Scale.unclipped_sources(self, cell: F64) -> Interval {
     result == Interval { low: :closed(0.0), high: :closed(0.0) }
   }
 
+  claim if succeeds {
+    result is Interval { low: :closed(_), high: :closed(_) } or result.is_gap()
+  }
+
   // The search relies on these two facts about `unclipped`.
   prove every number: F64 {
     if number != 0.0 and @unclipped(number).is_finite() { @unclipped(number) != @unclipped(0.0) }
