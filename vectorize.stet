@@ -105,7 +105,8 @@ pub fn Layout.encode(self, record: Record) -> List<F64> fails Error {
 }
 
 // Gives each field's exact value where the vector settles it, and otherwise what it could have
-// been.
+// been. Refuses a vector of the wrong length, or with columns that no value encodes as, such as an
+// indicator that isn't 0 or 1. So `snap` a model's vector first.
 pub fn Layout.decode(self, vector: [F64]) -> DecodedRecord fails Error {
   claim if vector.size != @width() { fails }
   claim every record: Record {
@@ -114,7 +115,7 @@ pub fn Layout.decode(self, vector: [F64]) -> DecodedRecord fails Error {
 
   claim if soundness.is_sound(@group, vector) { succeeds }
 
-  if vector.size != @width() { fail Error { reason: :wrong_length(@width(), vector.size) } }
+  @refuse_wrong_length(vector)
   @group.decode(vector)
 }
 
@@ -148,9 +149,13 @@ pub fn Layout.snap(self, vector: [F64]) -> List<F64> fails Error {
   snapped
 }
 
+fn Layout.refuse_wrong_length(self, vector: [F64]) {
+  if vector.size != @width() { fail Error { reason: :wrong_length(@width(), vector.size) } }
+}
+
 // This looks at every cell, since a NaN shows that the model went wrong even where it isn't read.
 fn Layout.refuse_unreadable(self, vector: [F64]) {
-  if vector.size != @width() { fail Error { reason: :wrong_length(@width(), vector.size) } }
+  @refuse_wrong_length(vector)
   if vector.find_where(cell => not cell.is_finite()) is some(at) {
     fail Error { reason: :not_finite, path: @columns()[at].path }
   }

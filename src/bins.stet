@@ -81,8 +81,7 @@ pub fn Bins.decode(self, cells: [F64]) -> Decoded {
   if position == 0 { return :exact(:number(0.0)) }
 
   interval = @interval(position - 1)
-  (first, last) = nonzero_ends(interval)
-  if first > last { fail Error { reason: :malformed } }
+  (first, last) = nonzero_ends(interval) else fail Error { reason: :malformed }
   if first == last { :exact(:number(first)) } else { :within(interval) }
 }
 
@@ -111,18 +110,16 @@ fn Bins.has_numbers_at(self, position: Int) -> Bool {
 
   claim result == @is_used(position)
 
-  if position == 0 { return true }
-  (first, last) = nonzero_ends(@interval(position - 1))
-  first <= last
+  position == 0 or nonzero_ends(@interval(position - 1)) is not none
 }
 
-// Returns a bin's first and last numbers, which are out of order if it has none. Zero has its own
-// column, so it isn't one of them.
-fn nonzero_ends(interval: Interval) -> (F64, F64) {
+// Returns a bin's first and last numbers, or none if it's empty. Zero has its own column, so it
+// isn't one of them.
+fn nonzero_ends(interval: Interval) -> (F64, F64)? {
   var (first, last) = interval.ends()
   if first == 0.0 { first = 0.0.nextafter(1.0) }
   if last == 0.0 { last = 0.0.nextafter(-1.0) }
-  (first, last)
+  if first <= last { (first, last) } else { none }
 }
 
 spec fn Bins.is_used(self, position: Int) -> Bool {

@@ -21,6 +21,13 @@ pub fn width(branches: [Branch]) -> i128 {
   branches.size + 1 + branches.sum(branch => i128(branch.group.width))
 }
 
+// Returns the position of the first column of this case's own fields.
+fn fields_start(branches: [Branch], case: Size) -> Int {
+  require case < branches.size
+
+  branches.size + 1 + branches[..case].sum(earlier => earlier.group.width)
+}
+
 pub fn columns_of(branches: [Branch], path: [Text]) -> List<Column> {
   claim result.size == width(branches)
 
@@ -38,7 +45,7 @@ pub fn encode(branches: Branches, case: Str, fields: Record, edit cells: [F64]) 
   chosen = branches.find_where(branch => branch.name == case) else branches.size
   cells[chosen] = 1.0
   if branches.get(chosen) is some(branch) {
-    start = branches.size + 1 + branches[..chosen].sum(earlier => earlier.group.width)
+    start = fields_start(branches, chosen)
     branch.group.encode(fields, edit cells[start..start + branch.group.width]) catch e {
       fail e.under(branch.name)
     }
@@ -160,7 +167,7 @@ pub fn snap(branches: Branches, cells: [F64], weight: Weight, edit snapped: [F64
 
   snapped[chosen] = 1.0
   if branches.get(chosen) is some(branch) {
-    start = branches.size + 1 + branches[..chosen].sum(earlier => earlier.group.width)
+    start = fields_start(branches, chosen)
     end = start + branch.group.width
     prove identical(vectors.branch_cells(branches, chosen, cells), cells[start..end])
     branch.group.snap(
