@@ -5,10 +5,6 @@ import ./decoded { Decoded }
 import ./indicators { hot_position, is_one_hot }
 import ./vocabulary { Vocabulary }
 
-pub fn width(names: Vocabulary) -> Size {
-  names.common.size + if names.has_pool() { 2 } else { 1 }
-}
-
 pub fn meanings(names: Vocabulary) -> List<Meaning> {
   var all = names.common.map(name => Meaning.category(name))
   if names.has_pool() { all.push(:rare(names.rare)) }
@@ -16,19 +12,13 @@ pub fn meanings(names: Vocabulary) -> List<Meaning> {
   all
 }
 
-pub fn position_of(names: Vocabulary, name: Str) -> Size {
-  match names.standing(name) {
-    :common(position) => position
-    :rare => names.common.size
-    :unseen => width(names) - 1
-  }
-}
-
 pub fn decode(names: Vocabulary, cells: [F64]) -> Decoded {
-  require cells.size == width(names)
+  require cells.size == vocabulary.width(names)
 
   claim every name: Text {
-    if is_one_hot(cells, position_of(names, name)) { succeeds and tells(names, result, name) }
+    if is_one_hot(cells, vocabulary.position_of(names, name)) {
+      succeeds and tells(names, result, name)
+    }
   }
 
   claim if (any at in 0..cells.size { is_one_hot(cells, at) }) { succeeds }
@@ -51,12 +41,4 @@ pub spec fn tells(names: Vocabulary, decoded: Decoded, name: Str) -> Bool {
     :unseen => names.lacks(name)
     else => false
   }
-}
-
-// Different names share a column only if both are rare or both are unseen.
-pub proof fn only_pools_are_shared(names: Vocabulary, first: Str, second: Str) {
-  require first != second, position_of(names, first) == position_of(names, second)
-
-  claim not names.common.has(first) and not names.common.has(second)
-  claim names.rare.value.has(first) == names.rare.value.has(second)
 }

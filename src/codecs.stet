@@ -47,7 +47,7 @@ pub fn Codec.width(self) -> i128 {
   match self {
     :flag | :number(_) => 1
     :binned(bins) => bins.width()
-    :category(names) | :set(names) => categories.width(names)
+    :category(names) | :set(names) => vocabulary.width(names)
     :variant(branches) => variants.width(branches)
   }
 }
@@ -171,7 +171,7 @@ fn Codec.encode(self, value: Value, edit cells: [F64]) {
     :flag => cells[0] = if value.as_flag() { 1.0 } else { 0.0 }
     :number(number) => cells[0] = number.encode(value)
     :binned(bins) => cells[bins.position_of(value.as_number())] = 1.0
-    :category(names) => cells[categories.position_of(names, value.as_category())] = 1.0
+    :category(names) => cells[vocabulary.position_of(names, value.as_category())] = 1.0
     :set(names) => sets.encode(names, value.as_set(), edit cells)
     :variant(branches) => {
       (case, fields) = value.as_case()

@@ -1,7 +1,6 @@
 // A set's columns: one for each common name, one that counts its rare members if training found any
 // rare names, and one that counts its unseen members. An empty set is all zeros.
 import ./averages { Weight }
-import ./categories
 import ./columns { Meaning }
 import ./decoded { Decoded, PartialSet }
 import ./errors { Error }
@@ -17,7 +16,7 @@ pub fn meanings(names: Vocabulary) -> List<Meaning> {
 }
 
 pub fn encode(names: Vocabulary, members: Set<Text>, edit cells: [F64]) {
-  require cells.size == categories.width(names)
+  require cells.size == vocabulary.width(names)
 
   claim if is_blank(old cells) { holds(names, members, cells) }
 
@@ -27,7 +26,7 @@ pub fn encode(names: Vocabulary, members: Set<Text>, edit cells: [F64]) {
       every at, cell in cells { cell == F64(tally(names, members.keys()[..done], at)) }
     }
 
-    position = categories.position_of(names, name)
+    position = vocabulary.position_of(names, name)
     proof adding_one_is_exact(tally(names, members.keys()[..done], position))
     cells[position] += 1.0
     spec done += 1
@@ -35,7 +34,7 @@ pub fn encode(names: Vocabulary, members: Set<Text>, edit cells: [F64]) {
 }
 
 pub fn decode(names: Vocabulary, cells: [F64]) -> Decoded {
-  require cells.size == categories.width(names)
+  require cells.size == vocabulary.width(names)
 
   claim every members: Set<Text> {
     if holds(names, members, cells) { succeeds and tells(names, result, members) }
@@ -86,7 +85,7 @@ fn count_in(cell: F64, most: Int) -> Int {
 }
 
 pub fn profile(names: Vocabulary, cells: [F64], weight: Weight) -> SetSummary {
-  require cells.size == categories.width(names)
+  require cells.size == vocabulary.width(names)
 
   var members = Map<Text, F64>()
   for position, cell in cells[..names.common.size] {
@@ -99,7 +98,7 @@ pub fn profile(names: Vocabulary, cells: [F64], weight: Weight) -> SetSummary {
 }
 
 pub fn snap(names: Vocabulary, cells: [F64], weight: Weight, edit snapped: [F64]) {
-  require cells.size == categories.width(names), snapped.size == cells.size
+  require cells.size == vocabulary.width(names), snapped.size == cells.size
 
   claim if succeeds { is_sound(names, snapped) }
   claim if weight.is_whole() and is_sound(names, cells) { succeeds and snapped == cells }
@@ -135,7 +134,7 @@ fn nearest_count(mean: F64) -> F64 {
 }
 
 fn mean_rare_count(names: Vocabulary, cells: [F64], weight: Weight) -> F64 {
-  require cells.size == categories.width(names)
+  require cells.size == vocabulary.width(names)
 
   if not names.has_pool() { return 0.0 }
   weight.count(cells[names.common.size], F64(names.rare.value.size))
@@ -151,7 +150,7 @@ fn mean_unseen_count(cells: [F64], weight: Weight) -> F64 {
 
 // Each member is in or out, and each count is whole, with no more rare members than the pool has.
 pub spec fn is_sound(names: Vocabulary, cells: [F64]) -> Bool {
-  cells.size == categories.width(names)
+  cells.size == vocabulary.width(names)
     and (every cell in cells[..names.common.size] { cell == 0.0 or cell == 1.0 })
     and (not names.has_pool() or is_count(cells[names.common.size], names.rare.value.size))
     and is_count(cells[cells.size - 1], Int.max_value())
@@ -169,7 +168,7 @@ pub spec fn holds(names: Vocabulary, members: Set<Text>, cells: [F64]) -> Bool {
 spec fn tally(names: Vocabulary, members: [Text], position: Int) -> Int {
   claim 0 <= result <= members.size
 
-  members.count(name => categories.position_of(names, name) == position)
+  members.count(name => vocabulary.position_of(names, name) == position)
 }
 
 // What's decoded is true of the set: each member is known, or else counted as rare or as unseen.
@@ -203,18 +202,18 @@ spec fn count_unseen(members: Set<Text>, names: Vocabulary) -> Int {
 
 // A set's cells show whether it's empty, and whether it has an unseen member.
 pub proof fn cells_show(names: Vocabulary, members: Set<Text>, cells: [F64]) {
-  require cells.size == categories.width(names), holds(names, members, cells)
+  require cells.size == vocabulary.width(names), holds(names, members, cells)
 
   claim members.is_empty() == is_blank(cells)
   claim members.any(name => names.lacks(name)) == (cells[cells.size - 1] != 0.0)
 
   if not members.is_empty() {
-    prove tally(names, members.keys(), categories.position_of(names, members.keys()[0])) > 0
+    prove tally(names, members.keys(), vocabulary.position_of(names, members.keys()[0])) > 0
   }
 }
 
 pub proof fn members_are_sound(names: Vocabulary, members: Set<Text>, cells: [F64]) {
-  require cells.size == categories.width(names), holds(names, members, cells)
+  require cells.size == vocabulary.width(names), holds(names, members, cells)
 
   claim is_sound(names, cells)
 
@@ -229,7 +228,7 @@ proof fn adding_one_is_exact(count: Int) {
 
 // Says what each of a set's cells holds, in the terms that decoding reads it by.
 spec fn are_counted(names: Vocabulary, members: Set<Text>, cells: [F64]) -> Bool {
-  require cells.size == categories.width(names)
+  require cells.size == vocabulary.width(names)
 
   pool = names.rare.value
   rare_count = count_among(members, pool)
@@ -249,7 +248,7 @@ proof fn counted_once(members: [Text], member: Text) {
 }
 
 proof fn cells_count(names: Vocabulary, members: Set<Text>, cells: [F64]) {
-  require cells.size == categories.width(names), holds(names, members, cells)
+  require cells.size == vocabulary.width(names), holds(names, members, cells)
 
   claim are_counted(names, members, cells)
 
@@ -259,7 +258,7 @@ proof fn cells_count(names: Vocabulary, members: Set<Text>, cells: [F64]) {
   } by {
     count_same(
       members.keys(),
-      name => categories.position_of(names, name) == at,
+      name => vocabulary.position_of(names, name) == at,
       name => name == names.common.key_at(at),
     )
     counted_once(members.keys(), names.common.key_at(at))
@@ -268,14 +267,14 @@ proof fn cells_count(names: Vocabulary, members: Set<Text>, cells: [F64]) {
   if names.has_pool() {
     count_same(
       members.keys(),
-      name => categories.position_of(names, name) == names.common.size,
+      name => vocabulary.position_of(names, name) == names.common.size,
       name => pool.has(name),
     )
   }
 
   count_same(
     members.keys(),
-    name => categories.position_of(names, name) == cells.size - 1,
+    name => vocabulary.position_of(names, name) == cells.size - 1,
     name => names.lacks(name),
   )
   pigeonhole(members.keys().filter(name => pool.has(name)), name => name, pool.keys())

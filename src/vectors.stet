@@ -1,11 +1,11 @@
 // Says which records a layout accepts, and what their vectors hold. Only claims use this.
-import ./categories
 import ./codecs { Codec, Group, Slot }
 import ./floats { unsigned_zero }
 import ./indicators { is_blank, is_one_hot }
 import ./records { Record, Value }
 import ./sets
 import ./variants { Branch }
+import ./vocabulary
 
 pub spec fn fits(group: Group, record: Record) -> Bool {
   has_only_known_fields(group, record)
@@ -67,7 +67,7 @@ pub spec fn holds_codec(codec: Codec, value: Value, cells: [F64]) -> Bool {
       and number.is_finite()
       and is_one_hot(cells, bins.position_of(unsigned_zero(number)))
     :category(names) =>
-      value is :category(name) and is_one_hot(cells, categories.position_of(names, name))
+      value is :category(name) and is_one_hot(cells, vocabulary.position_of(names, name))
     :set(names) => value is :set(members) and sets.holds(names, members, cells)
     :variant(branches) => value is :case(case, fields) and holds_case(branches, case, fields, cells)
   }

@@ -49,6 +49,28 @@ pub fn Vocabulary.standing(self, name: Str) -> Standing {
 
 pub fn Vocabulary.has_pool(self) -> Bool { not @rare.value.is_empty() }
 
+// A category and a set have the same columns: one for each common name, one for the pool if there
+// is one, and one for unseen names.
+pub fn width(names: Vocabulary) -> Size {
+  names.common.size + if names.has_pool() { 2 } else { 1 }
+}
+
+pub fn position_of(names: Vocabulary, name: Str) -> Size {
+  match names.standing(name) {
+    :common(position) => position
+    :rare => names.common.size
+    :unseen => width(names) - 1
+  }
+}
+
 pub spec fn Vocabulary.lacks(self, name: Str) -> Bool {
   not @common.has(name) and not @rare.value.has(name)
+}
+
+// Different names share a column only if both are rare or both are unseen.
+pub proof fn only_pools_are_shared(names: Vocabulary, first: Str, second: Str) {
+  require first != second, position_of(names, first) == position_of(names, second)
+
+  claim not names.common.has(first) and not names.common.has(second)
+  claim names.rare.value.has(first) == names.rare.value.has(second)
 }
