@@ -97,7 +97,7 @@ pub fn Layout.names(self) -> List<Text> {
 pub fn Layout.encode(self, record: Record) -> List<F64> fails Error {
   claim succeeds == vectors.fits(@group, record)
   claim if succeeds { result.size == @width() }
-  claim if succeeds { vectors.holds(@group, record, result) }
+  claim if succeeds { vectors.is_encoded(@group, record, result) }
 
   var vector = List.filled(@width(), 0.0)
   @group.encode(record, edit vector)
@@ -110,7 +110,9 @@ pub fn Layout.encode(self, record: Record) -> List<F64> fails Error {
 pub fn Layout.decode(self, vector: [F64]) -> DecodedRecord fails Error {
   claim if vector.size != @width() { fails }
   claim every record: Record {
-    if vectors.holds(@group, record, vector) { succeeds and truth.tells(@group, result, record) }
+    if vectors.is_encoded(@group, record, vector) {
+      succeeds and truth.tells(@group, result, record)
+    }
   }
 
   claim if soundness.is_sound(@group, vector) { succeeds }

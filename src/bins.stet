@@ -1,12 +1,12 @@
 // A binned number's columns: one for zero, and one for each interval that its edges mark off.
 import json { Json }
 import ./averages { shares_of }
+import ./bin_edges
 import ./columns { Meaning }
 import ./decoded { Decoded }
 import ./errors { Error }
 import ./indicators { hot_position, is_one_hot }
 import ./intervals { Bound, Interval }
-import ./shares
 
 pub type BinCount = Int where it >= 1
 
@@ -33,7 +33,7 @@ pub fn Bins.learn(count: BinCount, numbers: [F64]) -> Bins {
 
   var distinct = copy sorted
   distinct.dedup()
-  starts = if distinct.size <= count { distinct } else { shares.bin_starts(sorted, count) }
+  starts = if distinct.size <= count { distinct } else { bin_edges.bin_starts(sorted, count) }
   Bins { edges: starts + [largest] }
 }
 

@@ -93,7 +93,7 @@ pub fn Group.encode(self, record: Record, edit cells: [F64]) {
   require cells.size == @width
 
   claim succeeds == vectors.fits(self, record)
-  claim if succeeds and is_blank(old cells) { vectors.holds(self, record, cells) }
+  claim if succeeds and is_blank(old cells) { vectors.is_encoded(self, record, cells) }
 
   @refuse_unknown_fields(record)
   var start = 0
@@ -102,7 +102,7 @@ pub fn Group.encode(self, record: Record, edit cells: [F64]) {
     invariant every done in @slots[..at] { vectors.fits_slot(done, record.values.get(done.name)) }
     invariant if is_blank(old cells) {
       is_blank(cells[start..]) and every done in 0..at {
-        vectors.holds_slot(
+        vectors.is_encoded_slot(
           @slots[done],
           record.values.get(@slots[done].name),
           vectors.slot_cells(self, done, cells),
@@ -150,7 +150,7 @@ fn Slot.encode(self, value: read Value?, edit cells: [F64]) {
   require cells.size == @width()
 
   claim succeeds == vectors.fits_slot(self, value)
-  claim if succeeds and is_blank(old cells) { vectors.holds_slot(self, value, cells) }
+  claim if succeeds and is_blank(old cells) { vectors.is_encoded_slot(self, value, cells) }
 
   if value is some(present) {
     @codec.encode(present, edit cells[..Int(@codec.width())])
@@ -165,7 +165,7 @@ fn Codec.encode(self, value: Value, edit cells: [F64]) {
   require cells.size == @width()
 
   claim succeeds == vectors.fits_codec(self, value)
-  claim if succeeds and is_blank(old cells) { vectors.holds_codec(self, value, cells) }
+  claim if succeeds and is_blank(old cells) { vectors.is_encoded_codec(self, value, cells) }
 
   match self {
     :flag => cells[0] = if value.as_flag() { 1.0 } else { 0.0 }
@@ -184,7 +184,7 @@ pub fn Group.decode(self, cells: [F64]) -> DecodedRecord {
   require cells.size == @width
 
   claim every record: Record {
-    if vectors.holds(self, record, cells) { succeeds and truth.tells(self, result, record) }
+    if vectors.is_encoded(self, record, cells) { succeeds and truth.tells(self, result, record) }
   }
 
   claim if soundness.is_sound(self, cells) { succeeds }
@@ -195,7 +195,7 @@ pub fn Group.decode(self, cells: [F64]) -> DecodedRecord {
     invariant start == vectors.slot_start(self, at) and values.size == at
     invariant every later in at..@slots.size { not values.has(@slots[later].name) }
     invariant every record: Record {
-      if vectors.holds(self, record, cells) {
+      if vectors.is_encoded(self, record, cells) {
         every done in 0..at {
           values.get(@slots[done].name) is some(entry)
             and truth.tells_field(@slots[done].codec, entry, record.values.get(@slots[done].name))
@@ -207,8 +207,8 @@ pub fn Group.decode(self, cells: [F64]) -> DecodedRecord {
     prove end == vectors.slot_start(self, at + 1)
     prove identical(vectors.slot_cells(self, at, cells), cells[start..end])
     prove every record: Record {
-      if vectors.holds(self, record, cells) {
-        vectors.holds_slot(slot, record.values.get(slot.name), cells[start..end])
+      if vectors.is_encoded(self, record, cells) {
+        vectors.is_encoded_slot(slot, record.values.get(slot.name), cells[start..end])
       }
     }
 
@@ -223,7 +223,7 @@ fn Slot.decode(self, cells: [F64]) -> Decoded {
   require cells.size == @width()
 
   claim every value: Value? {
-    if vectors.holds_slot(self, value, cells) {
+    if vectors.is_encoded_slot(self, value, cells) {
       succeeds and truth.tells_field(@codec, result, value)
     }
   }
@@ -243,7 +243,7 @@ fn Codec.decode(self, cells: [F64]) -> Decoded {
   require cells.size == @width()
 
   claim every value: Value {
-    if vectors.holds_codec(self, value, cells) {
+    if vectors.is_encoded_codec(self, value, cells) {
       succeeds and truth.tells_value(self, result, value)
     }
   }

@@ -4,7 +4,7 @@ import ./indicators { is_blank }
 import ./records { Record, Value }
 import ./scales { clipping_leaves_zero_alone }
 import ./sets
-import ./vectors { branch_cells, holds, holds_codec, holds_slot, slot_cells }
+import ./vectors { branch_cells, is_encoded, is_encoded_codec, is_encoded_slot, slot_cells }
 
 spec type Status = missing | unseen | zero | other
 
@@ -44,7 +44,7 @@ spec fn values_agree(codec: Codec, first: Value?, second: Value?) -> Bool {
 
 // Records whose vectors are equal agree. The next two lemmas say the same of one field.
 pub proof fn alike_records_agree(group: Group, first: Record, second: Record, a: [F64], b: [F64]) {
-  require holds(group, first, a), holds(group, second, b), a == b
+  require is_encoded(group, first, a), is_encoded(group, second, b), a == b
 
   claim agree(group, first, second)
 
@@ -62,7 +62,7 @@ pub proof fn alike_records_agree(group: Group, first: Record, second: Record, a:
 }
 
 proof fn alike_slots_agree(slot: Slot, first: Value?, second: Value?, a: [F64], b: [F64]) {
-  require holds_slot(slot, first, a), holds_slot(slot, second, b), a == b
+  require is_encoded_slot(slot, first, a), is_encoded_slot(slot, second, b), a == b
 
   claim values_agree(slot.codec, first, second)
 
@@ -72,7 +72,7 @@ proof fn alike_slots_agree(slot: Slot, first: Value?, second: Value?, a: [F64], 
 }
 
 proof fn alike_values_agree(codec: Codec, first: Value, second: Value, a: [F64], b: [F64]) {
-  require holds_codec(codec, first, a), holds_codec(codec, second, b), a == b
+  require is_encoded_codec(codec, first, a), is_encoded_codec(codec, second, b), a == b
 
   claim values_agree(codec, first, second)
 
@@ -116,7 +116,7 @@ spec fn shown_status(codec: Codec, cells: [F64]) -> Status {
 }
 
 proof fn cells_show_status(codec: Codec, value: Value, cells: [F64]) {
-  require holds_codec(codec, value, cells)
+  require is_encoded_codec(codec, value, cells)
 
   claim shown_status(codec, cells) == status(codec, value)
 

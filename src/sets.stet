@@ -18,7 +18,7 @@ pub fn meanings(names: Vocabulary) -> List<Meaning> {
 pub fn encode(names: Vocabulary, members: Set<Text>, edit cells: [F64]) {
   require cells.size == vocabulary.width(names)
 
-  claim if is_blank(old cells) { holds(names, members, cells) }
+  claim if is_blank(old cells) { is_encoded(names, members, cells) }
 
   spec var done = 0
   for name in members {
@@ -37,13 +37,13 @@ pub fn decode(names: Vocabulary, cells: [F64]) -> Decoded {
   require cells.size == vocabulary.width(names)
 
   claim every members: Set<Text> {
-    if holds(names, members, cells) { succeeds and tells(names, result, members) }
+    if is_encoded(names, members, cells) { succeeds and tells(names, result, members) }
   }
 
   claim if is_sound(names, cells) { succeeds }
 
   prove every members: Set<Text> {
-    if holds(names, members, cells) { are_counted(names, members, cells) }
+    if is_encoded(names, members, cells) { are_counted(names, members, cells) }
   } by {
     cells_count(names, members, cells)
   }
@@ -161,7 +161,7 @@ spec fn is_count(cell: F64, most: Int) -> Bool {
 }
 
 // Each cell counts the members that belong in it.
-pub spec fn holds(names: Vocabulary, members: Set<Text>, cells: [F64]) -> Bool {
+pub spec fn is_encoded(names: Vocabulary, members: Set<Text>, cells: [F64]) -> Bool {
   every at, cell in cells { cell == F64(tally(names, members.keys(), at)) }
 }
 
@@ -202,7 +202,7 @@ spec fn count_unseen(members: Set<Text>, names: Vocabulary) -> Int {
 
 // A set's cells show whether it's empty, and whether it has an unseen member.
 pub proof fn cells_show(names: Vocabulary, members: Set<Text>, cells: [F64]) {
-  require cells.size == vocabulary.width(names), holds(names, members, cells)
+  require cells.size == vocabulary.width(names), is_encoded(names, members, cells)
 
   claim members.is_empty() == is_blank(cells)
   claim members.any(name => names.lacks(name)) == (cells[cells.size - 1] != 0.0)
@@ -213,7 +213,7 @@ pub proof fn cells_show(names: Vocabulary, members: Set<Text>, cells: [F64]) {
 }
 
 pub proof fn members_are_sound(names: Vocabulary, members: Set<Text>, cells: [F64]) {
-  require cells.size == vocabulary.width(names), holds(names, members, cells)
+  require cells.size == vocabulary.width(names), is_encoded(names, members, cells)
 
   claim is_sound(names, cells)
 
@@ -248,7 +248,7 @@ proof fn counted_once(members: [Text], member: Text) {
 }
 
 proof fn cells_count(names: Vocabulary, members: Set<Text>, cells: [F64]) {
-  require cells.size == vocabulary.width(names), holds(names, members, cells)
+  require cells.size == vocabulary.width(names), is_encoded(names, members, cells)
 
   claim are_counted(names, members, cells)
 

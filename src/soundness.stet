@@ -6,7 +6,8 @@ import ./records { Record, Value }
 import ./sets
 import ./variants { Branch }
 import ./vectors {
-  branch_cells, branch_start, branches_end, holds, holds_codec, holds_slot, slot_cells, slot_start,
+  branch_cells, branch_start, branches_end, is_encoded, is_encoded_codec, is_encoded_slot,
+  slot_cells, slot_start,
 }
 
 pub spec fn is_sound(group: Group, cells: [F64]) -> Bool {
@@ -48,7 +49,7 @@ pub spec fn is_sound_case(branches: [Branch], chosen: Int, cells: [F64]) -> Bool
 
 // A record's vector is sound. The next two lemmas say the same of one field.
 pub proof fn records_are_sound(group: Group, record: Record, cells: [F64]) {
-  require holds(group, record, cells)
+  require is_encoded(group, record, cells)
 
   claim is_sound(group, cells)
 
@@ -58,7 +59,7 @@ pub proof fn records_are_sound(group: Group, record: Record, cells: [F64]) {
 }
 
 proof fn slots_are_sound(slot: Slot, value: Value?, cells: [F64]) {
-  require holds_slot(slot, value, cells)
+  require is_encoded_slot(slot, value, cells)
 
   claim is_sound_slot(slot, cells)
 
@@ -68,7 +69,7 @@ proof fn slots_are_sound(slot: Slot, value: Value?, cells: [F64]) {
 }
 
 proof fn values_are_sound(codec: Codec, value: Value, cells: [F64]) {
-  require holds_codec(codec, value, cells)
+  require is_encoded_codec(codec, value, cells)
 
   claim is_sound_codec(codec, cells)
 

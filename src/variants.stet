@@ -40,7 +40,9 @@ pub fn encode(branches: Branches, case: Str, fields: Record, edit cells: [F64]) 
   require cells.size == width(branches)
 
   claim succeeds == vectors.fits_case(branches, case, fields)
-  claim if succeeds and is_blank(old cells) { vectors.holds_case(branches, case, fields, cells) }
+  claim if succeeds and is_blank(old cells) {
+    vectors.is_encoded_case(branches, case, fields, cells)
+  }
 
   chosen = branches.find_where(branch => branch.name == case) else branches.size
   cells[chosen] = 1.0
@@ -71,7 +73,7 @@ pub fn decode(branches: Branches, cells: [F64]) -> Decoded {
 
   claim every case: Text {
     every fields: Record {
-      if vectors.holds_case(branches, case, fields, cells) {
+      if vectors.is_encoded_case(branches, case, fields, cells) {
         succeeds and truth.tells_case(branches, result, case, fields)
       }
     }
@@ -91,7 +93,7 @@ pub fn decode(branches: Branches, cells: [F64]) -> Decoded {
       decoded is :case(name, decoded_fields)
         and name == branches[chosen].name
         and every fields: Record {
-          if vectors.holds(
+          if vectors.is_encoded(
             branches[chosen].group,
             fields,
             vectors.branch_cells(branches, chosen, cells),

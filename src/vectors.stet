@@ -40,24 +40,24 @@ pub spec fn fits_case(branches: [Branch], case: Str, fields: Record) -> Bool {
   }
 }
 
-// Each field's own columns hold its value.
-pub spec fn holds(group: Group, record: Record, cells: [F64]) -> Bool {
+// The record is encoded as these cells, with each field's value in its own columns.
+pub spec fn is_encoded(group: Group, record: Record, cells: [F64]) -> Bool {
   cells.size == group.width and every at, slot in group.slots {
-    holds_slot(slot, record.values.get(slot.name), slot_cells(group, at, cells))
+    is_encoded_slot(slot, record.values.get(slot.name), slot_cells(group, at, cells))
   }
 }
 
-pub spec fn holds_slot(slot: Slot, value: Value?, cells: [F64]) -> Bool {
+pub spec fn is_encoded_slot(slot: Slot, value: Value?, cells: [F64]) -> Bool {
   if cells.size != slot.width() { return false }
   own = cells[..slot.codec.width()]
   if value is some(present) {
-    holds_codec(slot.codec, present, own) and (not slot.is_optional or cells[own.size] == 0.0)
+    is_encoded_codec(slot.codec, present, own) and (not slot.is_optional or cells[own.size] == 0.0)
   } else {
     slot.is_optional and is_blank(own) and cells[own.size] == 1.0
   }
 }
 
-pub spec fn holds_codec(codec: Codec, value: Value, cells: [F64]) -> Bool {
+pub spec fn is_encoded_codec(codec: Codec, value: Value, cells: [F64]) -> Bool {
   cells.size == codec.width() and match codec {
     :flag => value is :flag(is_on) and cells[0] == if is_on { 1.0 } else { 0.0 }
     :number(scaled) => value is :number(number)
@@ -68,17 +68,18 @@ pub spec fn holds_codec(codec: Codec, value: Value, cells: [F64]) -> Bool {
       and is_one_hot(cells, bins.position_of(unsigned_zero(number)))
     :category(names) =>
       value is :category(name) and is_one_hot(cells, vocabulary.position_of(names, name))
-    :set(names) => value is :set(members) and sets.holds(names, members, cells)
-    :variant(branches) => value is :case(case, fields) and holds_case(branches, case, fields, cells)
+    :set(names) => value is :set(members) and sets.is_encoded(names, members, cells)
+    :variant(branches) =>
+      value is :case(case, fields) and is_encoded_case(branches, case, fields, cells)
   }
 }
 
-pub spec fn holds_case(branches: [Branch], case: Str, fields: Record, cells: [F64]) -> Bool {
+pub spec fn is_encoded_case(branches: [Branch], case: Str, fields: Record, cells: [F64]) -> Bool {
   if cells.size != branches_end(branches) { return false }
   chosen = branches.find_where(branch => branch.name == case) else branches.size
   is_one_hot(cells[..branches.size + 1], chosen) and every at, branch in branches {
     if at == chosen {
-      holds(branch.group, fields, branch_cells(branches, at, cells))
+      is_encoded(branch.group, fields, branch_cells(branches, at, cells))
     } else {
       is_blank(branch_cells(branches, at, cells))
     }

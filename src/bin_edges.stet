@@ -1,4 +1,4 @@
-// Shares sorted numbers out among bins, as evenly as their ties allow.
+// Chooses where bins start, so that sorted numbers fill them as evenly as their ties allow.
 
 // Equal numbers, which can't be parted.
 type Run = [F64]
@@ -89,20 +89,20 @@ fn Stretch.even_starts(self, limit: Int) -> List<F64> {
   for bins_left in reverse 1..=@bins {
     starts.push(@runs[next][0])
     share = left.ceil_div(bins_left)
-    var held = @runs[next].size
+    var filled = @runs[next].size
     next += 1
 
     // Every later bin has to be left a run.
     while @runs.size - next >= bins_left {
-      with_next = held + @runs[next].size
-      is_nearer = with_next <= limit and with_next - share <= share - held
+      with_next = filled + @runs[next].size
+      is_nearer = with_next <= limit and with_next - share <= share - filled
       is_room_later = needed[next] < bins_left
       if is_room_later and not is_nearer { break }
-      held = with_next
+      filled = with_next
       next += 1
     }
 
-    left -= held
+    left -= filled
   }
 
   starts
