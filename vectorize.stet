@@ -8,21 +8,21 @@ import ./src/bins
 import ./src/codecs { Group }
 import ./src/columns
 import ./src/decoded
-import ./src/distinctness
 import ./src/errors
 import ./src/fields
-import ./src/holding
 import ./src/intervals
-import ./src/learned
 import ./src/learning
 import ./src/places
 import ./src/profiles
 import ./src/records
 import ./src/scales
-import ./src/soundness
-import ./src/truth
-import ./src/vectors
 import ./src/vocabulary
+import ./src/specs/distinctness
+import ./src/specs/holding
+import ./src/specs/layouts
+import ./src/specs/soundness
+import ./src/specs/truth
+import ./src/specs/vectors
 
 // Describing the fields.
 pub type Field = fields.Field
@@ -72,7 +72,7 @@ pub Layout is Json { is_saved = true }
 
 // Chooses the columns for these fields. The order of the training records makes no difference.
 pub fn Layout.learn(described: [Field], training: [Record]) -> Layout fails Error {
-  claim if succeeds { learned.is_group_for(result.group, described, training) }
+  claim if succeeds { layouts.is_group_for(result.group, described, training) }
 
   Layout { group: learning.learn(described, training) }
 }

@@ -5,17 +5,17 @@ import ./categories
 import ./columns { Column, Meaning }
 import ./decoded { Decoded, DecodedRecord }
 import ./errors { Error }
-import ./holding
 import ./indicators { is_blank, is_on, require_zeros }
 import ./numbers { Number }
 import ./profiles { FieldProfile, Profile, Share, Summary }
 import ./records { Record, Value }
 import ./sets
-import ./soundness
-import ./truth
 import ./variants { Branches }
-import ./vectors
 import ./vocabulary { Vocabulary }
+import ./specs/holding
+import ./specs/soundness
+import ./specs/truth
+import ./specs/vectors
 
 // The fields of a record, in the order of their columns.
 pub data Group { slots: List<Slot>, width: Size }

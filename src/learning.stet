@@ -3,20 +3,20 @@ import ./bins { Bins }
 import ./codecs { Codec, Group, Slot }
 import ./errors { Error }
 import ./fields { Case, Field, Kind }
-import ./learned
 import ./numbers { Number }
 import ./places { Places }
 import ./records { Record, Value }
 import ./scales { Range, Scale }
 import ./variants { Branch }
 import ./vocabulary { Vocabulary }
+import ./specs/layouts
 
 // `index` says which training record this came from, for the sake of errors.
 data Row { index: Int, record: read Record }
 data Sample { index: Int, value: read Value }
 
 pub fn learn(fields: [Field], records: [Record]) -> Group {
-  claim if succeeds { learned.is_group_for(result, fields, records) }
+  claim if succeeds { layouts.is_group_for(result, fields, records) }
 
   var rows = List<Row>()
   for index, record in records { rows.push(Row { index, record }) }
@@ -24,7 +24,7 @@ pub fn learn(fields: [Field], records: [Record]) -> Group {
 }
 
 fn learn_group(fields: [Field], rows: [Row]) -> Group {
-  claim if succeeds { learned.is_group_for(result, fields, records_in(rows)) }
+  claim if succeeds { layouts.is_group_for(result, fields, records_in(rows)) }
 
   refuse_duplicates(fields.map(field => field.name))
   group =
@@ -44,11 +44,11 @@ fn refuse_duplicates(names: [Text]) {
 }
 
 fn learn_slot(field: Field, rows: [Row]) -> Slot {
-  claim if succeeds { learned.is_slot_for(result, field, records_in(rows)) }
+  claim if succeeds { layouts.is_slot_for(result, field, records_in(rows)) }
 
   var samples = List<Sample>()
   for at, row in rows {
-    invariant identical(values_in(samples), learned.values_of(records_in(rows)[..at], field.name))
+    invariant identical(values_in(samples), layouts.values_of(records_in(rows)[..at], field.name))
 
     if row.record.values.get(field.name) is some(value) {
       samples.push(Sample { index: row.index, value })
@@ -61,7 +61,7 @@ fn learn_slot(field: Field, rows: [Row]) -> Slot {
 }
 
 fn learn_codec(kind: Kind, samples: [Sample]) -> Codec {
-  claim if succeeds { learned.is_codec_for(result, kind, values_in(samples)) }
+  claim if succeeds { layouts.is_codec_for(result, kind, values_in(samples)) }
 
   match kind {
     :flag => {
@@ -81,14 +81,14 @@ fn learn_codec(kind: Kind, samples: [Sample]) -> Codec {
 }
 
 fn learn_branches(cases: [Case], samples: [Sample]) -> List<Branch> {
-  claim if succeeds { learned.are_branches_for(result, cases, values_in(samples)) }
+  claim if succeeds { layouts.are_branches_for(result, cases, values_in(samples)) }
 
   refuse_duplicates(cases.map(case => case.name))
   var rows = Map.of(cases, case => (case.name, List<Row>()))
   for at, sample in samples {
     invariant every case in cases {
       rows.get(case.name) is some(found)
-        and identical(records_in(found), learned.records_of(values_in(samples)[..at], case.name))
+        and identical(records_in(found), layouts.records_of(values_in(samples)[..at], case.name))
     }
 
     (name, record) = sample.value.as_case() catch e { fail e.in_record(sample.index) }
@@ -100,18 +100,18 @@ fn learn_branches(cases: [Case], samples: [Sample]) -> List<Branch> {
   }
 
   prove every case in cases {
-    identical(records_in(rows[case.name]), learned.records_of(values_in(samples), case.name))
+    identical(records_in(rows[case.name]), layouts.records_of(values_in(samples), case.name))
   }
 
   var branches = List<Branch>()
   for at, case in cases {
-    invariant learned.are_branches_for(branches, cases[..at], values_in(samples))
+    invariant layouts.are_branches_for(branches, cases[..at], values_in(samples))
 
     group = learn_group(case.fields, rows[case.name]) catch e { fail e.under(case.name) }
-    prove learned.is_group_for(
+    prove layouts.is_group_for(
       group,
       case.fields,
-      learned.records_of(values_in(samples), case.name),
+      layouts.records_of(values_in(samples), case.name),
     )
     branches.push(Branch { name: case.name, group })
   }
@@ -121,12 +121,12 @@ fn learn_branches(cases: [Case], samples: [Sample]) -> List<Branch> {
 
 fn numbers_in(samples: [Sample], places: Places?) -> List<F64> {
   claim if succeeds {
-    every number in learned.numbers_of(values_in(samples)) { result.has(number) }
+    every number in layouts.numbers_of(values_in(samples)) { result.has(number) }
   }
 
   claim if succeeds {
     every number in result {
-      number.is_finite() and learned.numbers_of(values_in(samples)).has(number)
+      number.is_finite() and layouts.numbers_of(values_in(samples)).has(number)
     }
   }
 
@@ -138,7 +138,7 @@ fn numbers_in(samples: [Sample], places: Places?) -> List<F64> {
 fn count_categories(samples: [Sample]) -> Map<Text, Int> {
   claim if succeeds {
     every name: Text {
-      is_tally(result.get(name), learned.categories_named(values_in(samples), name))
+      is_tally(result.get(name), layouts.categories_named(values_in(samples), name))
     }
   }
 
@@ -150,7 +150,7 @@ fn count_categories(samples: [Sample]) -> Map<Text, Int> {
 fn count_members(samples: [Sample]) -> Map<Text, Int> {
   claim if succeeds {
     every name: Text {
-      is_tally(result.get(name), learned.sets_with(values_in(samples), name))
+      is_tally(result.get(name), layouts.sets_with(values_in(samples), name))
     }
   }
 
@@ -161,7 +161,7 @@ fn count_members(samples: [Sample]) -> Map<Text, Int> {
       invariant every name: Text {
         is_tally(
           counts.get(name),
-          learned.sets_with(values_in(samples[..at]), name)
+          layouts.sets_with(values_in(samples[..at]), name)
             + if members.has(name) and not _rest.has(name) { 1 } else { 0 },
         )
       }

@@ -4,13 +4,13 @@ import ./averages { Weight, earliest_largest, shares_of }
 import ./codecs { Group }
 import ./columns { Column }
 import ./decoded { Decoded }
-import ./holding
 import ./indicators { hot_position, is_blank, require_zeros }
 import ./profiles { CaseSummary, Profile, VariantSummary }
 import ./records { Record }
-import ./soundness
-import ./truth
-import ./vectors
+import ./specs/holding
+import ./specs/soundness
+import ./specs/truth
+import ./specs/vectors
 
 pub data Branch { name: Text, group: Group }
 

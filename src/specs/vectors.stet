@@ -1,11 +1,11 @@
-// Says which records a layout accepts, and what their vectors hold. Only claims use this.
-import ./codecs { Codec, Group, Slot }
-import ./floats { unsigned_zero }
-import ./indicators { is_blank, is_one_hot }
-import ./records { Record, Value }
-import ./sets
-import ./variants { Branch }
-import ./vocabulary
+// Says which records a layout accepts, and what they encode as. Only claims use this.
+import ../codecs { Codec, Group, Slot }
+import ../floats { unsigned_zero }
+import ../indicators { is_blank, is_one_hot }
+import ../records { Record, Value }
+import ../sets
+import ../variants { Branch }
+import ../vocabulary
 
 pub spec fn fits(group: Group, record: Record) -> Bool {
   has_only_known_fields(group, record)

@@ -1,11 +1,11 @@
 // Says what a layout has to be, given its description and its training records. Only claims use
 // this.
-import ./codecs { Codec, Group, Slot }
-import ./fields { Case, Field, Kind }
-import ./records { Record, Value }
-import ./scales { Range }
-import ./variants { Branch }
-import ./vocabulary { Vocabulary }
+import ../codecs { Codec, Group, Slot }
+import ../fields { Case, Field, Kind }
+import ../records { Record, Value }
+import ../scales { Range }
+import ../variants { Branch }
+import ../vocabulary { Vocabulary }
 
 // The group has the described fields, in order, and each is learned from the records' values for
 // it.

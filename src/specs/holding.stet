@@ -1,8 +1,8 @@
 // Says what snapping may change in a vector that's already some record's: a clipped number's cell
 // is held between those of its range's ends, and every other cell stays. Only claims use this.
-import ./codecs { Codec, Group, Slot }
-import ./variants { Branch }
 import ./vectors { branch_cells, branch_start, branches_end, slot_cells, slot_start }
+import ../codecs { Codec, Group, Slot }
+import ../variants { Branch }
 
 // `held` is `cells` after that. So a vector that's held as itself has no cell outside a range.
 pub spec fn is_held(group: Group, cells: [F64], held: [F64]) -> Bool {

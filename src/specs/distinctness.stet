@@ -1,10 +1,10 @@
 // Proves that missing, unseen and zero values never encode alike.
-import ./codecs { Codec, Group, Slot }
-import ./indicators { is_blank }
-import ./records { Record, Value }
-import ./scales { clipping_leaves_zero_alone }
-import ./sets
 import ./vectors { branch_cells, is_encoded, is_encoded_codec, is_encoded_slot, slot_cells }
+import ../codecs { Codec, Group, Slot }
+import ../indicators { is_blank }
+import ../records { Record, Value }
+import ../scales { clipping_leaves_zero_alone }
+import ../sets
 
 spec type Status = missing | unseen | zero | other
 

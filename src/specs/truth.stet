@@ -1,12 +1,12 @@
 // Says what it means for a decoded record to be true of the one that was encoded, and to have lost
 // no more of it than the vector did. Only claims use this.
-import ./categories
-import ./codecs { Codec, Group }
-import ./decoded { Decoded, DecodedRecord }
-import ./floats { unsigned_zero }
-import ./records { Record, Value }
-import ./sets
-import ./variants { Branch }
+import ../categories
+import ../codecs { Codec, Group }
+import ../decoded { Decoded, DecodedRecord }
+import ../floats { unsigned_zero }
+import ../records { Record, Value }
+import ../sets
+import ../variants { Branch }
 
 // There's an entry for each field and no other, and each is true of that field's value.
 pub spec fn tells(group: Group, decoded: DecodedRecord, record: Record) -> Bool {

@@ -1,14 +1,14 @@
 // Says which vectors have, in each field's columns, what some value encodes as. Only claims use
 // this.
-import ./codecs { Codec, Group, Slot }
-import ./indicators { is_blank, is_one_hot }
-import ./records { Record, Value }
-import ./sets
-import ./variants { Branch }
 import ./vectors {
   branch_cells, branch_start, branches_end, is_encoded, is_encoded_codec, is_encoded_slot,
   slot_cells, slot_start,
 }
+import ../codecs { Codec, Group, Slot }
+import ../indicators { is_blank, is_one_hot }
+import ../records { Record, Value }
+import ../sets
+import ../variants { Branch }
 
 pub spec fn is_sound(group: Group, cells: [F64]) -> Bool {
   cells.size == group.width
