@@ -75,12 +75,16 @@ internal fn Scale.sources(self, cell: F64) -> Interval {
   }
 
   var sources = @unclipped_sources(cell)
+
+  // An end has this cell, so there's no gap.
+  prove if has_lowest { @unclipped(range.low) == cell and sources.has(range.low) }
+  prove if has_highest { @unclipped(range.high) == cell and sources.has(range.high) }
   if has_lowest { sources.low = :unbounded }
   if has_highest { sources.high = :unbounded }
   sources
 }
 
-// A field with a range has a cell for a mean of any size.
+// With a range, no mean is too large to snap.
 internal fn Scale.has_range(self) -> Bool { @range is not none }
 
 // Returns the cell of the end that a mean's cell is at or past, or none if there's no such end. The
