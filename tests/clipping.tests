@@ -1,6 +1,6 @@
 import json
 import vectorize { Case, Decoded, Error, Field, Interval, Layout, Range, Record, Scale, Scaling }
-import ./homes { average, narrowed }
+import ./helpers/vectors { average, narrowed }
 
 fn area(number: F64?) -> Record { Record.new().number("area", number) }
 

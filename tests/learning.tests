@@ -4,8 +4,8 @@ import random
 import vectorize {
   Column, Field, Interval, Kind, Layout, Meaning, Range, Record, Scale, Scaling, Value,
 }
+import ./helpers/draws { draw_fields, draw_training }
 import ./plain_bins
-import ./samples { draw_fields, draw_record }
 
 // A standard scale's plain sums round, so it comes with how far off it may be.
 data Expected { column: Column, slack: F64 = 0.0 }
@@ -129,7 +129,7 @@ test "the columns, scales, bins and pools are those that the training records ca
 ) {
   var rng = random.new(seed)
   fields = draw_fields(edit rng, 2)
-  training = List.filled_by(rng.below(60), _ => draw_record(edit rng, fields, false))
+  training = draw_training(edit rng, fields, most: 59)
   learned = Layout.learn(fields, training).columns()
   expected = expected_columns(fields, training, [])
   expect learned.size == expected.size

@@ -2,23 +2,17 @@
 import json
 import random { Rng }
 import vectorize { Column, Decoded, DecodedRecord, Error, Field, Layout, Record, Value }
-import ./samples { draw_fields, draw_record, holder, places_at, plain_cell, value_at }
+import ./helpers/draws { draw_fields, draw_record, draw_training }
+import ./helpers/paths { field_at, holder, places_at, value_at }
+import ./models/scaling { plain_cell }
 
 data World { fields: List<Field>, training: List<Record>, later: List<Record>, layout: Layout }
 
 fn draw_world(edit rng: Rng) -> World {
   fields = draw_fields(edit rng, 2)
-  training = List.filled_by(rng.below(25), _ => draw_record(edit rng, fields, false))
+  training = draw_training(edit rng, fields)
   later = List.filled_by(8, _ => draw_record(edit rng, fields, true))
   World { fields, training, later, layout: Layout.learn(fields, training) }
-}
-
-fn field_at(fields: [Field], path: [Text]) -> Field {
-  field = fields.first_where(each => each.name == path[0]) else panic("no such field")
-  :variant(cases) = field.kind else return field
-  if path.size == 1 { return field }
-  case = cases.first_where(each => each.name == path[1]) else panic("no such case")
-  field_at(case.fields, path[2..])
 }
 
 fn names_in(value: Value?) -> List<Text> {

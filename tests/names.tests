@@ -1,8 +1,8 @@
 // Each position has a name of its own, whatever the fields, cases and categories are called.
 import json
 import random
-import vectorize { Case, Column, Field, Layout, Meaning, Record }
-import ./samples { draw_fields, draw_record }
+import vectorize { Case, Column, Field, Layout, Meaning }
+import ./helpers/draws { draw_fields, draw_training }
 
 test "a field with dots in its name doesn't pass for one inside a variant" {
   fields = [
@@ -17,7 +17,7 @@ test "a field with dots in its name doesn't pass for one inside a variant" {
 test "a field that's called after another column doesn't get that column's name" (seed: u64) {
   var rng = random.new(seed)
   fields = draw_fields(edit rng, 2)
-  training = List.filled_by(rng.below(25), _ => draw_record(edit rng, fields, false))
+  training = draw_training(edit rng, fields)
   mimics = Layout.learn(fields, training)
     .names()
     .filter(name => fields.all(field => field.name != name))

@@ -1,23 +1,11 @@
 // Checks profiles a column at a time: against the records that were averaged, and against a plain
 // reading of the rules for vectors that are no average at all.
-import random { Rng }
-import vectorize { Column, Field, Layout, Meaning, Profile, Record, Summary }
-import ./homes { average, narrowed }
-import ./samples { clip, draw_fields, draw_record, holder, value_at }
-
-pub fn draw_layout(edit rng: Rng, fields: [Field]) -> Layout {
-  Layout.learn(fields, List.filled_by(rng.below(25), _ => draw_record(edit rng, fields, false)))
-}
-
-// Eighths give ties and exact halves, and the tiny cells fall on each side of the cutoff.
-pub fn draw_vector(edit rng: Rng, width: Int) -> List<F64> {
-  List.filled_by(width, _ => match rng.below(8) {
-    0 => 0.0
-    1 => [3e-8, 3e-5, 1.0 - 3e-8][rng.below(3)]
-    2 | 3 => rng.float() * 3.0 - 1.0
-    else => F64(rng.below(10) - 2) / 8.0
-  })
-}
+import random
+import vectorize { Column, Layout, Meaning, Profile, Record, Summary }
+import ./helpers/draws { draw_fields, draw_layout, draw_record, draw_vector }
+import ./helpers/paths { holder, value_at }
+import ./helpers/vectors { average, narrowed }
+import ./models/scaling { clip }
 
 // Lists each number in a profile with the column that it's about, in the profile's order. A mean's
 // column is given as a flag's, since a profile doesn't carry the scale.

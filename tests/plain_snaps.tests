@@ -3,9 +3,11 @@ import random
 import vectorize {
   Column, Decoded, DecodedRecord, Error, Field, Kind, Layout, Record, Scaling, Value,
 }
-import ./homes { average, narrowed }
-import ./plain_profiles { alternatives, draw_layout, draw_vector, readings }
-import ./samples { clip, draw_fields, draw_record, holder, places_at, plain_cell, value_at }
+import ./helpers/draws { draw_fields, draw_layout, draw_record, draw_vector }
+import ./helpers/paths { holder, places_at, value_at }
+import ./helpers/vectors { average, narrowed }
+import ./models/scaling { clip, plain_cell }
+import ./plain_profiles { alternatives, readings }
 
 // No drawn field, case or training record has a name that starts with this.
 const stranger = "stranger"

@@ -1,8 +1,8 @@
 import vectorize { Case, Error, Field, Layout, Meaning, Profile, Record, Summary }
-import ./homes {
-  age_layout, average, average_home, boiler_layout, home_layout, homes, narrowed, noisy_home,
-  noisy_with,
+import ./helpers/homes {
+  age_layout, average_home, boiler_layout, home_layout, homes, noisy_home, noisy_with,
 }
+import ./helpers/vectors { average, narrowed }
 
 // Words a whole profile, with a line for each field. Rounding hides floating-point error.
 fn lines(profile: Profile) -> List<Text> {

@@ -4,7 +4,9 @@ import random { Rng }
 import vectorize {
   Case, Column, Error, Field, Kind, Layout, Meaning, Places, Reason, Record, Scale, Value,
 }
-import ./samples { clip, draw_fields, draw_record, holder, places_at, plain_cell, value_at }
+import ./helpers/draws { draw_fields, draw_record, draw_training }
+import ./helpers/paths { holder, places_at, value_at }
+import ./models/scaling { clip, plain_cell }
 
 const odd_numbers: List<F64> = [F64.nan(), F64.infinity(), -F64.infinity(), 0.12345, 1.7e308]
 
@@ -95,7 +97,7 @@ test "a record is refused exactly when it has a fault, and the error is one of i
 ) {
   var rng = random.new(seed)
   fields = draw_fields(edit rng, 2)
-  training = List.filled_by(rng.below(8), _ => draw_record(edit rng, fields, false))
+  training = draw_training(edit rng, fields, most: 7)
   layout = Layout.learn(fields, training)
   for _ in 0..20 {
     var record = draw_record(edit rng, fields, true)
@@ -115,7 +117,7 @@ test "training is refused exactly when a record has a fault, and the error says 
   var rng = random.new(seed)
   fields = draw_fields(edit rng, 2)
   for _ in 0..10 {
-    var training = List.filled_by(1 + rng.below(8), _ => draw_record(edit rng, fields, false))
+    var training = draw_training(edit rng, fields, most: 8, least: 1)
     for _ in 0..=rng.below(2) {
       at = rng.below(training.size)
       spoil(edit rng, edit training[at])
@@ -170,7 +172,7 @@ test "a name that's described twice is refused with its path" (seed: u64) {
   var rng = random.new(seed)
   var fields = draw_fields(edit rng, 2)
   if fields.is_empty() { return }
-  training = List.filled_by(rng.below(4), _ => draw_record(edit rng, fields, false))
+  training = draw_training(edit rng, fields, most: 3)
   path = repeat_a_name(edit rng, edit fields)
   expect Layout.learn(fields, training) fails Error { reason: :duplicate_name, path, record: none }
 }
@@ -243,7 +245,7 @@ test "a vector with one cell changed is refused exactly when it's malformed, wit
 ) {
   var rng = random.new(seed)
   fields = draw_fields(edit rng, 2)
-  training = List.filled_by(1 + rng.below(8), _ => draw_record(edit rng, fields, false))
+  training = draw_training(edit rng, fields, most: 8, least: 1)
   layout = Layout.learn(fields, training)
   columns = layout.columns()
   cells = [0.0, 1.0, 1.0, 2.0, -1.0, 0.5, 1e308, -1e308, F64.nan(), F64.infinity()]

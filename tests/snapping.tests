@@ -1,10 +1,11 @@
 import json
 import random
 import vectorize { Error, Field, Layout, Record }
-import ./homes {
-  age_layout, average_home, boiler_layout, home, home_layout, homes, narrowed, noisy_home,
-  noisy_with, with_gas,
+import ./helpers/homes {
+  age_layout, average_home, boiler_layout, home, home_layout, homes, noisy_home, noisy_with,
+  with_gas,
 }
+import ./helpers/vectors { narrowed }
 
 test "a model's vector snaps to a typical record's" {
   layout = home_layout()

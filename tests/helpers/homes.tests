@@ -68,10 +68,3 @@ pub fn boiler_layout() -> Layout {
   gas = Case { name: "gas", fields: [Field.number("kw", :unscaled, places: 0).optional()] }
   Layout.learn([Field.variant("heat", [gas]).optional()], [])
 }
-
-pub fn average(vectors: [List<F64>]) -> List<F64> {
-  List.filled_by(vectors[0].size, at => vectors.sum(vector => vector[at]) / F64(vectors.size))
-}
-
-// Returns the vector as it is after being stored in 32-bit floats.
-pub fn narrowed(vector: [F64]) -> List<F64> { vector.map(cell => F64(F32(cell))) }

@@ -1,7 +1,7 @@
-// Draws descriptions, and records that fit them. There are few names, so that they repeat, and most
-// are awkward ones.
+// Draws descriptions, records that fit them, layouts and a model's vectors. There are few names, so
+// that they repeat, and most are awkward ones.
 import random { Rng }
-import vectorize { Case, Field, Kind, Places, Record, Scale, Scaling, Value }
+import vectorize { Case, Field, Kind, Layout, Places, Record, Scaling, Value }
 
 const words: List<Text> = ["a", "b", "", "0", "a.b", "a=b", "a:missing", `"a"`, "é"]
 const later_word = "later"
@@ -74,44 +74,25 @@ fn draw_number(edit rng: Rng, places: Places?) -> F64 {
   if places is some(most) { number.round_to(most) } else { number }
 }
 
-// Returns the record that would hold the last name of a path, or none if another case is chosen.
-pub fn holder(record: Record, path: [Text]) -> Record? {
-  if path.size == 1 { return record }
-  :case(name, fields) = try record.values.get(path[0]) else return none
-  if name == path[1] { holder(fields, path[2..]) } else { none }
+pub fn draw_training(
+  edit rng: Rng,
+  fields: [Field],
+  most: Int = 24,
+  least: Int = 0,
+) -> List<Record> {
+  List.filled_by(least + rng.below(most - least + 1), _ => draw_record(edit rng, fields, false))
 }
 
-pub fn value_at(record: Record, path: [Text]) -> Value? {
-  own = try holder(record, path)
-  try own.values.get(path[path.size - 1])
+pub fn draw_layout(edit rng: Rng, fields: [Field]) -> Layout {
+  Layout.learn(fields, draw_training(edit rng, fields))
 }
 
-pub fn places_at(fields: [Field], path: [Text]) -> Places? {
-  field = fields.first_where(each => each.name == path[0]) else panic("no such field")
-  match field.kind {
-    :variant(cases) if path.size > 1 =>
-      places_at((try cases.first_where(each => each.name == path[1])).fields, path[2..])
-    :number(_, places, _) => places
-    else => none
-  }
-}
-
-// Returns the number that this one counts as.
-pub fn clip(scale: Scale, number: F64) -> F64 {
-  if scale.range is some(range) { number.clamp(range.low, range.high) } else { number }
-}
-
-// Works out a scaled number's cell from the rules.
-pub fn plain_cell(scale: Scale, number: F64) -> F64 {
-  end = clip(scale, number)
-  var cell = (end - scale.center) / scale.spread
-
-  // A number that would round to zero's cell is moved to the next float.
-  if end != 0.0 and cell == -scale.center / scale.spread {
-    cell = cell.nextafter(end * F64.infinity())
-  }
-
-  // So is one that's clipped to zero, and a zero that's clipped.
-  if (number == 0.0) != (end == 0.0) { cell = cell.nextafter((number - end) * F64.infinity()) }
-  cell
+// Eighths give ties and exact halves, and the tiny cells fall on each side of the cutoff.
+pub fn draw_vector(edit rng: Rng, width: Int) -> List<F64> {
+  List.filled_by(width, _ => match rng.below(8) {
+    0 => 0.0
+    1 => [3e-8, 3e-5, 1.0 - 3e-8][rng.below(3)]
+    2 | 3 => rng.float() * 3.0 - 1.0
+    else => F64(rng.below(10) - 2) / 8.0
+  })
 }
