@@ -1,9 +1,10 @@
-import vectorize { BinCount, Decoded, Error, Field, Interval, Layout, Record }
+import vectorize { BinCount, Error, Field, Interval, Layout, Record }
+import ./helpers/one_field { learn_numbers, round_trip }
 
 fn age(number: F64?) -> Record { Record.new().number("age", number) }
 
 fn learn(bins: BinCount, numbers: [F64]) -> Layout {
-  Layout.learn([Field.binned("age", bins)], numbers.map(number => age(number)))
+  learn_numbers(Field.binned("age", bins), numbers)
 }
 
 fn span(first: Int, last: Int) -> List<F64> {
@@ -23,10 +24,6 @@ fn bin_names(layout: Layout) -> List<Text> { layout.names()[2..layout.width() - 
 
 fn ranges(bins: BinCount, numbers: [F64]) -> Text {
   bin_names(learn(bins, numbers)).map(name => name.replace("age in ", "")).join(" ")
-}
-
-fn round_trip(layout: Layout, number: F64) -> Decoded {
-  layout.decode(layout.encode(age(number))).values["age"]
 }
 
 test "bins hold equal shares, with columns for zero and for each side" {
@@ -55,7 +52,7 @@ test "zero shares no bin, wherever it falls" {
   layout = learn(2, each(one_to(4), [-2.0, -1.0], [-1.0, 0.0, 1.0], [0.0], []))
   expect hot_name(layout, each(0.0, -0.0)) == "age=0"
   expect hot_name(layout, each(-1e-300, 1e-300)) != "age=0"
-  expect round_trip(layout, 0.0) == :exact(:number(0.0))
+  expect round_trip(layout, :number(0.0)) == :exact(:number(0.0))
 }
 
 test "zeros don't use up the bins" {
@@ -68,7 +65,8 @@ test "a number between zero and the smallest nonzero training number is unseen" 
     == ["age=0", "age in (-inf,5) except 0", "age in [5,10)", "age in [10,10]", "age in (10,inf)"]
   number = each(3.0, -500.0)
   expect layout.encode(age(number)) == [0.0, 1.0, 0.0, 0.0, 0.0]
-  expect round_trip(layout, number) == :within(Interval { low: :unbounded, high: :open(5.0) })
+  expect round_trip(layout, :number(number))
+    == :within(Interval { low: :unbounded, high: :open(5.0) })
 }
 
 test "a long run of ties gets its own bin, and at either end leaves the others for the rest" {
@@ -83,8 +81,9 @@ test "a capped score gets all of its bins" {
   expect ranges(5, scores) == "[1,6) [6,11) [11,16) [16,21) [21,21]"
   layout = learn(5, scores)
   expect layout.width() == 8
-  expect round_trip(layout, 20.0) == :within(Interval { low: :closed(16.0), high: :open(21.0) })
-  expect round_trip(layout, 21.0) == :exact(:number(21.0))
+  expect round_trip(layout, :number(20.0))
+    == :within(Interval { low: :closed(16.0), high: :open(21.0) })
+  expect round_trip(layout, :number(21.0)) == :exact(:number(21.0))
 
   finer = bin_names(learn(20, scores))
   expect finer.size == 20 and finer[0] == "age in [1,3)"
@@ -115,13 +114,15 @@ test "with no training numbers, there are no bins" {
 
 test "a binned number decodes as its interval, or exactly if that has one number" {
   layout = learn(3, one_to(9))
-  expect round_trip(layout, 5.0) == :within(Interval { low: :closed(4.0), high: :open(7.0) })
-  expect round_trip(layout, 50.0) == :within(Interval { low: :open(9.0), high: :unbounded })
-  expect round_trip(learn(3, [7.0]), 7.0) == :exact(:number(7.0))
+  expect round_trip(layout, :number(5.0))
+    == :within(Interval { low: :closed(4.0), high: :open(7.0) })
+  expect round_trip(layout, :number(50.0))
+    == :within(Interval { low: :open(9.0), high: :unbounded })
+  expect round_trip(learn(3, [7.0]), :number(7.0)) == :exact(:number(7.0))
 }
 
 test "a bin has one number if it ends at the very next float" {
-  expect round_trip(learn(3, [0.3, 0.1 + 0.2]), 0.3) == :exact(:number(0.3))
+  expect round_trip(learn(3, [0.3, 0.1 + 0.2]), :number(0.3)) == :exact(:number(0.3))
 }
 
 test "a column that no number falls in is refused" {

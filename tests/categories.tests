@@ -1,4 +1,5 @@
-import vectorize { Decoded, Error, Field, Layout, Record }
+import vectorize { Error, Field, Layout, Record }
+import ./helpers/one_field { round_trip }
 
 fn tree(name: Str?) -> Record { Record.new().category("tree", name) }
 
@@ -43,20 +44,16 @@ test "a category can't pass for another column by its name" {
     == [`tree=""`, `tree=":unseen"`, `tree="a\"b"`, "tree=unseen", "tree:unseen"]
 }
 
-fn round_trip(layout: Layout, name: Str?) -> Decoded {
-  layout.decode(layout.encode(tree(name))).values["tree"]
-}
-
 test "a category decodes as itself, as the pool's names, or as unseen" {
-  expect round_trip(wood(), "oak") == :exact(:category("oak"))
-  expect round_trip(wood(), "yew") == :one_of(Frozen.of(Set.of(["elm", "yew"])))
-  expect round_trip(wood(), "fir") == :unseen
+  expect round_trip(wood(), :category("oak")) == :exact(:category("oak"))
+  expect round_trip(wood(), :category("yew")) == :one_of(Frozen.of(Set.of(["elm", "yew"])))
+  expect round_trip(wood(), :category("fir")) == :unseen
   expect round_trip(wood(), none) == :missing
 }
 
 test "a pool of one name loses nothing" {
   layout = learn(Field.category("tree", min_count: 2), ["oak", "oak", "elm"])
-  expect round_trip(layout, "elm") == :exact(:category("elm"))
+  expect round_trip(layout, :category("elm")) == :exact(:category("elm"))
 }
 
 test "the whole record comes back only if nothing was lost" {

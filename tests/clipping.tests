@@ -1,5 +1,6 @@
 import json
-import vectorize { Case, Decoded, Error, Field, Interval, Layout, Range, Record, Scale, Scaling }
+import vectorize { Case, Error, Field, Interval, Layout, Range, Record, Scale, Scaling }
+import ./helpers/one_field { cells, learn_numbers, round_trip }
 import ./helpers/vectors { average, narrowed }
 
 fn area(number: F64?) -> Record { Record.new().number("area", number) }
@@ -7,19 +8,6 @@ fn area(number: F64?) -> Record { Record.new().number("area", number) }
 fn areas(clipped: Bool = true) -> Layout {
   field = Field.number("area", :min_max, 1, clipped).optional()
   Layout.learn([field], [area(40.0), area(120.0), area(110.0), area(none)])
-}
-
-fn learn(field: Field, numbers: [F64]) -> Layout {
-  Layout.learn([field], numbers.map(number => Record.new().number(field.name, number)))
-}
-
-// Encodes the number of a layout's only field.
-fn cells(layout: Layout, number: F64?) -> List<F64> {
-  layout.encode(Record.new().number(layout.names()[0], number))
-}
-
-fn round_trip(layout: Layout, number: F64) -> Decoded {
-  layout.decode(cells(layout, number)).values[layout.names()[0]]
 }
 
 test "a clipped number has the same columns, and its meaning gives the range" {
@@ -30,25 +18,26 @@ test "a clipped number has the same columns, and its meaning gives the range" {
 
 test "a number is only clipped if it's outside the range, and clipping was asked for" {
   expect cells(areas(), 80.0) == [0.5, 0.0]
-  expect round_trip(areas(), 80.0) == :exact(:number(80.0))
+  expect round_trip(areas(), :number(80.0)) == :exact(:number(80.0))
   expect cells(areas(), each(120.1, 9999.0)) == [1.0, 0.0]
   expect areas().encode(area(none)) == [0.0, 1.0]
   expect cells(areas(clipped: false), 9999.0) == [124.4875, 0.0]
 }
 
 test "a standard scale is clipped at both ends" {
-  layout = learn(Field.number("temp", places: 0, clipped: true), [-10.0, 30.0])
+  layout = learn_numbers(Field.number("temp", places: 0, clipped: true), [-10.0, 30.0])
   expect [20.0, 55.0, -40.0].map(temp => cells(layout, temp)) == [[0.5], [1.0], [-1.0]]
 }
 
 test "an unscaled number is clipped" {
-  layout = learn(Field.number("load", :unscaled, clipped: true), [2.0, 5.0])
+  layout = learn_numbers(Field.number("load", :unscaled, clipped: true), [2.0, 5.0])
   expect [3.5, 7.0].map(load => cells(layout, load)) == [[3.5], [5.0]]
 }
 
 test "a number that would be too large to scale is just clipped" {
-  expect cells(learn(Field.number("rate", :min_max, clipped: true), [0.25, 0.5]), 1e308) == [1.0]
-  expect cells(learn(Field.number("rate", :min_max), [0.25, 0.5]), 1e308) fails Error {
+  expect cells(learn_numbers(Field.number("rate", :min_max, clipped: true), [0.25, 0.5]), 1e308)
+    == [1.0]
+  expect cells(learn_numbers(Field.number("rate", :min_max), [0.25, 0.5]), 1e308) fails Error {
     reason: :too_large,
     ..,
   }
@@ -136,19 +125,21 @@ test "a field with no training values clips nothing" {
 }
 
 test "training numbers that count as equal still give a range" {
-  layout = learn(Field.number("ratio", clipped: true), [0.3, 0.1 + 0.2])
+  layout = learn_numbers(Field.number("ratio", clipped: true), [0.3, 0.1 + 0.2])
   expect cells(layout, 0.3) == [0.0] and cells(layout, 0.29) == [0.0]
-  expect round_trip(layout, 0.29) == :within(Interval { low: :unbounded, high: :closed(0.3) })
+  expect round_trip(layout, :number(0.29))
+    == :within(Interval { low: :unbounded, high: :closed(0.3) })
   expect cells(layout, 0.31) == [5.551115123125783e-17]
-  expect round_trip(layout, 0.31)
+  expect round_trip(layout, :number(0.31))
     == :within(Interval { low: :closed(0.30000000000000004), high: :unbounded })
 }
 
 test "a range of one number gives its cell to every number but zero" {
-  layout = learn(Field.number("count", places: 0, clipped: true), [5.0, 5.0])
+  layout = learn_numbers(Field.number("count", places: 0, clipped: true), [5.0, 5.0])
   expect cells(layout, each(5.0, -3.0, 9999.0)) == [0.0]
-  expect round_trip(layout, 5.0) == :within(Interval { low: :unbounded, high: :unbounded })
-  expect cells(layout, 0.0) == [-5e-324] and round_trip(layout, 0.0) == :exact(:number(0.0))
+  expect round_trip(layout, :number(5.0)) == :within(Interval { low: :unbounded, high: :unbounded })
+  expect cells(layout, 0.0) == [-5e-324]
+    and round_trip(layout, :number(0.0)) == :exact(:number(0.0))
 
   expect layout.decode([7.0]) fails Error { reason: :malformed, path: ["count"], .. }
   expect layout.profile([7.0]).fields["count"].present == :mean(12.0)
@@ -156,17 +147,19 @@ test "a range of one number gives its cell to every number but zero" {
 }
 
 test "an end's cell decodes as every number that could have been clipped to it" {
-  expect round_trip(areas(), each(120.0, 9999.0))
+  expect round_trip(areas(), :number(each(120.0, 9999.0)))
     == :within(Interval { low: :closed(120.0), high: :unbounded })
-  expect round_trip(areas(), each(40.0, 10.0, -5.0))
+  expect round_trip(areas(), :number(each(40.0, 10.0, -5.0)))
     == :within(Interval { low: :unbounded, high: :closed(40.0) })
 }
 
 test "an end's cell decodes as a range that ends at a number with the field's places" {
-  layout = learn(Field.number("temp", places: 0, clipped: true), [-10.0, 30.0])
+  layout = learn_numbers(Field.number("temp", places: 0, clipped: true), [-10.0, 30.0])
   expect cells(layout, -40.0) == [-1.0] and cells(layout, 55.0) == [1.0]
-  expect round_trip(layout, -40.0) == :within(Interval { low: :unbounded, high: :closed(-10.0) })
-  expect round_trip(layout, 55.0) == :within(Interval { low: :closed(30.0), high: :unbounded })
+  expect round_trip(layout, :number(-40.0))
+    == :within(Interval { low: :unbounded, high: :closed(-10.0) })
+  expect round_trip(layout, :number(55.0))
+    == :within(Interval { low: :closed(30.0), high: :unbounded })
 }
 
 test "a cell past the range doesn't decode, and snaps to that end" {
@@ -176,7 +169,7 @@ test "a cell past the range doesn't decode, and snaps to that end" {
 }
 
 test "a vector of zeros doesn't decode if its cell is past the range" {
-  layout = learn(Field.number("load", :unscaled, clipped: true).optional(), [2.0, 5.0])
+  layout = learn_numbers(Field.number("load", :unscaled, clipped: true).optional(), [2.0, 5.0])
   expect layout.decode([0.0, 0.0]) fails Error { reason: :malformed, path: ["load"], .. }
   expect layout.snap([0.0, 0.0]) == [2.0, 0.0]
 }
@@ -189,25 +182,27 @@ fn cluster(layout: Layout, number: F64, count: Int, missing: Int = 0) -> List<F6
 }
 
 test "a cluster at a range's end snaps to that end, and not to zero" {
-  sizes = learn(Field.number("area", places: 1, clipped: true), [40.0, 120.0, 110.0])
+  sizes = learn_numbers(Field.number("area", places: 1, clipped: true), [40.0, 120.0, 110.0])
   expect sizes.snap(cluster(sizes, 40.0, 7)) == cells(sizes, 40.0)
 
-  loads = learn(Field.number("load", :unscaled, clipped: true).optional(), [2.0, 5.0])
+  loads = learn_numbers(Field.number("load", :unscaled, clipped: true).optional(), [2.0, 5.0])
   expect loads.snap(cluster(loads, 2.0, 2, missing: 1)) == [2.0, 0.0]
 
-  temps = learn(Field.number("temp", :min_max, places: 0, clipped: true).optional(), [-30.0, -18.0])
+  temps = learn_numbers(Field.number("temp", :min_max, places: 0, clipped: true).optional(), [
+    -30.0, -18.0,
+  ])
   expect temps.snap(cluster(temps, -18.0, 9, missing: 2)) == [1.0, 0.0]
 }
 
 test "a cluster of zeros at a range's end doesn't snap past it" {
-  layout = learn(Field.number("count", places: 0, clipped: true), [0.0, 1.0, 2.0])
+  layout = learn_numbers(Field.number("count", places: 0, clipped: true), [0.0, 1.0, 2.0])
   snapped = layout.snap(cluster(layout, 0.0, 6))
   expect snapped == cells(layout, 0.0)
   expect layout.decode(snapped).values["count"] == :exact(:number(0.0))
 }
 
 test "a range's end comes back from 32-bit floats" {
-  layout = learn(Field.number("price", places: 2, clipped: true), [4.99, 29.99])
+  layout = learn_numbers(Field.number("price", places: 2, clipped: true), [4.99, 29.99])
   vector = cells(layout, 4.99)
   expect vector == [-0.9999999999999999] and narrowed(vector) == [-1.0]
   expect layout.snap([-1.0]) == vector
@@ -216,26 +211,27 @@ test "a range's end comes back from 32-bit floats" {
 }
 
 test "a record that took a step outside the range decodes as itself, and snaps as the end" {
-  sizes = learn(Field.number("area", :min_max, places: 1, clipped: true), [40.0, 120.0])
-  expect cells(sizes, 0.0) == [-5e-324] and round_trip(sizes, 0.0) == :exact(:number(0.0))
+  sizes = learn_numbers(Field.number("area", :min_max, places: 1, clipped: true), [40.0, 120.0])
+  expect cells(sizes, 0.0) == [-5e-324] and round_trip(sizes, :number(0.0)) == :exact(:number(0.0))
   expect sizes.snap([-5e-324]) == [0.0]
 
-  counts = learn(Field.number("count", :min_max, places: 0, clipped: true), [0.0, 4.0])
+  counts = learn_numbers(Field.number("count", :min_max, places: 0, clipped: true), [0.0, 4.0])
   expect cells(counts, -999.0) == [-5e-324]
-  expect round_trip(counts, -999.0) == :within(Interval { low: :unbounded, high: :open(0.0) })
+  expect round_trip(counts, :number(-999.0))
+    == :within(Interval { low: :unbounded, high: :open(0.0) })
   expect counts.snap([-5e-324]) == [0.0]
 }
 
 test "a number past a range that ends at zero takes a step, and snaps to zero" {
-  layout = learn(Field.number("depth", :min_max, places: 0, clipped: true), [-10.0, 0.0])
+  layout = learn_numbers(Field.number("depth", :min_max, places: 0, clipped: true), [-10.0, 0.0])
   expect cells(layout, 7.0) == [1.0000000000000002]
-  expect round_trip(layout, 7.0) == :within(Interval { low: :open(0.0), high: :unbounded })
+  expect round_trip(layout, :number(7.0)) == :within(Interval { low: :open(0.0), high: :unbounded })
   expect layout.snap(cells(layout, 7.0)) == [1.0]
   expect layout.decode([1.0]).values["depth"] == :exact(:number(0.0))
 }
 
 test "a mean that's too large for a float snaps to that end, though it has no profile" {
-  layout = learn(Field.number("area", :min_max, places: 1, clipped: true), [40.0, 120.0])
+  layout = learn_numbers(Field.number("area", :min_max, places: 1, clipped: true), [40.0, 120.0])
   (cell, end) = each((1e308, 1.0), (-1e308, 0.0))
   expect layout.snap([cell]) == [end]
   expect layout.profile([cell]) fails Error { reason: :too_large, path: ["area"], .. }
@@ -247,12 +243,15 @@ test "whatever the range, a number stays near it, apart from zero, and is read b
   training = [each(numbers), each(numbers)]
   scaling = each(Scaling.all)
   field = Field.number("area", scaling, clipped: true)
-  plain = learn(Field.number("area", scaling), training) catch Error { reason: :too_large, .. } {
-    expect learn(field, training) fails Error { reason: :too_large, .. }
+  plain = learn_numbers(
+    Field.number("area", scaling),
+    training,
+  ) catch Error { reason: :too_large, .. } {
+    expect learn_numbers(field, training) fails Error { reason: :too_large, .. }
     return
   }
 
-  layout = learn(field, training)
+  layout = learn_numbers(field, training)
   for number in numbers {
     end = number.clamp(min(training[0], training[1]), max(training[0], training[1]))
     var expected = cells(plain, end)[0]
@@ -263,7 +262,7 @@ test "whatever the range, a number stays near it, apart from zero, and is read b
     vector = cells(layout, number)
     expect vector == [expected] and (vector == cells(layout, 0.0)) == (number == 0.0)
     expect layout.snap(vector) == cells(layout, end) and layout.profile(vector) succeeds
-    decoded = round_trip(layout, number)
+    decoded = round_trip(layout, :number(number))
     expect decoded == :exact(:number(number))
       or (number != 0.0 and decoded is :within(interval) and interval.has(number))
   }
@@ -298,7 +297,7 @@ test "a mean inside a hand-edited range doesn't snap to a zero that's just outsi
 
 test "a hand-edited end that doesn't keep to the places decodes as the nearest that does" {
   loaded = json.decode<Layout>(saved.replace(`"low":40`, `"low":0.02`))
-  expect round_trip(loaded, -5.0) is :within(interval) and "{interval}" == "(-inf,0]"
+  expect round_trip(loaded, :number(-5.0)) is :within(interval) and "{interval}" == "(-inf,0]"
 }
 
 test "a layout that was saved before there was clipping clips nothing" {

@@ -1,15 +1,12 @@
 import random
-import vectorize { Decoded, Error, Field, Interval, Layout, Record, Scale, Scaling }
+import vectorize { Error, Field, Interval, Layout, Record, Scale, Scaling }
+import ./helpers/one_field { learn_numbers, round_trip }
 
 fn size(number: F64?) -> Record { Record.new().number("size", number) }
 
 // These have a mean of 5 and a standard deviation of 2.
 fn learn(field: Field) -> Layout {
-  Layout.learn([field], [2.0, 4.0, 4.0, 4.0, 5.0, 5.0, 7.0, 9.0].map(number => size(number)))
-}
-
-fn round_trip(layout: Layout, number: F64) -> Decoded {
-  layout.decode(layout.encode(size(number))).values["size"]
+  learn_numbers(field, [2.0, 4.0, 4.0, 4.0, 5.0, 5.0, 7.0, 9.0])
 }
 
 test "a number's column says how it's scaled" {
@@ -38,7 +35,7 @@ test "missing numbers don't pull the mean toward zero" {
 }
 
 fn trained(scaling: Scaling, numbers: [F64]) -> Layout {
-  Layout.learn([Field.number("size", scaling)], numbers.map(number => size(number)))
+  learn_numbers(Field.number("size", scaling), numbers)
 }
 
 test "rounding noise in the training numbers isn't stretched" {
@@ -83,16 +80,17 @@ test "training numbers are stretched exactly when they differ by more than noise
 }
 
 test "zero decodes exactly, whatever its sign" {
-  expect round_trip(learn(Field.number("size")), each(0.0, -0.0)) == :exact(:number(0.0))
+  expect round_trip(learn(Field.number("size")), :number(each(0.0, -0.0))) == :exact(:number(0.0))
 }
 
 test "an unscaled number decodes exactly" (number: F64) {
   if not number.is_finite() { return }
-  expect round_trip(learn(Field.number("size", :unscaled)), number) == :exact(:number(number))
+  expect round_trip(learn(Field.number("size", :unscaled)), :number(number))
+    == :exact(:number(number))
 }
 
 test "a number that scaling rounds decodes as a narrow range" {
-  decoded = round_trip(learn(Field.number("size")), 0.1)
+  decoded = round_trip(learn(Field.number("size")), :number(0.1))
   expect decoded is :within(range)
     and range.has(0.1)
     and not range.has(0.1 - 1e-15)
@@ -102,7 +100,7 @@ test "a number that scaling rounds decodes as a narrow range" {
 test "a number with described places decodes exactly" (cents: i32) {
   price = F64(cents) / 100.0
   layout = learn(Field.number("size", each(:standard, :min_max), places: 2))
-  expect round_trip(layout, price) == :exact(:number(price))
+  expect round_trip(layout, :number(price)) == :exact(:number(price))
 }
 
 test "a number decodes exactly if no other with its places has its cell, however near they come" {
@@ -113,13 +111,14 @@ test "a number decodes exactly if no other with its places has its cell, however
 }
 
 test "places don't make a number exact when scaling has merged it with others" {
-  layout = Layout.learn([Field.number("size", places: 0)], [size(1e20), size(3e20)])
-  expect round_trip(layout, 7.0) is :within(range) and range.has(7.0) and range.has(8.0)
+  layout = learn_numbers(Field.number("size", places: 0), [1e20, 3e20])
+  expect round_trip(layout, :number(7.0)) is :within(range) and range.has(7.0) and range.has(8.0)
 }
 
 test "a range that scaling merged ends at numbers with the field's places" {
-  layout = Layout.learn([Field.number("size", places: 0)], [size(1e20), size(3e20)])
-  expect round_trip(layout, 7.0) is :within(Interval { low: :closed(low), high: :closed(high) })
+  layout = learn_numbers(Field.number("size", places: 0), [1e20, 3e20])
+  expect round_trip(layout, :number(7.0))
+      is :within(Interval { low: :closed(low), high: :closed(high) })
     and low == 1.0
     and layout.encode(size(high)) == layout.encode(size(7.0))
     and layout.encode(size(high + 1.0)) != layout.encode(size(7.0))
@@ -133,7 +132,7 @@ test "a cell that a model worked out is refused, and isn't rounded to the places
 }
 
 test "a cell that was stored in 32 bits is refused until it's snapped" {
-  layout = Layout.learn([Field.number("size", :min_max, places: 1)], [size(40.0), size(120.0)])
+  layout = learn_numbers(Field.number("size", :min_max, places: 1), [40.0, 120.0])
   expect layout.decode([0.655]).exact() == size(92.4)
   expect layout.decode([0.6549999713897705]) fails Error { reason: :malformed, path: ["size"], .. }
   expect layout.snap([0.6549999713897705]) == [0.655]
@@ -192,7 +191,7 @@ test "a number is accepted exactly when it can be written with its places" (
       for number in around.flat_map(x => [x, -x]).filter(x => x.is_finite()) {
         expect layout.encode(size(number.round_to(places))) succeeds
         if number.to_fixed(places).to_float() == number {
-          expect round_trip(layout, number) == :exact(:number(number))
+          expect round_trip(layout, :number(number)) == :exact(:number(number))
         } else {
           expect layout.encode(size(number)) fails Error { reason: :too_many_places, .. }
         }

@@ -1,4 +1,5 @@
-import vectorize { Decoded, Error, Field, Layout, PartialSet, Record }
+import vectorize { Error, Field, Layout, PartialSet, Record }
+import ./helpers/one_field { round_trip }
 
 fn tags(members: [Text]?) -> Record { Record.new().set("tags", members) }
 
@@ -6,10 +7,6 @@ fn tags(members: [Text]?) -> Record { Record.new().set("tags", members) }
 fn layout() -> Layout {
   training = [tags(["new", "old", "old"]), tags(["odd", "new"]), tags(none)]
   Layout.learn([Field.set("tags", min_count: 2).optional()], training)
-}
-
-fn round_trip(members: [Text]) -> Decoded {
-  layout().decode(layout().encode(tags(members))).values["tags"]
 }
 
 test "a member counts once for each record that has it" {
@@ -29,11 +26,11 @@ test "an empty set, a missing one and one of unseen members are three vectors" {
 
 test "a set with none of the pool, or all of it, decodes exactly" {
   members = each(List<Text>(), ["new"], ["old", "odd"], ["odd", "new", "old"])
-  expect round_trip(members) == :exact(:set(Set.of(members)))
+  expect round_trip(layout(), :set(Set.of(members))) == :exact(:set(Set.of(members)))
 }
 
 test "a set with part of the pool lists the candidates" {
-  expect round_trip(["new", "old"]) == :partial_set(PartialSet {
+  expect round_trip(layout(), :set(Set.of(["new", "old"]))) == :partial_set(PartialSet {
     known: Set.of(["new"]),
     rare_count: 1,
     candidates: Frozen.of(Set.of(["odd", "old"])),
@@ -42,7 +39,7 @@ test "a set with part of the pool lists the candidates" {
 }
 
 test "a set with unseen members says how many" {
-  expect round_trip(["odd", "old", "x", "y"]) == :partial_set(PartialSet {
+  expect round_trip(layout(), :set(Set.of(["odd", "old", "x", "y"]))) == :partial_set(PartialSet {
     known: Set.of(["odd", "old"]),
     rare_count: 0,
     candidates: Frozen.of(Set<Text>()),

@@ -5,6 +5,7 @@ import ./helpers/homes {
   age_layout, average_home, boiler_layout, home, home_layout, homes, noisy_home, noisy_with,
   with_gas,
 }
+import ./helpers/one_field { learn_numbers }
 import ./helpers/vectors { narrowed }
 
 test "a model's vector snaps to a typical record's" {
@@ -65,8 +66,7 @@ test "a binned number is only missing if more than half of the records leave it 
 
 test "a bin that no number falls in is passed over" {
   // Nothing is above the largest float.
-  numbers = [1.0, F64.max_value()].map(number => Record.new().number("x", number))
-  layout = Layout.learn([Field.binned("x", 1)], numbers)
+  layout = learn_numbers(Field.binned("x", 1), [1.0, F64.max_value()])
   expect layout.snap([0.0, 0.1, 0.2, 0.7]) == [0.0, 0.0, 1.0, 0.0]
   expect layout.snap([-2.0, -1.0, -1.0, 0.7]) == [1.0, 0.0, 0.0, 0.0]
 

@@ -1,6 +1,7 @@
 // Checks the rules for bins on every small pattern of ties, and on larger ones that are drawn.
 import random { Rng }
-import vectorize { BinCount, Field, Layout, Record }
+import vectorize { BinCount, Field }
+import ./helpers/one_field { learn_numbers }
 import ./plain_bins { fullness, least_fullest }
 
 // Learns from rising numbers that have these counts, and returns the counts that are in each bin.
@@ -9,7 +10,7 @@ fn learn(counts: [Int], bins: BinCount) -> List<List<Int>> {
   numbers = List.filled_by(counts.size, index => F64(index) - 2.5)
   var training = List.filled(9, 0.0)
   for index, count in reverse counts { training.grow_by(count, numbers[index]) }
-  layout = Layout.learn([Field.binned("x", bins)], training.map(x => Record.new().number("x", x)))
+  layout = learn_numbers(Field.binned("x", bins), training)
 
   var found = List<List<Int>>(), start = 0
   for column in layout.columns()[2..layout.width() - 1] {

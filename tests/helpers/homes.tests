@@ -1,5 +1,6 @@
 // Small layouts that the tests of `profile` and `snap` share, and vectors that a model might give.
 import vectorize { Case, Field, Layout, Record }
+import ./one_field { learn_numbers }
 
 pub fn home(area: F64?, lift: Bool, town: Str, tags: [Text]) -> Record {
   Record.new()
@@ -59,8 +60,7 @@ pub fn noisy_with(changes: [(Str, F64)]) -> List<F64> {
 
 // Its columns are zero, below, [1,5), [5,8), [8,10], above and missing.
 pub fn age_layout() -> Layout {
-  ages = List.filled_by(10, index => Record.new().number("age", F64(index + 1)))
-  Layout.learn([Field.binned("age", 3).optional()], ages)
+  learn_numbers(Field.binned("age", 3).optional(), List.filled_by(10, index => F64(index + 1)))
 }
 
 // Its columns are heat=gas, heat:unseen, heat.gas.kw, heat.gas.kw:missing and heat:missing.
