@@ -1,5 +1,6 @@
 import json
 import vectorize { Case, Error, Field, Interval, Layout, Range, Record, Scale, Scaling }
+import ./helpers/heating { gas, heat }
 import ./helpers/one_field { cells, learn_numbers, round_trip }
 import ./helpers/vectors { average, narrowed }
 
@@ -43,53 +44,46 @@ test "a number that would be too large to scale is just clipped" {
   }
 }
 
-fn heat(case: Str, kw: F64) -> Record {
-  Record.new().variant("heat", case, Record.new().number("kw", kw))
-}
+fn pump(kw: F64) -> Record { heat("pump", Record.new().number("kw", kw)) }
 
-test "each case's field has a range of its own" {
-  fields = [Field.number("kw", :min_max, places: 0, clipped: true)]
-  layout = Layout.learn(
-    [Field.variant("heat", [Case { name: "gas", fields }, Case { name: "pump", fields }])],
-    [heat("gas", 10.0), heat("gas", 30.0), heat("pump", 4.0), heat("pump", 8.0)],
-  )
-
-  expect layout.names() == ["heat=gas", "heat=pump", "heat:unseen", "heat.gas.kw", "heat.pump.kw"]
-  expect layout.encode(heat("gas", 20.0)) == [1.0, 0.0, 0.0, 0.5, 0.0]
-  expect layout.encode(heat("pump", 20.0)) == [0.0, 1.0, 0.0, 0.0, 1.0]
-}
-
-// It trains on gas with 10 and 30, and on no pump.
-fn untrained_pump_layout() -> Layout {
+// Each case has a clipped kw. Gas trains on 10 and 30.
+fn heat_layout(pumps: [F64]) -> Layout {
   fields = [Field.number("kw", :min_max, places: 0, clipped: true)]
   Layout.learn(
     [Field.variant("heat", [Case { name: "gas", fields }, Case { name: "pump", fields }])],
-    [heat("gas", 10.0), heat("gas", 30.0)],
+    [gas(10.0), gas(30.0)] + pumps.map(kw => pump(kw)),
   )
 }
 
-test "a case with no training records clips nothing, and a misspelled one is unseen" {
-  layout = untrained_pump_layout()
-  expect layout.encode(heat("gas", 9999.0)) == [1.0, 0.0, 0.0, 1.0, 0.0]
-  expect layout.encode(heat("pump", 9999.0)) == [0.0, 1.0, 0.0, 0.0, 9999.0]
+test "each case's field has a range of its own" {
+  layout = heat_layout(pumps: [4.0, 8.0])
+  expect layout.names() == ["heat=gas", "heat=pump", "heat:unseen", "heat.gas.kw", "heat.pump.kw"]
+  expect layout.encode(gas(20.0)) == [1.0, 0.0, 0.0, 0.5, 0.0]
+  expect layout.encode(pump(20.0)) == [0.0, 1.0, 0.0, 0.0, 1.0]
+}
 
-  misspelled = layout.encode(heat("Gas", F64.nan()))
+test "a case with no training records clips nothing, and a misspelled one is unseen" {
+  layout = heat_layout(pumps: [])
+  expect layout.encode(gas(9999.0)) == [1.0, 0.0, 0.0, 1.0, 0.0]
+  expect layout.encode(pump(9999.0)) == [0.0, 1.0, 0.0, 0.0, 9999.0]
+
+  misspelled = layout.encode(heat("Gas", Record.new().number("kw", F64.nan())))
   expect misspelled == [0.0, 0.0, 1.0, 0.0, 0.0]
   expect layout.decode(misspelled).values["heat"] == :unseen
 }
 
 test "a case's clipped cell that no number has is refused until it's snapped" {
-  layout = untrained_pump_layout()
+  layout = heat_layout(pumps: [])
   vector = [1.0, 0.0, 0.0, 0.51, 0.0]
   error = Error { reason: :malformed, path: ["heat", "gas", "kw"] }
   expect layout.decode(vector) fails error
   expect "{error}" == "heat.gas.kw has columns that no value encodes as"
   expect layout.snap(vector) == [1.0, 0.0, 0.0, 0.5, 0.0]
-  expect layout.decode(layout.snap(vector)).exact() == heat("gas", 20.0)
+  expect layout.decode(layout.snap(vector)).exact() == gas(20.0)
 }
 
 test "a case's mean can be past its range, and snaps to that end" {
-  layout = untrained_pump_layout()
+  layout = heat_layout(pumps: [])
   vector = [0.6, 0.4, 0.0, 0.9, 2.0]
   :variant(variant) = layout.profile(vector).fields["heat"].present else panic("not a variant")
   for (name, share, kw) in [("gas", 0.6, 40.0), ("pump", 0.4, 5.0)] {

@@ -1,7 +1,6 @@
-import vectorize { Case, Error, Field, Layout, Meaning, Profile, Record, Summary }
-import ./helpers/homes {
-  age_layout, average_home, boiler_layout, home_layout, homes, noisy_home, noisy_with,
-}
+import vectorize { Error, Field, Layout, Meaning, Profile, Record, Summary }
+import ./helpers/heating { boiler_layout, gas }
+import ./helpers/homes { age_layout, average_home, home_layout, homes, noisy_home, noisy_with }
 import ./helpers/vectors { average, narrowed }
 
 // Words a whole profile, with a line for each field. Rounding hides floating-point error.
@@ -118,19 +117,9 @@ test "a share is read from one in a million up" {
     == "heat: 0.999999 missing, 1 gas (kw: 0 missing, mean 0), 0 unseen"
 }
 
-fn with_gas(kw: F64?) -> Record {
-  Record.new().variant("heat", "gas", Record.new().number("kw", kw))
-}
-
-// Its columns are those of the boiler's layout.
-fn gas_layout() -> Layout {
-  gas = Case { name: "gas", fields: [Field.number("kw", :min_max, places: 0).optional()] }
-  Layout.learn([Field.variant("heat", [gas]).optional()], [with_gas(10.0), with_gas(30.0)])
-}
-
 test "an average that was stored in 32 bits gives no mean for a field that no record has" {
-  layout = gas_layout()
-  records = [with_gas(none)] + List.filled(41, Record.new())
+  layout = boiler_layout(:min_max)
+  records = [gas(none)] + List.filled(41, Record.new())
   center = narrowed(average(records.map(record => layout.encode(record))))
   expect center == [0.02380952425301075, 0.0, 0.0, 0.02380952425301075, 0.976190447807312]
   expect lines(layout.profile(center))
@@ -138,7 +127,7 @@ test "an average that was stored in 32 bits gives no mean for a field that no re
 }
 
 test "the cutoff is one in a million of all the records" {
-  layout = gas_layout()
+  layout = boiler_layout(:min_max)
   expect lines(layout.profile([0.001, 0.0, 0.000001, 0.000998, 0.999]))
     == ["heat: 0.999 missing, 1 gas (kw: 0.998 missing, mean 20), 0 unseen"]
   expect lines(layout.profile([0.001, 0.0, 0.00000025, 0.0009995, 0.999]))

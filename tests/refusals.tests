@@ -5,6 +5,7 @@ import vectorize {
   Case, Column, Error, Field, Kind, Layout, Meaning, Places, Reason, Record, Scale, Value,
 }
 import ./helpers/draws { draw_fields, draw_record, draw_training }
+import ./helpers/heating { gas }
 import ./helpers/paths { holder, places_at, value_at }
 import ./models/scaling { clip, plain_cell }
 
@@ -140,9 +141,7 @@ test "training is refused exactly when a record has a fault, and the error says 
 
 test "training that's too spread out is refused with its field, and no one record is blamed" {
   field = Field.number("kw", each(:standard, :min_max))
-  training = [1.7e308, -1.7e308, 1e308].map(
-    kw => Record.new().variant("heat", "gas", Record.new().number("kw", kw))
-  )
+  training = [1.7e308, -1.7e308, 1e308].map(kw => gas(kw))
   expect Layout.learn(
     [Field.variant("heat", [Case { name: "gas", fields: [field] }])],
     training,

@@ -1,9 +1,9 @@
 import json
 import random
 import vectorize { Error, Field, Layout, Record }
+import ./helpers/heating { boiler_layout }
 import ./helpers/homes {
-  age_layout, average_home, boiler_layout, home, home_layout, homes, noisy_home, noisy_with,
-  with_gas,
+  age_layout, average_home, home, home_layout, homes, noisy_home, noisy_with, with_gas,
 }
 import ./helpers/one_field { learn_numbers }
 import ./helpers/vectors { narrowed }

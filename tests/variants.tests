@@ -1,4 +1,5 @@
 import vectorize { Case, Error, Field, Layout, Record }
+import ./helpers/heating { gas, heat }
 
 fn heating() -> Field {
   Field.variant("heat", [
@@ -7,12 +8,6 @@ fn heating() -> Field {
     Case { name: "sun" },
   ])
 }
-
-fn heat(case: Str?, fields: Record = Record.new()) -> Record {
-  Record.new().variant("heat", case, fields)
-}
-
-fn gas(kw: F64?) -> Record { heat("gas", Record.new().number("kw", kw)) }
 
 fn stove(fuel: Str) -> Record { heat("stove", Record.new().category("fuel", fuel)) }
 

@@ -62,9 +62,3 @@ pub fn noisy_with(changes: [(Str, F64)]) -> List<F64> {
 pub fn age_layout() -> Layout {
   learn_numbers(Field.binned("age", 3).optional(), List.filled_by(10, index => F64(index + 1)))
 }
-
-// Its columns are heat=gas, heat:unseen, heat.gas.kw, heat.gas.kw:missing and heat:missing.
-pub fn boiler_layout() -> Layout {
-  gas = Case { name: "gas", fields: [Field.number("kw", :unscaled, places: 0).optional()] }
-  Layout.learn([Field.variant("heat", [gas]).optional()], [])
-}
