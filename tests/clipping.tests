@@ -1,28 +1,23 @@
-import json
 import vectorize { Case, Error, Field, Interval, Layout, Range, Record, Scale, Scaling }
 import ./helpers/heating { gas, heat }
+import ./helpers/homes { area_layout }
 import ./helpers/one_field { cells, learn_numbers, round_trip }
 import ./helpers/vectors { average, narrowed }
 
 fn area(number: F64?) -> Record { Record.new().number("area", number) }
 
-fn areas(clipped: Bool = true) -> Layout {
-  field = Field.number("area", :min_max, 1, clipped).optional()
-  Layout.learn([field], [area(40.0), area(120.0), area(110.0), area(none)])
-}
-
 test "a clipped number has the same columns, and its meaning gives the range" {
-  expect areas().names() == ["area", "area:missing"]
-  expect areas().columns()[0].meaning
+  expect area_layout().names() == ["area", "area:missing"]
+  expect area_layout().columns()[0].meaning
     == :scaled(Scale { center: 40.0, spread: 80.0, range: Range { low: 40.0, high: 120.0 } })
 }
 
 test "a number is only clipped if it's outside the range, and clipping was asked for" {
-  expect cells(areas(), 80.0) == [0.5, 0.0]
-  expect round_trip(areas(), :number(80.0)) == :exact(:number(80.0))
-  expect cells(areas(), each(120.1, 9999.0)) == [1.0, 0.0]
-  expect areas().encode(area(none)) == [0.0, 1.0]
-  expect cells(areas(clipped: false), 9999.0) == [124.4875, 0.0]
+  expect cells(area_layout(), 80.0) == [0.5, 0.0]
+  expect round_trip(area_layout(), :number(80.0)) == :exact(:number(80.0))
+  expect cells(area_layout(), each(120.1, 9999.0)) == [1.0, 0.0]
+  expect area_layout().encode(area(none)) == [0.0, 1.0]
+  expect cells(area_layout(clipped: false), 9999.0) == [124.4875, 0.0]
 }
 
 test "a standard scale is clipped at both ends" {
@@ -98,17 +93,17 @@ test "a case's mean can be past its range, and snaps to that end" {
 }
 
 test "too many places, a NaN and an infinity are refused, and not clipped" {
-  expect cells(areas(), 9999.25) fails Error { reason: :too_many_places, path: ["area"], .. }
+  expect cells(area_layout(), 9999.25) fails Error { reason: :too_many_places, path: ["area"], .. }
   bad = each(F64.nan(), F64.infinity(), -F64.infinity())
-  expect cells(areas(), bad) fails Error { reason: :not_finite, path: ["area"], .. }
+  expect cells(area_layout(), bad) fails Error { reason: :not_finite, path: ["area"], .. }
 }
 
 test "a profile counts a clipped number as its end, and doesn't clip the mean" {
-  center = average([cells(areas(), 80.0), cells(areas(), 9999.0)])
+  center = average([cells(area_layout(), 80.0), cells(area_layout(), 9999.0)])
   expect center == [0.75, 0.0]
-  expect areas().profile(center).fields["area"].present == :mean(100.0)
-  expect areas().profile(cells(areas(), 0.0)).fields["area"].present == :mean(40.0)
-  expect areas().profile([1.5, 0.0]).fields["area"].present == :mean(160.0)
+  expect area_layout().profile(center).fields["area"].present == :mean(100.0)
+  expect area_layout().profile(cells(area_layout(), 0.0)).fields["area"].present == :mean(40.0)
+  expect area_layout().profile([1.5, 0.0]).fields["area"].present == :mean(160.0)
 }
 
 test "a field with no training values clips nothing" {
@@ -141,9 +136,9 @@ test "a range of one number gives its cell to every number but zero" {
 }
 
 test "an end's cell decodes as every number that could have been clipped to it" {
-  expect round_trip(areas(), :number(each(120.0, 9999.0)))
+  expect round_trip(area_layout(), :number(each(120.0, 9999.0)))
     == :within(Interval { low: :closed(120.0), high: :unbounded })
-  expect round_trip(areas(), :number(each(40.0, 10.0, -5.0)))
+  expect round_trip(area_layout(), :number(each(40.0, 10.0, -5.0)))
     == :within(Interval { low: :unbounded, high: :closed(40.0) })
 }
 
@@ -158,8 +153,8 @@ test "an end's cell decodes as a range that ends at a number with the field's pl
 
 test "a cell past the range doesn't decode, and snaps to that end" {
   (cell, end) = each((1.5, 1.0), (-0.01, 0.0), (-0.5, 0.0))
-  expect areas().decode([cell, 0.0]) fails Error { reason: :malformed, path: ["area"], .. }
-  expect areas().snap([cell, 0.0]) == [end, 0.0]
+  expect area_layout().decode([cell, 0.0]) fails Error { reason: :malformed, path: ["area"], .. }
+  expect area_layout().snap([cell, 0.0]) == [end, 0.0]
 }
 
 test "a vector of zeros doesn't decode if its cell is past the range" {
@@ -260,62 +255,4 @@ test "whatever the range, a number stays near it, apart from zero, and is read b
     expect decoded == :exact(:number(number))
       or (number != 0.0 and decoded is :within(interval) and interval.has(number))
   }
-}
-
-// Users keep these in files, so a later version has to go on reading this one.
-const saved = `{"group":{"slots":[{"name":"area","is_optional":true,"codec":{"number":`
-  + `{"scale":{"center":40,"spread":80,"range":{"low":40,"high":120}},"places":1}}}],"width":2}}`
-
-test "a saved layout keeps its clipping" {
-  expect json.encode_deep(areas()) == saved
-  loaded = json.decode<Layout>(saved)
-  expect loaded == areas() and loaded != areas(clipped: false)
-  expect cells(loaded, 9999.0) == [1.0, 0.0]
-}
-
-test "a layout that an earlier version saved decodes a range to its places too" {
-  loaded = json.decode<Layout>(
-    `{"group":{"slots":[{"name":"temp","is_optional":false,"codec":{"number":{"scale":`
-      + `{"center":10,"spread":20,"range":{"low":-10,"high":30}},"places":0}}}],"width":1}}`
-  )
-
-  expect loaded.decode([-1.0]).values["temp"]
-    == :within(Interval { low: :unbounded, high: :closed(-10.0) })
-}
-
-test "a mean inside a hand-edited range doesn't snap to a zero that's just outside it" {
-  // With one place, the nearest numbers to 0.03 are 0 and 0.1.
-  loaded = json.decode<Layout>(saved.replace(`"low":40`, `"low":0.02`))
-  expect loaded.snap([(0.03 - 40.0) / 80.0, 0.0]) == cells(loaded, -5.0)
-}
-
-test "a hand-edited end that doesn't keep to the places decodes as the nearest that does" {
-  loaded = json.decode<Layout>(saved.replace(`"low":40`, `"low":0.02`))
-  expect round_trip(loaded, :number(-5.0)) is :within(interval) and "{interval}" == "(-inf,0]"
-}
-
-test "a layout that was saved before there was clipping clips nothing" {
-  loaded = json.decode<Layout>(
-    `{"group":{"slots":[{"name":"area","is_optional":true,"codec":{"number":`
-      + `{"scale":{"center":40,"spread":80},"places":1}}}],"width":2}}`
-  )
-
-  expect loaded == areas(clipped: false)
-  expect cells(loaded, 9999.0) == [124.4875, 0.0]
-}
-
-test "a saved range that's backward, isn't finite or is too large to scale is refused" {
-  (before, after, complaint) = each(
-    (`"low":40`, `"low":121`, "in order"),
-    (`"low":40`, `"low":"NaN"`, "finite ends"),
-    (`"high":120`, `"high":"Infinity"`, "finite ends"),
-    (`"spread":80`, `"spread":1e-308`, "too large to scale"),
-  )
-
-  _ = json.decode<Layout>(saved.replace(before, after)) catch e {
-    expect "{e}".contains(complaint)
-    return
-  }
-
-  panic("the layout loaded")
 }

@@ -141,14 +141,6 @@ test "the order of the training records makes no difference" (seed: u64) {
   expect json.encode_deep(Layout.learn(world.fields, shuffled)) == json.encode_deep(world.layout)
 }
 
-test "any layout is the same after it's saved and loaded" (seed: u64) {
-  var rng = random.new(seed)
-  world = draw_world(edit rng)
-  loaded = json.decode<Layout>(json.encode_deep(world.layout))
-  expect loaded == world.layout and loaded.names() == world.layout.names()
-  for record in world.later { expect loaded.encode(record) == world.layout.encode(record) }
-}
-
 test "a damaged vector is refused, or else isn't taken for a record with another vector" (
   seed: u64,
 ) {

@@ -1,5 +1,11 @@
+// Layouts that are saved and loaded, including those from earlier versions and those edited by
+// hand.
 import json
+import random
 import vectorize { Case, Field, Interval, Layout, Record }
+import ./helpers/draws { draw_fields, draw_layout, draw_record }
+import ./helpers/homes { area_layout }
+import ./helpers/one_field { cells, round_trip }
 
 fn record(size: F64, tree: Str) -> Record {
   Record.new()
@@ -60,6 +66,12 @@ test "a saved layout keeps its scale, even where learning would now take its spr
   expect loaded.encode(Record.new().number("ratio", 0.31)) == [360287970189638.0]
 }
 
+// Returns why the text is refused, or none if it loads.
+fn refusal(text: Str) -> Text? {
+  _ = json.decode<Layout>(text) catch e { return "{e}" }
+  none
+}
+
 test "a saved layout that contradicts itself is refused" {
   (before, after, complaint) = each(
     (`"spread":2.5`, `"spread":0`, "spread above 0"),
@@ -84,12 +96,6 @@ fn saved_ages(edges: Str, width: Int) -> Text {
     + "{width}}}"
 }
 
-// Returns why the text is refused, or none if it loads.
-fn refusal(text: Str) -> Text? {
-  _ = json.decode<Layout>(text) catch e { return "{e}" }
-  none
-}
-
 test "a saved layout with one bin edge is refused" {
   expect refusal(saved_ages("[18]", 3)) is some(why) and why.contains("just one edge")
 }
@@ -97,6 +103,11 @@ test "a saved layout with one bin edge is refused" {
 test "edges that were chosen by hand load" {
   (edges, width) = each(("[]", 2), ("[18,18]", 4), ("[0,18,65]", 5))
   expect json.decode<Layout>(saved_ages(edges, width)).width() == width
+}
+
+test "a hand-edited bin that would hold just zero is passed over in snapping" {
+  expect json.decode<Layout>(saved_ages("[0,0]", 4)).snap([0.1, 0.1, 0.6, 0.2])
+    == [0.0, 0.0, 0.0, 1.0]
 }
 
 test "a saved layout keeps its edges, even where learning would now choose others" {
@@ -115,6 +126,70 @@ test "edges load exactly if they mark off bins that each hold a number, or there
   has_bins = not starts.is_empty() and edges.is_sorted() and Set.of(starts).size == starts.size
   expect (refusal(saved_ages(json.encode(edges), edges.size + 2)) is none)
     == (has_bins or edges.is_empty())
+}
+
+const saved_areas = `{"group":{"slots":[{"name":"area","is_optional":true,"codec":{"number":`
+  + `{"scale":{"center":40,"spread":80,"range":{"low":40,"high":120}},"places":1}}}],"width":2}}`
+
+test "a saved layout keeps its clipping" {
+  expect json.encode_deep(area_layout()) == saved_areas
+  loaded = json.decode<Layout>(saved_areas)
+  expect loaded == area_layout() and loaded != area_layout(clipped: false)
+  expect cells(loaded, 9999.0) == [1.0, 0.0]
+}
+
+test "a layout that an earlier version saved decodes a range to its places too" {
+  loaded = json.decode<Layout>(
+    `{"group":{"slots":[{"name":"temp","is_optional":false,"codec":{"number":{"scale":`
+      + `{"center":10,"spread":20,"range":{"low":-10,"high":30}},"places":0}}}],"width":1}}`
+  )
+
+  expect loaded.decode([-1.0]).values["temp"]
+    == :within(Interval { low: :unbounded, high: :closed(-10.0) })
+}
+
+test "a mean inside a hand-edited range doesn't snap to a zero that's just outside it" {
+  // With one place, the nearest numbers to 0.03 are 0 and 0.1.
+  loaded = json.decode<Layout>(saved_areas.replace(`"low":40`, `"low":0.02`))
+  expect loaded.snap([(0.03 - 40.0) / 80.0, 0.0]) == cells(loaded, -5.0)
+}
+
+test "a hand-edited end that doesn't keep to the places decodes as the nearest that does" {
+  loaded = json.decode<Layout>(saved_areas.replace(`"low":40`, `"low":0.02`))
+  expect round_trip(loaded, :number(-5.0)) is :within(interval) and "{interval}" == "(-inf,0]"
+}
+
+test "a layout that was saved before there was clipping clips nothing" {
+  loaded = json.decode<Layout>(
+    `{"group":{"slots":[{"name":"area","is_optional":true,"codec":{"number":`
+      + `{"scale":{"center":40,"spread":80},"places":1}}}],"width":2}}`
+  )
+
+  expect loaded == area_layout(clipped: false)
+  expect cells(loaded, 9999.0) == [124.4875, 0.0]
+}
+
+test "a saved range that's backward, isn't finite or is too large to scale is refused" {
+  (before, after, complaint) = each(
+    (`"low":40`, `"low":121`, "in order"),
+    (`"low":40`, `"low":"NaN"`, "finite ends"),
+    (`"high":120`, `"high":"Infinity"`, "finite ends"),
+    (`"spread":80`, `"spread":1e-308`, "too large to scale"),
+  )
+
+  expect refusal(saved_areas.replace(before, after)) is some(why) and why.contains(complaint)
+}
+
+test "any layout is the same after it's saved and loaded" (seed: u64) {
+  var rng = random.new(seed)
+  fields = draw_fields(edit rng, 2)
+  learned = draw_layout(edit rng, fields)
+  loaded = json.decode<Layout>(json.encode_deep(learned))
+  expect loaded == learned and loaded.names() == learned.names()
+  for _ in 0..8 {
+    later = draw_record(edit rng, fields, true)
+    expect loaded.encode(later) == learned.encode(later)
+  }
 }
 
 test "any names and finite numbers are saved exactly, and give columns distinct names" (

@@ -1,4 +1,3 @@
-import json
 import random
 import vectorize { Error, Field, Layout, Record }
 import ./helpers/heating { boiler_layout }
@@ -69,10 +68,6 @@ test "a bin that no number falls in is passed over" {
   layout = learn_numbers(Field.binned("x", 1), [1.0, F64.max_value()])
   expect layout.snap([0.0, 0.1, 0.2, 0.7]) == [0.0, 0.0, 1.0, 0.0]
   expect layout.snap([-2.0, -1.0, -1.0, 0.7]) == [1.0, 0.0, 0.0, 0.0]
-
-  // This one was edited by hand, and its only bin would hold just zero.
-  saved = `{"group":{"slots":[{"name":"x","is_optional":false,"codec":{"binned":{"edges":[0,0]}}}],"width":4}}`
-  expect json.decode<Layout>(saved).snap([0.1, 0.1, 0.6, 0.2]) == [0.0, 0.0, 0.0, 1.0]
 }
 
 test "a case's number is read from its own records, and goes to the nearest with its places" {

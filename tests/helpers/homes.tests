@@ -1,4 +1,4 @@
-// Small layouts that the tests of `profile` and `snap` share, and vectors that a model might give.
+// Small layouts that several files of tests share, and vectors that a model might give.
 import vectorize { Case, Field, Layout, Record }
 import ./one_field { learn_numbers }
 
@@ -56,6 +56,15 @@ pub fn noisy_with(changes: [(Str, F64)]) -> List<F64> {
   }
 
   vector
+}
+
+// Its columns are area and area:missing, and its range is from 40 to 120.
+pub fn area_layout(clipped: Bool = true) -> Layout {
+  field = Field.number("area", :min_max, 1, clipped).optional()
+  Layout.learn(
+    [field],
+    [some(40.0), some(120.0), some(110.0), none].map(area => Record.new().number("area", area)),
+  )
 }
 
 // Its columns are zero, below, [1,5), [5,8), [8,10], above and missing.
