@@ -5,7 +5,7 @@ import vectorize {
   Column, Field, Interval, Kind, Layout, Meaning, Range, Record, Scale, Scaling, Value,
 }
 import ./helpers/draws { draw_fields, draw_training }
-import ./plain_bins
+import ./models/bins { plain_bins }
 
 // A standard scale's plain sums round, so it comes with how far off it may be.
 data Expected { column: Column, slack: F64 = 0.0 }
@@ -111,7 +111,7 @@ fn plain_intervals(count: Int, sorted: [F64]) -> List<Interval> {
   largest = runs[runs.size - 1][0]
 
   var all: List<Interval> = [Interval { low: :unbounded, high: :open(runs[0][0]) }], start = 0
-  for bin in plain_bins.choose(runs.map(run => run.size), count) {
+  for bin in plain_bins(runs.map(run => run.size), count) {
     end = start + bin.size
     all.push(Interval {
       low: :closed(runs[start][0]),

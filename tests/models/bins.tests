@@ -21,7 +21,7 @@ pub fn least_fullest(counts: [Int], bins: Int) -> Int {
 }
 
 // Returns the counts that go in each bin.
-pub fn choose(counts: [Int], asked: Int) -> List<List<Int>> {
+pub fn plain_bins(counts: [Int], asked: Int) -> List<List<Int>> {
   bins = min(asked, counts.size)
   limit = least_fullest(counts, bins)
   var stretches: List<List<Int>> = [[counts[0]]]
