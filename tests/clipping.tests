@@ -1,3 +1,5 @@
+// What a clipped range does to encoding, decoding, profiles and snapping.
+import random
 import vectorize { Case, Error, Field, Interval, Layout, Range, Record, Scale, Scaling }
 import ./helpers/heating { gas, heat }
 import ./helpers/homes { area_layout }
@@ -181,6 +183,23 @@ test "a cluster at a range's end snaps to that end, and not to zero" {
     -30.0, -18.0,
   ])
   expect temps.snap(cluster(temps, -18.0, 9, missing: 2)) == [1.0, 0.0]
+}
+
+test "a cluster of one clipped number snaps to that number, even from 32-bit floats" (seed: u64) {
+  var rng = random.new(seed)
+  places = rng.below(3)
+  start = [0, -30, rng.below(200) - 100][rng.below(3)]
+  units = [start, start + 30] + List.filled_by(rng.below(4), _ => start + rng.below(30))
+  records = units.map(count => Record.new().number("x", F64.from_decimal(count, -places)))
+  field = Field.number("x", Scaling.all[rng.below(3)], places, clipped: true).optional()
+  layout = Layout.learn([field], records)
+  for record in records {
+    own = layout.encode(record)
+    count = 1 + rng.below(30)
+    missing = List.filled(rng.below(count), layout.encode(Record.new()))
+    center = average(List.filled(count, own) + missing)
+    expect layout.snap(center) == own and layout.snap(narrowed(center)) == own
+  }
 }
 
 test "a cluster of zeros at a range's end doesn't snap past it" {

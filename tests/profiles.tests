@@ -1,7 +1,15 @@
+// Profiles: examples, and then drawn ones. Those are checked against the records that were
+// averaged, or against the model if the vector is no average at all.
+import random
 import vectorize { Error, Field, Layout, Meaning, Profile, Record, Summary }
+import ./helpers/draws { draw_fields, draw_layout, draw_record, draw_vector }
 import ./helpers/heating { boiler_layout, gas }
 import ./helpers/homes { age_layout, average_home, home_layout, homes, noisy_home, noisy_with }
+import ./helpers/paths { value_at }
+import ./helpers/readings { readings }
 import ./helpers/vectors { average, narrowed }
+import ./models/profiles { PlainProfile, counts_toward }
+import ./models/scaling { clip }
 
 // Words a whole profile, with a line for each field. Rounding hides floating-point error.
 fn lines(profile: Profile) -> List<Text> {
@@ -175,4 +183,65 @@ test "a profile refuses a count of unseen members that's too large, and holds th
   expect layout.profile([0.0, 1e307, 0.5]).fields["tags"].present is :set(set)
     and set.unseen_count == 2e307
   expect layout.profile([0.0, 1e308, 0.5]) fails Error { reason: :too_large, path: ["tags"], .. }
+}
+
+// A mean's error grows with its scale, as well as with the numbers that it's the mean of.
+fn expect_near(found: F64?, expected: F64?, meaning: Meaning, size: F64) {
+  expect (found is none) == (expected is none)
+  (some(actual), some(wanted)) = (found, expected) else return
+  reach = if meaning is :scaled(scale) { scale.center.abs() + scale.spread } else { 1.0 }
+  expect actual.is_near(wanted, 1e-12 * (reach + size))
+}
+
+test "the profile of an average gives the shares and means of just the records that have a field" (
+  seed: u64,
+) {
+  var rng = random.new(seed)
+  fields = draw_fields(edit rng, 3)
+  layout = draw_layout(edit rng, fields)
+  records = List.filled_by(1 + rng.below(30), _ => draw_record(edit rng, fields, true))
+  found = readings(layout, average(records.map(record => layout.encode(record))))
+  for at, column in layout.columns() {
+    counted = records.filter(record => counts_toward(record, column))
+    numbers = counted.map(record => match (column.meaning, value_at(record, column.path)) {
+      (:scaled(scale), some(:number(number))) => clip(scale, number)
+      else => layout.encode(record)[at]
+    })
+
+    mean: F64? = if numbers.is_empty() { none } else { numbers.sum() / F64(numbers.size) }
+    expect_near(found[at], mean, column.meaning, numbers.sum(number => number.abs()))
+  }
+}
+
+test "a 32-bit average has something to read in just the fields that some record has" (seed: u64) {
+  var rng = random.new(seed)
+  fields = draw_fields(edit rng, 3)
+  layout = draw_layout(edit rng, fields)
+  for _ in 0..10 {
+    // Each record stands for up to 100,000 alike, so that some are rare, but above the cutoff.
+    records = List.filled_by(1 + rng.below(6), _ => draw_record(edit rng, fields, true))
+    copies =
+      records.map(record => (layout.encode(record), F64(1 + rng.below(10.pow(rng.below(6))))))
+    total = copies.sum(((_, count)) => count)
+    center = narrowed(List.filled_by(layout.width(), at => {
+      copies.sum(((vector, count)) => vector[at] * count) / total
+    }))
+
+    // A number that 32 bits can't hold is stored as the largest that they can.
+    most = F64(F32.max_value())
+    found = readings(layout, center.map(cell => cell.clamp(-most, most)))
+    for at, column in layout.columns() {
+      expect (found[at] is not none) == records.any(record => counts_toward(record, column))
+    }
+  }
+}
+
+test "any vector's profile follows a plain reading of the rules" (seed: u64) {
+  var rng = random.new(seed)
+  layout = draw_layout(edit rng, draw_fields(edit rng, 2))
+  plain = PlainProfile { columns: layout.columns(), vector: draw_vector(edit rng, layout.width()) }
+  for at, found in readings(layout, plain.vector) {
+    expected = plain.reading(at)
+    expect_near(found, expected, plain.columns[at].meaning, (expected else 0.0).abs())
+  }
 }

@@ -1,11 +1,19 @@
+// Snapping: examples, and then drawn vectors, which are checked against their profiles and against
+// records that encode as them. What a clipped range does to it is in clipping.tests.
 import random
-import vectorize { Error, Field, Layout, Record }
+import vectorize { Column, Error, Field, Layout, Record }
+import ./helpers/draws { draw_fields, draw_layout, draw_record, draw_vector }
 import ./helpers/heating { boiler_layout }
 import ./helpers/homes {
   age_layout, average_home, home, home_layout, homes, noisy_home, noisy_with, with_gas,
 }
 import ./helpers/one_field { learn_numbers }
+import ./helpers/paths { holder, places_at, value_at }
+import ./helpers/readings { readings }
 import ./helpers/vectors { narrowed }
+import ./models/profiles { alternatives }
+import ./models/scaling { clip, plain_cell }
+import ./models/snapping { as_clipped, example_record }
 
 test "a model's vector snaps to a typical record's" {
   layout = home_layout()
@@ -117,4 +125,92 @@ test "a snap refuses a number that's too large, but only if the typical record h
 
   expect layout.snap(noisy_with([("area", huge), ("area:missing", 0.6)])) succeeds
   expect layout.snap(noisy_with([("heat.gas.kw", huge)])) == layout.snap(noisy_home)
+}
+
+test "a snapped vector is some record's, and that record follows the profile" (seed: u64) {
+  var rng = random.new(seed)
+  fields = draw_fields(edit rng, 2)
+  layout = draw_layout(edit rng, fields)
+  vector = draw_vector(edit rng, layout.width())
+
+  snapped = layout.snap(vector)
+  columns = layout.columns()
+
+  // An unseen count can be too large to make up names for, so the record gets a hundred at most.
+  var typical = copy snapped
+  for at, column in columns {
+    if column.meaning is :unseen_count { typical[at] = min(snapped[at], 100.0) }
+  }
+
+  record = example_record(layout.decode(typical), fields)
+  expect layout.encode(record) == typical
+
+  found = readings(layout, vector)
+  for at, Column { path, meaning } in columns {
+    value = value_at(record, path)
+    if holder(record, path) is none or (value is none and meaning is not :missing) { continue }
+    reading = found[at] else panic("the profile has nothing to read here")
+    match meaning {
+      :missing | :flag | :member(_) => expect (snapped[at] == 1.0) == (reading > 0.5)
+      :rare_count(_) | :unseen_count => expect -0.5 <= snapped[at] - reading < 0.5
+      :scaled(scale) => {
+        some(:number(number)) = value else panic("not a number")
+        half_unit = if places_at(fields, path) is some(places) {
+          10.0.powi(-places) / 2.0
+        } else {
+          0.0
+        }
+
+        expect snapped[at] == plain_cell(scale, clip(scale, number))
+        expect clip(scale, number).is_near(
+          clip(scale, reading),
+          half_unit + 1e-14 * (scale.center.abs() + reading.abs()) + 1e-300,
+        )
+      }
+      else => {
+        rivals = alternatives(columns, path)
+        winner = rivals.first_where(
+          one => rivals.all(other => (found[one] else 0.0) >= (found[other] else 0.0))
+        )
+        expect (snapped[at] == 1.0) == (winner == at)
+      }
+    }
+  }
+}
+
+test "any record's own vector snaps to itself, but for a step outside a clipped range" (seed: u64) {
+  var rng = random.new(seed)
+  fields = draw_fields(edit rng, 3)
+  layout = draw_layout(edit rng, fields)
+  for _ in 0..8 {
+    record = draw_record(edit rng, fields, true)
+    expect layout.snap(layout.encode(record)).map(cell => cell.bits())
+      == as_clipped(layout, record).map(cell => cell.bits())
+  }
+}
+
+fn can_overflow(column: Column) -> Bool { column.meaning is :scaled(_) | :unseen_count }
+
+test "wild cells are read, unless a mean or an unseen count is too large" (seed: u64) {
+  var rng = random.new(seed)
+  layout = draw_layout(edit rng, draw_fields(edit rng, 2))
+  columns = layout.columns()
+  wild = [F64.max_value(), -F64.max_value(), 1e300, 1e18, 0.25, 0.0, 5e-324, -5e-324]
+  var vector = List.filled_by(columns.size, _ => wild[rng.below(wild.size)])
+
+  // Each refusal has to be cured by zeroing the mean or the count of the field that it names.
+  loop {
+    {
+      snapped = layout.snap(vector)
+      expect layout.decode(snapped) succeeds and layout.snap(snapped) == snapped
+      found = readings(layout, vector)
+      expect found.all(reading => (reading else 0.0).is_finite())
+      return
+    } catch Error { reason: :too_large, path, .. } {
+      at = columns.find_where(column => column.path == path and can_overflow(column))
+        else panic("nothing there is too large")
+      expect vector[at].abs() >= 1e18
+      vector[at] = 0.0
+    }
+  }
 }
