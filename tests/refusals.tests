@@ -1,96 +1,161 @@
-// Spoils drawn descriptions, records and vectors, and checks each refusal's reason, path and record
-// against a plain list of what's wrong. What has nothing wrong has to be accepted.
-import random { Rng }
-import vectorize {
-  Case, Column, Error, Field, Kind, Layout, Meaning, Places, Reason, Record, Scale, Value,
-}
+// What any layout refuses, and in what words: examples, and then drawn inputs that are spoiled.
+// What has nothing wrong has to be accepted. A refusal that only one kind of field or one call has
+// is tested in that one's file.
+import random
+import vectorize { Case, Error, Field, Layout, Reason, Record }
 import ./helpers/draws { draw_fields, draw_record, draw_training }
 import ./helpers/heating { gas }
-import ./helpers/paths { holder, places_at, value_at }
-import ./models/scaling { clip, plain_cell }
+import ./helpers/spoiling { repeat_a_name, spoil }
+import ./helpers/trees { oak, tree_fields }
+import ./models/refusals { blamed, faults, is_well_formed, overflows }
 
-const odd_numbers: List<F64> = [F64.nan(), F64.infinity(), -F64.infinity(), 0.12345, 1.7e308]
+test "a field can't be described twice" {
+  expect Layout.learn(tree_fields() + [Field.category("tree")], []) fails Error {
+    reason: :duplicate_name,
+    path: ["tree"],
+    record: none,
+  }
+}
 
-// Changes one field, at any depth. The record often stops fitting, but needn't.
-fn spoil(edit rng: Rng, edit record: Record) {
-  names = record.values.keys()
-  if names.is_empty() or rng.below(10) == 0 {
-    record.values["stray"] = :flag(true)
-    return
+test "a required field can't be missing" {
+  expect Layout.learn(tree_fields(), [oak(), Record.new()]) fails Error {
+    reason: :missing,
+    path: ["tree"],
+    record: 1,
   }
 
-  name = names[rng.below(names.size)]
-  match copy record.values[name] {
-    :case(case, fields) if rng.below(4) > 0 => {
-      var inner = copy fields
-      spoil(edit rng, edit inner)
-      record.values[name] = :case(case, inner)
-    }
-    :number(_) if rng.below(4) > 0 => {
-      record.values[name] = :number(odd_numbers[rng.below(odd_numbers.size)])
-    }
-    else => match rng.below(7) {
-      0 => record.values[name] = :flag(false)
-      1 => record.values[name] = :number(1.0)
-      2 => record.values[name] = :category("a")
-      3 => record.values[name] = :set(Set.of(["a"]))
-      4 => record.values[name] = :case("stray", Record.new().number("stray", F64.nan()))
-      else => _ = record.values.swap_remove(name)
+  expect Layout.learn(tree_fields(), [oak()]).encode(Record.new()) fails Error {
+    reason: :missing,
+    path: ["tree"],
+    record: none,
+  }
+}
+
+test "a misspelled field doesn't pass for a missing one" {
+  misspelled = oak().category("siol", "clay")
+  expect Layout.learn(tree_fields(), [oak(), misspelled]) fails Error {
+    reason: :unknown_field,
+    path: ["siol"],
+    record: 1,
+  }
+
+  expect Layout.learn(tree_fields(), [oak()]).encode(misspelled) fails Error {
+    reason: :unknown_field,
+    path: ["siol"],
+    record: none,
+  }
+}
+
+test "a value of the wrong kind is refused" {
+  wrong = Record.new().flag("tree", true)
+  expect Layout.learn(tree_fields(), [oak(), oak(), wrong]) fails Error {
+    reason: :wrong_kind,
+    path: ["tree"],
+    record: 2,
+  }
+
+  expect Layout.learn(tree_fields(), [oak()]).encode(wrong) fails Error {
+    reason: :wrong_kind,
+    path: ["tree"],
+    record: none,
+  }
+}
+
+test "each kind of field refuses every other kind of value" {
+  (field, accepted) = each(
+    (Field.flag("x"), 0),
+    (Field.number("x"), 1),
+    (Field.binned("x", 2), 1),
+    (Field.category("x"), 2),
+    (Field.set("x"), 3),
+    (Field.variant("x", [Case { name: "a" }]), 4),
+  )
+
+  blank = Record.new()
+  records = [
+    blank.flag("x", true),
+    blank.number("x", 1.0),
+    blank.category("x", "a"),
+    blank.set("x", ["a"]),
+    blank.variant("x", "a"),
+  ]
+
+  layout = Layout.learn([field], [records[accepted]])
+  for index, record in records {
+    if index == accepted { continue }
+    expect layout.encode(record) fails Error { reason: :wrong_kind, path: ["x"], record: none }
+    expect Layout.learn([field], [records[accepted], record]) fails Error {
+      reason: :wrong_kind,
+      path: ["x"],
+      record: 1,
     }
   }
 }
 
-// Lists every way in which a record doesn't fit its description.
-fn faults(fields: [Field], record: Record, outer: [Text]) -> List<Error> {
-  var all = List<Error>()
-  for name, _ in record.values {
-    if not fields.any(field => field.name == name) {
-      all.push(Error { reason: :unknown_field, path: outer + [name] })
-    }
+test "a vector of another length is refused" {
+  size = each(0, 2, 4)
+  expect Layout.learn(tree_fields(), []).decode(List.filled(size, 0.0)) fails Error {
+    reason: :wrong_length(3, size),
+    path: [],
+    ..,
   }
-
-  for field in fields {
-    path = outer + [field.name]
-    if record.values.get(field.name) is some(value) {
-      all.append(value_faults(field.kind, value, path))
-    } else if not field.is_optional {
-      all.push(Error { reason: :missing, path })
-    }
-  }
-
-  all
 }
 
-fn value_faults(kind: Kind, value: Value, path: [Text]) -> List<Error> {
-  reason: Reason = match (kind, value) {
-    (:number(_, _, _) | :binned(_), :number(number)) if not number.is_finite() => :not_finite
-    (:number(_, some(places), _), :number(number))
-        if number.to_fixed(places).to_float() != number => {
-      :too_many_places
-    }
-    (:number(_, _, _) | :binned(_), :number(_)) => return []
-    (:flag, :flag(_)) | (:category(_), :category(_)) | (:set(_), :set(_)) => return []
-    (:variant(cases), :case(name, fields)) => {
-      case = cases.first_where(each => each.name == name)
-        else return [Error { reason: :unknown_case, path: path + [name] }]
-      return faults(case.fields, fields, path + [name])
-    }
-    else => :wrong_kind
-  }
-
-  [Error { reason, path }]
+test "of several cells that aren't finite, the first is named" {
+  layout = Layout.learn([Field.flag("a"), Field.flag("b"), Field.flag("c")], [])
+  vector = [0.5, F64.infinity(), F64.nan()]
+  error = Error { reason: :not_finite, path: ["b"] }
+  expect layout.profile(vector) fails error
+  expect layout.snap(vector) fails error
+  expect "{error}" == "b isn't a finite number"
 }
 
-// The scales come from the layout, and learning.tests checks them.
-fn overflows(layout: Layout, record: Record) -> List<Error> {
-  layout.columns()
-    .filter(
-      column => column.meaning is :scaled(scale)
-        and value_at(record, column.path) is some(:number(number))
-        and number.is_finite()
-        and not plain_cell(scale, number).is_finite()
-    )
-    .map(column => Error { reason: :too_large, path: column.path })
+test "a layout with no fields refuses any other record or vector" {
+  layout = Layout.learn([], [])
+  stray = Error { reason: :unknown_field, path: ["x"] }
+  expect layout.encode(Record.new().flag("x", true)) fails stray
+  expect "{stray}" == "x isn't one of the described fields"
+
+  too_long = Error { reason: :wrong_length(0, 1) }
+  expect layout.decode([0.0]) fails too_long
+  expect layout.profile([0.0]) fails too_long
+  expect layout.snap([0.0]) fails too_long
+  expect "{too_long}" == "the vector has a length of 1, and the layout's is 0"
+}
+
+test "an error says where and why" {
+  error = Error { reason: :missing, path: ["tree"], record: 1 }
+  expect "{error}" == "training record 1: tree is missing, and isn't optional"
+}
+
+test "each reason has its own words" {
+  (reason, words) = each(
+    (Reason.duplicate_name, "is described twice"),
+    (Reason.unknown_field, "isn't one of the described fields"),
+    (Reason.unknown_case, "isn't one of the described cases"),
+    (Reason.wrong_kind, "has another kind of value than was described"),
+    (Reason.too_many_places, "has more decimal places than were described"),
+    (Reason.too_large, "is too large to scale"),
+    (Reason.malformed, "has columns that no value encodes as"),
+  )
+
+  expect "{Error { reason, path: ["tree"] }}" == "tree {words}"
+}
+
+test "an error names a nested field as its column does, or else the whole vector" {
+  expect "{Error { reason: :not_finite, path: ["heat", "gas fire", "kw"] }}"
+    == `heat."gas fire".kw isn't a finite number`
+  expect "{Error { reason: :wrong_length(3, 2) }}"
+    == "the vector has a length of 2, and the layout's is 3"
+}
+
+test "training that's too spread out is refused with its field, and no one record is blamed" {
+  field = Field.number("kw", each(:standard, :min_max))
+  training = [1.7e308, -1.7e308, 1e308].map(kw => gas(kw))
+  expect Layout.learn(
+    [Field.variant("heat", [Case { name: "gas", fields: [field] }])],
+    training,
+  ) fails Error { reason: :too_large, path: ["heat", "gas", "kw"], record: none }
 }
 
 test "a record is refused exactly when it has a fault, and the error is one of its faults" (
@@ -139,34 +204,6 @@ test "training is refused exactly when a record has a fault, and the error says 
   }
 }
 
-test "training that's too spread out is refused with its field, and no one record is blamed" {
-  field = Field.number("kw", each(:standard, :min_max))
-  training = [1.7e308, -1.7e308, 1e308].map(kw => gas(kw))
-  expect Layout.learn(
-    [Field.variant("heat", [Case { name: "gas", fields: [field] }])],
-    training,
-  ) fails Error { reason: :too_large, path: ["heat", "gas", "kw"], record: none }
-}
-
-// Describes one field or case twice, at any depth, and returns its path.
-fn repeat_a_name(edit rng: Rng, edit fields: List<Field>) -> List<Text> {
-  at = rng.below(fields.size)
-  name = copy fields[at].name
-  if edit fields[at].kind is :variant(cases) and rng.below(4) > 0 {
-    chosen = rng.below(cases.size)
-    case = copy cases[chosen].name
-    if not cases[chosen].fields.is_empty() and rng.below(4) > 0 {
-      return [name, case] + repeat_a_name(edit rng, edit cases[chosen].fields)
-    }
-
-    cases.push(Case { name: case })
-    return [name, case]
-  }
-
-  fields.push(Field.flag(name))
-  [name]
-}
-
 test "a name that's described twice is refused with its path" (seed: u64) {
   var rng = random.new(seed)
   var fields = draw_fields(edit rng, 2)
@@ -174,69 +211,6 @@ test "a name that's described twice is refused with its path" (seed: u64) {
   training = draw_training(edit rng, fields, most: 3)
   path = repeat_a_name(edit rng, edit fields)
   expect Layout.learn(fields, training) fails Error { reason: :duplicate_name, path, record: none }
-}
-
-// Says whether the cell is some number's. Without places, it may also lie between two numbers'
-// cells.
-fn is_in_reach(scale: Scale, places: Places?, cell: F64) -> Bool {
-  outer = [-F64.max_value(), 0.0, F64.max_value()].map(number => plain_cell(scale, number))
-  if not cell.is_finite() { return false }
-  most = places else return outer.any(low => low <= cell) and outer.any(high => cell <= high)
-
-  // Bisects the floats for the first that, once it's rounded, reaches the cell.
-  var low = clip(scale, -F64.max_value()).ordered_bits()
-  var high = clip(scale, F64.max_value()).ordered_bits()
-  while low < high {
-    middle = low + (high - low) / 2
-    if plain_cell(scale, F64.from_ordered_bits(middle).round_to(most)) < cell {
-      low = middle + 1
-    } else {
-      high = middle
-    }
-  }
-
-  outer.has(cell) or plain_cell(scale, F64.from_ordered_bits(low).round_to(most)) == cell
-}
-
-// Only a flag, a scaled number or a set can be all zeros when it's there.
-fn can_be_blank(meaning: Meaning, places: Places?) -> Bool {
-  if meaning is :scaled(scale) { return is_in_reach(scale, places, 0.0) }
-  meaning is :flag | :member(_) | :rare_count(_) | :unseen_count
-}
-
-// Says whether a record's vector is still well formed, now that one of its cells has changed.
-fn is_well_formed(
-  fields: [Field],
-  columns: [Column],
-  record: Record,
-  vector: [F64],
-  changed: Int,
-) -> Bool {
-  Column { path, meaning } = columns[changed]
-  cell = vector[changed]
-  if holder(record, path) is none { return false }
-  if meaning is not :missing and value_at(record, path) is none { return false }
-
-  places = places_at(fields, path)
-  is_count = cell >= 0.0 and cell.floor() == cell
-  match meaning {
-    :flag | :member(_) => is_count and cell <= 1.0
-    :rare_count(pool) => is_count and cell <= F64(pool.value.size)
-    :unseen_count => is_count and cell < F64(Int.max_value())
-    :scaled(scale) => is_in_reach(scale, places, cell)
-    :zero | :bin(_) | :category(_) | :case(_) | :rare(_) | :unseen => false
-
-    :missing => is_count and cell <= 1.0 and every at, column in columns {
-      at == changed
-        or column.path != path
-        or (vector[at] == 0.0 and can_be_blank(column.meaning, places))
-    }
-  }
-}
-
-// A cell in a case that the record doesn't have is the fault of the variant that it does have.
-fn blamed(record: Record, path: [Text]) -> List<Text> {
-  if holder(record, path) is none { blamed(record, path[..path.size - 2]) } else { copy path }
 }
 
 test "a vector with one cell changed is refused exactly when it's malformed, with the field" (
