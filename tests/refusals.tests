@@ -238,3 +238,20 @@ test "a vector with one cell changed is refused exactly when it's malformed, wit
     }
   }
 }
+
+test "a damaged vector is refused, or else isn't taken for a record with another vector" (
+  seed: u64,
+) {
+  var rng = random.new(seed)
+  fields = draw_fields(edit rng, 2)
+  training = draw_training(edit rng, fields)
+  layout = Layout.learn(fields, training)
+  cells = [0.0, 1.0, 2.0, -1.0, 0.5, 1e308, F64.nan(), F64.infinity()]
+  for record in training {
+    var vector = layout.encode(record)
+    if vector.is_empty() { return }
+    vector[rng.below(vector.size)] = cells[rng.below(cells.size)]
+    decoded = layout.decode(vector) catch Error { reason: :malformed, .. } { continue }
+    if decoded.exact() is some(exact) { expect layout.encode(exact) == vector }
+  }
+}

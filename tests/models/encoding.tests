@@ -1,14 +1,14 @@
-// Checks whole layouts against a plain reading of the rules, on drawn descriptions and records.
-import json
+// A slow, plain reading of what each column holds for a record, and of what decoding may say of it.
 import random { Rng }
-import vectorize { Column, Decoded, DecodedRecord, Error, Field, Layout, Record, Value }
-import ./helpers/draws { draw_fields, draw_record, draw_training }
-import ./helpers/paths { field_at, holder, places_at, value_at }
-import ./models/scaling { plain_cell }
+import vectorize { Column, Decoded, DecodedRecord, Field, Layout, Record, Value }
+import ../helpers/draws { draw_fields, draw_record, draw_training }
+import ../helpers/paths { field_at, holder, places_at, value_at }
+import ./scaling { plain_cell }
 
-data World { fields: List<Field>, training: List<Record>, later: List<Record>, layout: Layout }
+// A drawn description, its training records and their layout, and some records that come later.
+pub data World { fields: List<Field>, training: List<Record>, later: List<Record>, layout: Layout }
 
-fn draw_world(edit rng: Rng) -> World {
+pub fn draw_world(edit rng: Rng) -> World {
   fields = draw_fields(edit rng, 2)
   training = draw_training(edit rng, fields)
   later = List.filled_by(8, _ => draw_record(edit rng, fields, true))
@@ -45,7 +45,7 @@ fn one_if(is_so: Bool) -> F64 {
 }
 
 // What a column has to hold, going by its meaning and the training records.
-fn World.cell(self, column: Column, record: Record) -> F64 {
+pub fn World.cell(self, column: Column, record: Record) -> F64 {
   path = column.path
   value = value_at(record, path)
   names = names_in(value)
@@ -63,19 +63,7 @@ fn World.cell(self, column: Column, record: Record) -> F64 {
   }
 }
 
-test "each position holds what its column says, under a name of its own" (seed: u64) {
-  var rng = random.new(seed)
-  world = draw_world(edit rng)
-  columns = world.layout.columns()
-  expect Set.of(world.layout.names()).size == world.layout.width()
-  for record in world.training + world.later {
-    vector = world.layout.encode(record)
-    expect vector.size == world.layout.width() and vector.size == columns.size
-    for position, column in columns { expect vector[position] == world.cell(column, record) }
-  }
-}
-
-fn World.check_record(self, path: [Text], decoded: DecodedRecord, record: Record) {
+pub fn World.check_record(self, path: [Text], decoded: DecodedRecord, record: Record) {
   expect record.values.all((name, _) => decoded.values.has(name))
   for name, each_decoded in decoded.values {
     @check_value(path + [name], each_decoded, value_at(record, [name]))
@@ -119,39 +107,5 @@ fn World.check_value(self, path: [Text], decoded: Decoded, value: Value?) {
       expect chosen == name
       @check_record(path + [name], decoded_fields, fields)
     }
-  }
-}
-
-test "decoding tells the truth about every field" (seed: u64) {
-  var rng = random.new(seed)
-  world = draw_world(edit rng)
-  for record in world.training + world.later {
-    decoded = world.layout.decode(world.layout.encode(record))
-    expect decoded.values.keys() == world.fields.map(field => field.name)
-    world.check_record([], decoded, record)
-    if decoded.exact() is some(exact) { expect exact == record }
-  }
-}
-
-test "the order of the training records makes no difference" (seed: u64) {
-  var rng = random.new(seed)
-  world = draw_world(edit rng)
-  var shuffled = copy world.training
-  rng.shuffle(edit shuffled)
-  expect json.encode_deep(Layout.learn(world.fields, shuffled)) == json.encode_deep(world.layout)
-}
-
-test "a damaged vector is refused, or else isn't taken for a record with another vector" (
-  seed: u64,
-) {
-  var rng = random.new(seed)
-  world = draw_world(edit rng)
-  cells = [0.0, 1.0, 2.0, -1.0, 0.5, 1e308, F64.nan(), F64.infinity()]
-  for record in world.training {
-    var vector = world.layout.encode(record)
-    if vector.is_empty() { return }
-    vector[rng.below(vector.size)] = cells[rng.below(cells.size)]
-    decoded = world.layout.decode(vector) catch Error { reason: :malformed, .. } { continue }
-    if decoded.exact() is some(exact) { expect world.layout.encode(exact) == vector }
   }
 }

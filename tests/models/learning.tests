@@ -1,16 +1,11 @@
-// Works out a layout's columns from the training records alone, slowly, and compares them with the
-// ones that were learned. model.tests then checks that vectors hold what those columns say.
-import random
-import vectorize {
-  Column, Field, Interval, Kind, Layout, Meaning, Range, Record, Scale, Scaling, Value,
-}
-import ./helpers/draws { draw_fields, draw_training }
-import ./models/bins { plain_bins }
+// Works out a layout's columns from the training records alone, slowly.
+import vectorize { Column, Field, Interval, Kind, Meaning, Range, Record, Scale, Scaling, Value }
+import ./bins { plain_bins }
 
 // A standard scale's plain sums round, so it comes with how far off it may be.
-data Expected { column: Column, slack: F64 = 0.0 }
+pub data Expected { column: Column, slack: F64 = 0.0 }
 
-fn expected_columns(fields: [Field], records: [Record], outer: [Text]) -> List<Expected> {
+pub fn expected_columns(fields: [Field], records: [Record], outer: [Text]) -> List<Expected> {
   var all = List<Expected>()
   for field in fields {
     path = outer + [field.name]
@@ -122,25 +117,4 @@ fn plain_intervals(count: Int, sorted: [F64]) -> List<Interval> {
   }
 
   all + [Interval { low: :open(largest), high: :unbounded }]
-}
-
-test "the columns, scales, bins and pools are those that the training records call for" (
-  seed: u64,
-) {
-  var rng = random.new(seed)
-  fields = draw_fields(edit rng, 2)
-  training = draw_training(edit rng, fields, most: 59)
-  learned = Layout.learn(fields, training).columns()
-  expected = expected_columns(fields, training, [])
-  expect learned.size == expected.size
-  for position, column in learned {
-    Expected { column: plain, slack } = expected[position]
-    if column.meaning is :scaled(scale) and plain.meaning is :scaled(plain_one) {
-      expect column.path == plain.path and scale.range == plain_one.range
-      expect (scale.center - plain_one.center).abs() <= slack
-      expect (scale.spread - plain_one.spread).abs() <= slack
-    } else {
-      expect column == plain
-    }
-  }
 }
