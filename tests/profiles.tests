@@ -64,7 +64,7 @@ test "the average of some homes gives their shares and means, though it doesn't 
   expect layout.decode(average_home) fails Error { reason: :malformed, .. }
 }
 
-test "the cluster in README.md is read as it says" {
+test "a cluster is read as a mean and shares, and snaps to a typical home" {
   fields = [
     Field.number("rooms", :min_max, places: 0).optional(),
     Field.category("town", min_count: 2),

@@ -169,6 +169,10 @@ test "a layout that was saved before there was clipping clips nothing" {
   expect cells(loaded, 9999.0) == [124.4875, 0.0]
 }
 
+test "a hand edit that misspells the range turns clipping off" {
+  expect json.decode<Layout>(saved_areas.replace("range", "rnage")) == area_layout(clipped: false)
+}
+
 test "a saved range that's backward, isn't finite or is too large to scale is refused" {
   (before, after, complaint) = each(
     (`"low":40`, `"low":121`, "in order"),

@@ -10,7 +10,7 @@ import ./helpers/homes {
 import ./helpers/one_field { learn_numbers }
 import ./helpers/paths { holder, places_at, value_at }
 import ./helpers/readings { readings }
-import ./helpers/vectors { narrowed }
+import ./helpers/vectors { average, narrowed }
 import ./models/profiles { alternatives }
 import ./models/scaling { clip, plain_cell }
 import ./models/snapping { as_clipped, example_record }
@@ -61,6 +61,13 @@ test "32-bit floats keep a number that's within 8 million of its last place from
 test "farther out, 32-bit floats can bring back a neighbor" {
   layout = Layout.learn([Field.number("price", :unscaled, places: 2)], [])
   expect layout.snap(narrowed([200_000.01])) == [200_000.02]
+}
+
+test "rounding can tip an exact tie" {
+  layout = Layout.learn([Field.flag("on").optional()], [])
+  flags = List.filled(5, some(true)) + List.filled(5, some(false)) + [none, none, none]
+  center = average(flags.map(is_on => layout.encode(Record.new().flag("on", is_on))))
+  expect layout.snap(center) == [1.0, 0.0]
 }
 
 test "a binned number is only missing if more than half of the records leave it out" {
