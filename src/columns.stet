@@ -12,7 +12,7 @@ pub data Column { path: List<Text>, meaning: Meaning }
 pub type Meaning =
   | missing
   | flag
-  | scaled(Scale)  // The column is_encoded the number itself, scaled.
+  | scaled(Scale)  // The column holds the number itself, scaled.
   | zero
   | bin(Interval)  // The number is in this interval, and isn't zero.
   | category(Text)
